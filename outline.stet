@@ -5,6 +5,8 @@
 
 pub module
 
+import ./editing/runs { find_runs }
+
 // One node, as a line of the outline. A top-level node has depth 0, and any other is a child of the
 // nearest row above it that's one level shallower.
 pub data Row<Id: Key + Copy + Owned> { id: Id, depth: Size, takes_children: Bool = true }
@@ -17,6 +19,9 @@ pub type BadOutline<Id: Key + Copy + Owned> =
   | duplicate_id(Id)
   | missing_parent(Id)
   | parent_takes_no_children(Id)
+
+// Why a call can't be carried out at all. A run that can't move isn't a failure.
+pub type BadRequest<Id: Key + Copy + Owned> = unknown_node(Id)
 
 // Makes an outline from its rows, in reading order.
 pub fn Outline.from_rows(take rows: List<Row<Id>>) -> Outline<Id> fails BadOutline<Id> {
@@ -37,3 +42,20 @@ pub fn Outline.from_rows(take rows: List<Row<Id>>) -> Outline<Id> fails BadOutli
 
 // Returns every node's id, in reading order.
 pub fn Outline.ids(self) -> List<Id> { @rows.map(row => row.id) }
+
+// Reduces a selection to its topmost members, and returns each run of adjacent siblings among them,
+// in reading order. The selection's own order and repeats don't matter.
+pub fn Outline.runs(self, selection: [Id]) -> List<List<Id>> fails BadRequest<Id> {
+  find_runs(@rows, @selected(selection)).map(run => run.members(@rows))
+}
+
+// An id that isn't in the outline is refused, since the caller's selection must be out of date.
+fn Outline.selected(self, selection: [Id]) -> Set<Id> fails BadRequest<Id> {
+  selected = Set.of(selection)
+  if @rows.count(row => selected.has(row.id)) < selected.size {
+    known = Set.of(@ids())
+    if selection.first_where(id => not known.has(id)) is some(id) { fail :unknown_node(id) }
+  }
+
+  selected
+}

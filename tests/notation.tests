@@ -33,6 +33,8 @@ pub fn show(tree: Outline<Text>) -> Text {
   text + ")".repeat(depth)
 }
 
+pub fn ids(text: Str) -> List<Text> { text.char_list().map(char => "{char}") }
+
 test "the notation reads back as it was written" {
   text = each("", "a", "a. b", "a(b(c.) d) e(f(g))")
   expect show(parse(text)) == text
