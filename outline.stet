@@ -5,6 +5,8 @@
 
 pub module
 
+import ./editing/rewrite
+import ./editing/rules { Move, Rules }
 import ./editing/runs { find_runs }
 
 // One node, as a line of the outline. A top-level node has depth 0, and any other is a child of the
@@ -13,6 +15,27 @@ pub data Row<Id: Key + Copy + Owned> { id: Id, depth: Size, takes_children: Bool
 
 // The rows are in reading order, from top to bottom.
 pub type Outline<Id: Key + Copy + Owned> { pub readonly rows: List<Row<Id>> }
+
+// What to do with each run of the selection. A node's descendants always go with it.
+pub type Command<Id: Key + Copy + Owned> =
+  // The run becomes the last children of the sibling before it.
+  | indent
+
+// Why a run couldn't move.
+pub type Reason =
+  | no_previous_sibling
+  // The node that would have gained children can't take any.
+  | takes_no_children
+  // The run or one of its descendants would have gone past the depth limit.
+  | too_deep
+
+// A run that kept its parent and its depth.
+pub data Blocked<Id: Key + Copy + Owned> { run: List<Id>, reason: Reason }
+
+pub data Outcome<Id: Key + Copy + Owned> {
+  outline: Outline<Id>,
+  blocked: List<Blocked<Id>>,  // These are in the reading order of the old outline.
+}
 
 // Why some nodes don't make an outline. Each case names the first node that's wrong.
 pub type BadOutline<Id: Key + Copy + Owned> =
@@ -47,6 +70,35 @@ pub fn Outline.ids(self) -> List<Id> { @rows.map(row => row.id) }
 // in reading order. The selection's own order and repeats don't matter.
 pub fn Outline.runs(self, selection: [Id]) -> List<List<Id>> fails BadRequest<Id> {
   find_runs(@rows, @selected(selection)).map(run => run.members(@rows))
+}
+
+// Carries out a command on every run of the selection that can move, and returns the new outline.
+// No node is moved down to a depth greater than depth_limit.
+pub fn Outline.apply(
+  self,
+  selection: [Id],
+  command: Command<Id>,
+  depth_limit: Size? = none,
+) -> Outcome<Id> fails BadRequest<Id> {
+  runs = find_runs(@rows, @selected(selection))
+  rules = Rules.new(@rows, depth_limit)
+  verdicts = match command {
+    :indent => runs.map(run => rules.indent(run))
+  }
+
+  var moves = List<Move>(), blocked = List<Blocked<Id>>()
+  for verdict in verdicts {
+    match verdict {
+      :allowed(move) => moves.push(move)
+      :blocked(run, reason) => blocked.push(Blocked { run: run.members(@rows), reason })
+    }
+  }
+
+  rows = match command {
+    :indent => rewrite.shifted(@rows, moves)
+  }
+
+  Outcome { outline: Outline { rows }, blocked }
 }
 
 // An id that isn't in the outline is refused, since the caller's selection must be out of date.
