@@ -1,0 +1,113 @@
+// A slow, plain outline, written from the spec's words. It keeps a list of children for each node
+// and edits one run at a time, so it shares no method with the package, and calls none of its code.
+import outline { Blocked, Command, Reason, Row }
+
+const top = ""  // Stands for the parent of the top-level nodes.
+
+pub type Model {
+  children: Map<Text, List<Text>>,
+  takes_no_children: Set<Text>,
+  depth_limit: Size?,
+  pub readonly blocked: List<Blocked<Text>> = [],
+}
+
+pub fn Model.new(rows: [Row<Text>], depth_limit: Size?) -> Model {
+  var model = Model { children: Map(), takes_no_children: Set(), depth_limit }
+  model.children[top] = []
+  for at, row in rows {
+    parent = rows[..at].last_where(above => above.depth < row.depth)?.id else top
+    model.children[parent].push(row.id)
+    model.children[row.id] = []
+    if not row.takes_children { model.takes_no_children.add(row.id) }
+  }
+
+  model
+}
+
+pub fn Model.rows(self) -> List<Row<Text>> { @rows_under(top, 0) }
+
+fn Model.rows_under(self, parent: Str, depth: Size) -> List<Row<Text>> {
+  var rows = List<Row<Text>>()
+  for id in @children[parent] {
+    rows.push(Row { id, depth, takes_children: not @takes_no_children.has(id) })
+    rows.append(@rows_under(id, depth + 1))
+  }
+
+  rows
+}
+
+pub fn Model.parent(self, id: Str) -> Text {
+  for parent, children in @children {
+    if children.has(id) { return parent }
+  }
+
+  panic("every node has a parent")
+}
+
+pub fn Model.depth(self, id: Str) -> Int {
+  if id == top { -1 } else { @depth(@parent(id)) + 1 }
+}
+
+fn Model.height(self, id: Str) -> Int {
+  @children[id].map(child => @height(child) + 1).max() else 0
+}
+
+fn Model.index(self, id: Str) -> Int {
+  @children[@parent(id)].find(id) else panic("a node is among its parent's children")
+}
+
+fn Model.sibling(self, id: Str, offset: Int) -> Text? {
+  @children[@parent(id)].get(@index(id) + offset)
+}
+
+// Whether the node is one of these, or a descendant of one.
+pub fn Model.is_within(self, id: Str, nodes: [Text]) -> Bool {
+  id != top and (nodes.has(id) or @is_within(@parent(id), nodes))
+}
+
+pub fn Model.runs(self, selection: [Text]) -> List<List<Text>> {
+  var runs = List<List<Text>>()
+  for row in @rows() {
+    if not selection.has(row.id) or @is_within(@parent(row.id), selection) { continue }
+    if @sibling(row.id, -1) is some(previous) and selection.has(previous) {
+      runs[runs.size - 1].push(row.id)
+    } else {
+      runs.push([row.id])
+    }
+  }
+
+  runs
+}
+
+pub fn Model.apply(edit self, selection: [Text], command: Command<Text>) {
+  for run in @runs(selection) {
+    refusal = match command {
+      :indent => @indent(run)
+    }
+
+    if refusal is some(reason) { @blocked.push(Blocked { run, reason }) }
+  }
+}
+
+fn Model.indent(edit self, run: [Text]) -> Reason? {
+  parent = @sibling(run[0], -1) else return :no_previous_sibling
+  @put(run, parent, @children[parent].size)
+}
+
+// Moves the run to this index among the parent's other children, if it may go there.
+fn Model.put(edit self, run: [Text], parent: Str, index: Int) -> Reason? {
+  if @takes_no_children.has(parent) { return :takes_no_children }
+  if @is_too_deep(run, @depth(parent) + 1) { return :too_deep }
+  for id in run {
+    from = @parent(id)
+    @children[from].retain(child => child != id)
+  }
+
+  for offset, id in run { @children[parent].insert(index + offset, id) }
+  none
+}
+
+fn Model.is_too_deep(self, run: [Text], depth: Int) -> Bool {
+  limit = @depth_limit else return false
+  run.any(id => depth > @depth(id) and depth + @height(id) > limit)
+}

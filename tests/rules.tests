@@ -1,0 +1,99 @@
+// Tries every command on every small outline, and on larger generated ones. Each outcome has to
+// match the model's, and to keep the rules in NOTES.md, which are checked without the model's
+// edits.
+import outline { Command, Outcome, Outline, Row }
+import random
+import ./model { Model }
+
+fn commands() -> List<Command<Text>> { [:indent] }
+
+fn check(tree: Outline<Text>, selection: [Text], command: Command<Text>, depth_limit: Size?) {
+  outcome = tree.apply(selection, command, depth_limit)
+  var model = Model.new(tree.rows, depth_limit)
+  expect tree.runs(selection) == model.runs(selection)
+  model.apply(selection, command)
+  expect outcome.outline.rows == model.rows()
+  expect outcome.blocked == model.blocked
+  check_no_harm(tree, selection, command, depth_limit, outcome)
+}
+
+fn check_no_harm(
+  tree: Outline<Text>,
+  selection: [Text],
+  command: Command<Text>,
+  depth_limit: Size?,
+  outcome: Outcome<Text>,
+) {
+  expect Outline.from_rows(outcome.outline.rows) succeeds
+  expect outcome.outline.ids().sorted() == tree.ids().sorted()
+  if command is :indent { expect outcome.outline.ids() == tree.ids() }
+
+  before = Model.new(tree.rows, none)
+  after = Model.new(outcome.outline.rows, none)
+  for id in tree.ids() {
+    if depth_limit is some(limit) { expect after.depth(id) <= max(limit, before.depth(id)) }
+    if before.is_within(before.parent(id), selection) {
+      expect after.parent(id) == before.parent(id)
+    }
+
+    if outcome.blocked.any(blocked => blocked.run.has(id)) {
+      expect after.parent(id) == before.parent(id) and after.depth(id) == before.depth(id)
+    }
+  }
+}
+
+// Returns the deepest that a row could be, if it came after these.
+fn deepest_next(rows: [Row<Text>]) -> Size {
+  last = rows.last() else return 0
+  last.depth + Int(last.takes_children)
+}
+
+fn all_outlines(size: Size) -> List<List<Row<Text>>> {
+  if size == 0 { return [[]] }
+  var outlines = List<List<Row<Text>>>()
+  for rows in all_outlines(size - 1) {
+    for depth in 0..=deepest_next(rows) {
+      for takes_children in [true, false] {
+        outlines.push(rows + [Row { id: "{size}", depth, takes_children }])
+      }
+    }
+  }
+
+  outlines
+}
+
+fn all_selections(ids: [Text]) -> List<List<Text>> {
+  [first, ..] = ids else return [[]]
+  others = all_selections(ids[1..])
+  others + others.map(selection => selection + [first])
+}
+
+test "every command keeps the rules, on every outline of up to four nodes" {
+  set_time_limit(120s)
+  depth_limit = each(none, some(1))
+  for rows in all_outlines(each(0..5)) {
+    tree = Outline.from_rows(rows)
+    for selection in all_selections(tree.ids()) {
+      for command in commands() { check(tree, selection, command, depth_limit) }
+    }
+  }
+}
+
+// A generated test's own lists are short and lean toward extremes, so the outline comes from a
+// seed.
+test "the rules hold through a series of commands on a larger outline" (seed: u32) {
+  var rng = random.new(seed), rows = List<Row<Text>>()
+  for number in 1..=5 + rng.below(12) {
+    depth = max(deepest_next(rows) - rng.below(3), 0)
+    rows.push(Row { id: "{number}", depth, takes_children: rng.below(5) > 0 })
+  }
+
+  var tree = Outline.from_rows(rows)
+  depth_limit = Size.of(rng.below(6) - 1)
+  for _ in 0..10 {
+    selection = tree.ids().filter(_ => rng.below(3) == 0)
+    command = rng.choice(commands()) else panic("there are commands")
+    check(tree, selection, command, depth_limit)
+    tree = tree.apply(selection, command, depth_limit).outline
+  }
+}
