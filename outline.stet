@@ -20,14 +20,26 @@ pub type Outline<Id: Key + Copy + Owned> { pub readonly rows: List<Row<Id>> }
 pub type Command<Id: Key + Copy + Owned> =
   // The run becomes the last children of the sibling before it.
   | indent
+  // The run becomes the next siblings of its parent.
+  | outdent(LaterSiblings)
+
+// The policy for the siblings that come after an outdented run.
+pub type LaterSiblings =
+  // They keep their parent, and the run moves down past them.
+  | stay
+  // They become the last children of the run's last node, so the reading order doesn't change.
+  | adopt
 
 // Why a run couldn't move.
 pub type Reason =
   | no_previous_sibling
+  | at_top_level
   // The node that would have gained children can't take any.
   | takes_no_children
   // The run or one of its descendants would have gone past the depth limit.
   | too_deep
+  // A later run of the same siblings is blocked, and adopting it would change its parent.
+  | would_adopt_blocked_run
 
 // A run that kept its parent and its depth.
 pub data Blocked<Id: Key + Copy + Owned> { run: List<Id>, reason: Reason }
@@ -84,6 +96,8 @@ pub fn Outline.apply(
   rules = Rules.new(@rows, depth_limit)
   verdicts = match command {
     :indent => runs.map(run => rules.indent(run))
+    :outdent(:stay) => runs.map(run => rules.outdent_past_siblings(run))
+    :outdent(:adopt) => rules.outdent_adopting(runs)
   }
 
   var moves = List<Move>(), blocked = List<Blocked<Id>>()
@@ -95,7 +109,8 @@ pub fn Outline.apply(
   }
 
   rows = match command {
-    :indent => rewrite.shifted(@rows, moves)
+    :indent | :outdent(:adopt) => rewrite.shifted(@rows, moves)
+    :outdent(:stay) => rewrite.relocated(@rows, moves)
   }
 
   Outcome { outline: Outline { rows }, blocked }

@@ -13,3 +13,21 @@ pub fn shifted<Id: Key + Copy + Owned>(rows: [Row<Id>], moves: [Move]) -> List<R
 
   out
 }
+
+// Gives each run its new depth, and carries it to its gap.
+pub fn relocated<Id: Key + Copy + Owned>(rows: [Row<Id>], moves: [Move]) -> List<Row<Id>> {
+  // A row that stays is in its own gap, after any runs that arrive there.
+  var ranks = List.filled_by(rows.size, at => Rank { gap: at, tie: 1 })
+  for move in moves {
+    // Where several subtrees end at one gap, the deepest run has to come first to stay inside its
+    // own. Runs of one depth keep their order, since the sort is stable.
+    for at in move.run.start..move.run.end { ranks[at] = Rank { gap: move.gap, tie: -move.depth } }
+  }
+
+  var ranked = List<(Rank, Row<Id>)>()
+  for at, row in take shifted(rows, moves) { ranked.push((ranks[at], row)) }
+  ranked.sort_by(pair => (pair.0.gap, pair.0.tie))
+  ranked.map(pair => pair.1)
+}
+
+data Rank { gap: Size, tie: Int }

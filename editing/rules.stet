@@ -4,8 +4,8 @@ import ../outline { Reason, Row }
 import ./links { Links, link_rows }
 import ./runs { Run }
 
-// The run's members end up at this depth.
-pub data Move { run: Run, depth: Size }
+// The run's members end up at this depth, in the gap above the row that's now at this position.
+pub data Move { run: Run, depth: Size, gap: Size }
 
 pub type Verdict = allowed(Move) | blocked(Run, Reason)
 
@@ -18,12 +18,42 @@ pub fn Rules.new(rows: [Row<Id>], depth_limit: Size?) -> Rules<Id> {
 pub fn Rules.indent(self, run: Run) -> Verdict {
   parent = @links[run.start].previous_sibling else return :blocked(run, :no_previous_sibling)
   if not @rows[parent].takes_children { return :blocked(run, :takes_no_children) }
-  @within_limit(Move { run, depth: run.depth + 1 })
+  @within_limit(Move { run, depth: run.depth + 1, gap: run.start })
+}
+
+pub fn Rules.outdent_past_siblings(self, run: Run) -> Verdict {
+  parent = @links[run.start].parent else return :blocked(run, :at_top_level)
+  :allowed(Move { run, depth: run.depth - 1, gap: @links[parent].end })
+}
+
+// This works from the bottom up, since a blocked run holds back the runs that would adopt it.
+pub fn Rules.outdent_adopting(self, runs: [Run]) -> List<Verdict> {
+  var verdicts = List<Verdict>(), parents_of_blocked = Set<Size>()
+  for run in reverse runs {
+    verdicts.push(match @links[run.start].parent {
+      none => :blocked(run, :at_top_level)
+      some(parent) if not @can_adopt_rest(run, parent) => {
+        parents_of_blocked.add(parent)
+        :blocked(run, :takes_no_children)
+      }
+      some(parent) if parents_of_blocked.has(parent) => :blocked(run, :would_adopt_blocked_run)
+      some(_) => :allowed(Move { run, depth: run.depth - 1, gap: run.start })
+    })
+  }
+
+  verdicts.reverse()
+  verdicts
+}
+
+fn Rules.can_adopt_rest(self, run: Run, parent: Size) -> Bool {
+  if run.end == @links[parent].end { return true }
+  last_member = @links[run.end].previous_sibling else panic("the next row is the run's sibling")
+  @rows[last_member].takes_children
 }
 
 // Only a move that goes deeper is held to the limit, so an outline that's past it can be repaired.
 fn Rules.within_limit(self, move: Move) -> Verdict {
-  Move { run, depth } = move
+  Move { run, depth, .. } = move
   if depth > run.depth and @depth_limit is some(limit) {
     if @rows[run.start..run.end].any(row => row.depth - run.depth > limit - depth) {
       return :blocked(run, :too_deep)

@@ -1,6 +1,6 @@
 // A slow, plain outline, written from the spec's words. It keeps a list of children for each node
 // and edits one run at a time, so it shares no method with the package, and calls none of its code.
-import outline { Blocked, Command, Reason, Row }
+import outline { Blocked, Command, LaterSiblings, Reason, Row }
 
 const top = ""  // Stands for the parent of the top-level nodes.
 
@@ -80,18 +80,39 @@ pub fn Model.runs(self, selection: [Text]) -> List<List<Text>> {
 }
 
 pub fn Model.apply(edit self, selection: [Text], command: Command<Text>) {
-  for run in @runs(selection) {
+  // Runs that travel down the outline go last first, so that none overtakes another.
+  runs = @runs(selection)
+  is_last_first = command is :outdent(_)
+  for run in if is_last_first { runs.reversed() } else { runs } {
     refusal = match command {
       :indent => @indent(run)
+      :outdent(policy) => @outdent(run, policy)
     }
 
     if refusal is some(reason) { @blocked.push(Blocked { run, reason }) }
   }
+
+  if is_last_first { @blocked.reverse() }
 }
 
 fn Model.indent(edit self, run: [Text]) -> Reason? {
   parent = @sibling(run[0], -1) else return :no_previous_sibling
   @put(run, parent, @children[parent].size)
+}
+
+fn Model.outdent(edit self, run: [Text], policy: LaterSiblings) -> Reason? {
+  parent = @parent(run[0])
+  if parent == top { return :at_top_level }
+  last = run[run.size - 1]
+  later = copy @children[parent][@index(last) + 1..]
+  if policy is :adopt and not later.is_empty() {
+    if @takes_no_children.has(last) { return :takes_no_children }
+    if @blocked.any(blocked => later.has(blocked.run[0])) { return :would_adopt_blocked_run }
+    @children[parent].retain(child => not later.has(child))
+    @children[last].append(later)
+  }
+
+  @put(run, @parent(parent), @index(parent) + 1)
 }
 
 // Moves the run to this index among the parent's other children, if it may go there.

@@ -5,7 +5,7 @@ import outline { Command, Outcome, Outline, Row }
 import random
 import ./model { Model }
 
-fn commands() -> List<Command<Text>> { [:indent] }
+fn commands() -> List<Command<Text>> { [:indent, :outdent(:stay), :outdent(:adopt)] }
 
 fn check(tree: Outline<Text>, selection: [Text], command: Command<Text>, depth_limit: Size?) {
   outcome = tree.apply(selection, command, depth_limit)
@@ -26,7 +26,7 @@ fn check_no_harm(
 ) {
   expect Outline.from_rows(outcome.outline.rows) succeeds
   expect outcome.outline.ids().sorted() == tree.ids().sorted()
-  if command is :indent { expect outcome.outline.ids() == tree.ids() }
+  if command is :indent | :outdent(:adopt) { expect outcome.outline.ids() == tree.ids() }
 
   before = Model.new(tree.rows, none)
   after = Model.new(outcome.outline.rows, none)
