@@ -22,6 +22,9 @@ pub type Command<Id: Key + Copy + Owned> =
   | indent
   // The run becomes the next siblings of its parent.
   | outdent(LaterSiblings)
+  // The run changes places with the sibling before it, or the one after it.
+  | move_up
+  | move_down
 
 // The policy for the siblings that come after an outdented run.
 pub type LaterSiblings =
@@ -33,6 +36,7 @@ pub type LaterSiblings =
 // Why a run couldn't move.
 pub type Reason =
   | no_previous_sibling
+  | no_next_sibling
   | at_top_level
   // The node that would have gained children can't take any.
   | takes_no_children
@@ -98,6 +102,8 @@ pub fn Outline.apply(
     :indent => runs.map(run => rules.indent(run))
     :outdent(:stay) => runs.map(run => rules.outdent_past_siblings(run))
     :outdent(:adopt) => rules.outdent_adopting(runs)
+    :move_up => runs.map(run => rules.move_up(run))
+    :move_down => runs.map(run => rules.move_down(run))
   }
 
   var moves = List<Move>(), blocked = List<Blocked<Id>>()
@@ -110,7 +116,7 @@ pub fn Outline.apply(
 
   rows = match command {
     :indent | :outdent(:adopt) => rewrite.shifted(@rows, moves)
-    :outdent(:stay) => rewrite.relocated(@rows, moves)
+    :outdent(:stay) | :move_up | :move_down => rewrite.relocated(@rows, moves)
   }
 
   Outcome { outline: Outline { rows }, blocked }

@@ -32,7 +32,7 @@ pub fn Rules.outdent_adopting(self, runs: [Run]) -> List<Verdict> {
   for run in reverse runs {
     verdicts.push(match @links[run.start].parent {
       none => :blocked(run, :at_top_level)
-      some(parent) if not @can_adopt_rest(run, parent) => {
+      some(parent) if not @can_adopt_rest(run) => {
         parents_of_blocked.add(parent)
         :blocked(run, :takes_no_children)
       }
@@ -45,10 +45,24 @@ pub fn Rules.outdent_adopting(self, runs: [Run]) -> List<Verdict> {
   verdicts
 }
 
-fn Rules.can_adopt_rest(self, run: Run, parent: Size) -> Bool {
-  if run.end == @links[parent].end { return true }
+fn Rules.can_adopt_rest(self, run: Run) -> Bool {
+  if not @has_later_siblings(run) { return true }
   last_member = @links[run.end].previous_sibling else panic("the next row is the run's sibling")
   @rows[last_member].takes_children
+}
+
+pub fn Rules.move_up(self, run: Run) -> Verdict {
+  previous = @links[run.start].previous_sibling else return :blocked(run, :no_previous_sibling)
+  :allowed(Move { run, depth: run.depth, gap: previous })
+}
+
+pub fn Rules.move_down(self, run: Run) -> Verdict {
+  if not @has_later_siblings(run) { return :blocked(run, :no_next_sibling) }
+  :allowed(Move { run, depth: run.depth, gap: @links[run.end].end })
+}
+
+fn Rules.has_later_siblings(self, run: Run) -> Bool {
+  @rows.get(run.end) is some(next) and next.depth == run.depth
 }
 
 // Only a move that goes deeper is held to the limit, so an outline that's past it can be repaired.

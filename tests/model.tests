@@ -82,11 +82,13 @@ pub fn Model.runs(self, selection: [Text]) -> List<List<Text>> {
 pub fn Model.apply(edit self, selection: [Text], command: Command<Text>) {
   // Runs that travel down the outline go last first, so that none overtakes another.
   runs = @runs(selection)
-  is_last_first = command is :outdent(_)
+  is_last_first = command is :outdent(_) | :move_down
   for run in if is_last_first { runs.reversed() } else { runs } {
     refusal = match command {
       :indent => @indent(run)
       :outdent(policy) => @outdent(run, policy)
+      :move_up => @move_up(run)
+      :move_down => @move_down(run)
     }
 
     if refusal is some(reason) { @blocked.push(Blocked { run, reason }) }
@@ -113,6 +115,16 @@ fn Model.outdent(edit self, run: [Text], policy: LaterSiblings) -> Reason? {
   }
 
   @put(run, @parent(parent), @index(parent) + 1)
+}
+
+fn Model.move_up(edit self, run: [Text]) -> Reason? {
+  if @sibling(run[0], -1) is none { return :no_previous_sibling }
+  @put(run, @parent(run[0]), @index(run[0]) - 1)
+}
+
+fn Model.move_down(edit self, run: [Text]) -> Reason? {
+  if @sibling(run[0], run.size) is none { return :no_next_sibling }
+  @put(run, @parent(run[0]), @index(run[0]) + 1)
 }
 
 // Moves the run to this index among the parent's other children, if it may go there.

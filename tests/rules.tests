@@ -5,7 +5,9 @@ import outline { Command, Outcome, Outline, Row }
 import random
 import ./model { Model }
 
-fn commands() -> List<Command<Text>> { [:indent, :outdent(:stay), :outdent(:adopt)] }
+fn commands() -> List<Command<Text>> {
+  [:indent, :outdent(:stay), :outdent(:adopt), :move_up, :move_down]
+}
 
 fn check(tree: Outline<Text>, selection: [Text], command: Command<Text>, depth_limit: Size?) {
   outcome = tree.apply(selection, command, depth_limit)
