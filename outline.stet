@@ -25,6 +25,18 @@ pub type Command<Id: Key + Copy + Owned> =
   // The run changes places with the sibling before it, or the one after it.
   | move_up
   | move_down
+  // The runs gather at one place as siblings, in their reading order.
+  | move_to(Place<Id>)
+
+// A gap in the outline as it is before the move. The node that marks it may itself be selected.
+pub type Place<Id: Key + Copy + Owned> =
+  | before(Id)
+  | after(Id)
+  | first_in(Id)
+  | last_in(Id)
+  // These are the two ends of the top level.
+  | top
+  | bottom
 
 // The policy for the siblings that come after an outdented run.
 pub type LaterSiblings =
@@ -42,6 +54,8 @@ pub type Reason =
   | takes_no_children
   // The run or one of its descendants would have gone past the depth limit.
   | too_deep
+  // The place is under one of the run's own nodes.
+  | inside_itself
   // A later run of the same siblings is blocked, and adopting it would change its parent.
   | would_adopt_blocked_run
 
@@ -104,6 +118,10 @@ pub fn Outline.apply(
     :outdent(:adopt) => rules.outdent_adopting(runs)
     :move_up => runs.map(run => rules.move_up(run))
     :move_down => runs.map(run => rules.move_down(run))
+    :move_to(place) => {
+      target = rules.target(place)
+      runs.map(run => rules.move_to(run, target))
+    }
   }
 
   var moves = List<Move>(), blocked = List<Blocked<Id>>()
@@ -116,7 +134,7 @@ pub fn Outline.apply(
 
   rows = match command {
     :indent | :outdent(:adopt) => rewrite.shifted(@rows, moves)
-    :outdent(:stay) | :move_up | :move_down => rewrite.relocated(@rows, moves)
+    :outdent(:stay) | :move_up | :move_down | :move_to(_) => rewrite.relocated(@rows, moves)
   }
 
   Outcome { outline: Outline { rows }, blocked }

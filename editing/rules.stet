@@ -1,6 +1,6 @@
 // Decides where each run goes, or why it can't. Every run is judged against the outline as it was
 // before the command, and nothing here changes it.
-import ../outline { Reason, Row }
+import ../outline { BadRequest, Place, Reason, Row }
 import ./links { Links, link_rows }
 import ./runs { Run }
 
@@ -8,6 +8,9 @@ import ./runs { Run }
 pub data Move { run: Run, depth: Size, gap: Size }
 
 pub type Verdict = allowed(Move) | blocked(Run, Reason)
+
+// A Place, as positions in the list of rows.
+pub data Target { parent: Size?, gap: Size }
 
 pub type Rules<Id: Key + Copy + Owned> { rows: [Row<Id>], links: List<Links>, depth_limit: Size? }
 
@@ -59,6 +62,35 @@ pub fn Rules.move_up(self, run: Run) -> Verdict {
 pub fn Rules.move_down(self, run: Run) -> Verdict {
   if not @has_later_siblings(run) { return :blocked(run, :no_next_sibling) }
   :allowed(Move { run, depth: run.depth, gap: @links[run.end].end })
+}
+
+pub fn Rules.target(self, place: Place<Id>) -> Target fails BadRequest<Id> {
+  match place {
+    :top => Target { parent: none, gap: 0 }
+    :bottom => Target { parent: none, gap: @rows.size }
+    :before(id) | :after(id) => {
+      at = @position(id)
+      Target {
+        parent: @links[at].parent,
+        gap: if place is :before(_) { at } else { @links[at].end },
+      }
+    }
+    :first_in(id) | :last_in(id) => {
+      at = @position(id)
+      Target { parent: at, gap: if place is :first_in(_) { at + 1 } else { @links[at].end } }
+    }
+  }
+}
+
+fn Rules.position(self, id: Id) -> Size fails BadRequest<Id> {
+  @rows.find_where(row => row.id == id) else fail :unknown_node(id)
+}
+
+pub fn Rules.move_to(self, run: Run, target: Target) -> Verdict {
+  parent = target.parent else return :allowed(Move { run, depth: 0, gap: target.gap })
+  if run.start <= parent < run.end { return :blocked(run, :inside_itself) }
+  if not @rows[parent].takes_children { return :blocked(run, :takes_no_children) }
+  @within_limit(Move { run, depth: @rows[parent].depth + 1, gap: target.gap })
 }
 
 fn Rules.has_later_siblings(self, run: Run) -> Bool {

@@ -1,8 +1,9 @@
 // A slow, plain outline, written from the spec's words. It keeps a list of children for each node
 // and edits one run at a time, so it shares no method with the package, and calls none of its code.
-import outline { Blocked, Command, LaterSiblings, Reason, Row }
+import outline { Blocked, Command, LaterSiblings, Place, Reason, Row }
 
-const top = ""  // Stands for the parent of the top-level nodes.
+const top = ""      // Stands for the parent of the top-level nodes.
+const marker = "^"  // Holds a place among some siblings while runs move to it.
 
 pub type Model {
   children: Map<Text, List<Text>>,
@@ -82,6 +83,7 @@ pub fn Model.runs(self, selection: [Text]) -> List<List<Text>> {
 pub fn Model.apply(edit self, selection: [Text], command: Command<Text>) {
   // Runs that travel down the outline go last first, so that none overtakes another.
   runs = @runs(selection)
+  if command is :move_to(place) { @mark(place) }
   is_last_first = command is :outdent(_) | :move_down
   for run in if is_last_first { runs.reversed() } else { runs } {
     refusal = match command {
@@ -89,11 +91,13 @@ pub fn Model.apply(edit self, selection: [Text], command: Command<Text>) {
       :outdent(policy) => @outdent(run, policy)
       :move_up => @move_up(run)
       :move_down => @move_down(run)
+      :move_to(_) => @move_to_marker(run)
     }
 
     if refusal is some(reason) { @blocked.push(Blocked { run, reason }) }
   }
 
+  for _, edit children in @children { children.retain(child => child != marker) }
   if is_last_first { @blocked.reverse() }
 }
 
@@ -125,6 +129,25 @@ fn Model.move_up(edit self, run: [Text]) -> Reason? {
 fn Model.move_down(edit self, run: [Text]) -> Reason? {
   if @sibling(run[0], run.size) is none { return :no_next_sibling }
   @put(run, @parent(run[0]), @index(run[0]) + 1)
+}
+
+fn Model.mark(edit self, place: Place<Text>) {
+  (parent, index) = match place {
+    :before(id) => (@parent(id), @index(id))
+    :after(id) => (@parent(id), @index(id) + 1)
+    :first_in(id) => (copy id, 0)
+    :last_in(id) => (copy id, @children[id].size)
+    :top => (copy top, 0)
+    :bottom => (copy top, @children[top].size)
+  }
+
+  @children[parent].insert(index, marker)
+}
+
+fn Model.move_to_marker(edit self, run: [Text]) -> Reason? {
+  if @is_within(marker, run) { return :inside_itself }
+  parent = @parent(marker)
+  @put(run, parent, @children[parent][..@index(marker)].count(child => not run.has(child)))
 }
 
 // Moves the run to this index among the parent's other children, if it may go there.

@@ -1,12 +1,23 @@
 // Tries every command on every small outline, and on larger generated ones. Each outcome has to
 // match the model's, and to keep the rules in NOTES.md, which are checked without the model's
 // edits.
-import outline { Command, Outcome, Outline, Row }
+import outline { Command, Outcome, Outline, Place, Row }
 import random
 import ./model { Model }
 
-fn commands() -> List<Command<Text>> {
-  [:indent, :outdent(:stay), :outdent(:adopt), :move_up, :move_down]
+fn places(ids: [Text]) -> List<Place<Text>> {
+  var all: List<Place<Text>> = [:top, :bottom]
+  for id in ids {
+    all.extend([:before(id), :after(id), :first_in(id), :last_in(id)])
+  }
+
+  all
+}
+
+fn commands(places: [Place<Text>]) -> List<Command<Text>> {
+  var all: List<Command<Text>> = [:indent, :outdent(:stay), :outdent(:adopt), :move_up, :move_down]
+  for place in places { all.push(:move_to(place)) }
+  all
 }
 
 fn check(tree: Outline<Text>, selection: [Text], command: Command<Text>, depth_limit: Size?) {
@@ -76,7 +87,7 @@ test "every command keeps the rules, on every outline of up to four nodes" {
   for rows in all_outlines(each(0..5)) {
     tree = Outline.from_rows(rows)
     for selection in all_selections(tree.ids()) {
-      for command in commands() { check(tree, selection, command, depth_limit) }
+      for command in commands(places(tree.ids())) { check(tree, selection, command, depth_limit) }
     }
   }
 }
@@ -94,7 +105,8 @@ test "the rules hold through a series of commands on a larger outline" (seed: u3
   depth_limit = Size.of(rng.below(6) - 1)
   for _ in 0..10 {
     selection = tree.ids().filter(_ => rng.below(3) == 0)
-    command = rng.choice(commands()) else panic("there are commands")
+    place = rng.choice(places(tree.ids())) else panic("there are places")
+    command = rng.choice(commands([place])) else panic("there are commands")
     check(tree, selection, command, depth_limit)
     tree = tree.apply(selection, command, depth_limit).outline
   }
