@@ -27,6 +27,9 @@ pub type Command<Id: Key + Copy + Owned> =
   | move_down
   // The runs gather at one place as siblings, in their reading order.
   | move_to(Place<Id>)
+  // The run becomes the children of a new node, which takes its place. The new nodes use these ids
+  // in order. Give at least one for each run, which one for each selected node always is.
+  | group(List<Id>)
 
 // A gap in the outline as it is before the move. The node that marks it may itself be selected.
 pub type Place<Id: Key + Copy + Owned> =
@@ -65,6 +68,7 @@ pub data Blocked<Id: Key + Copy + Owned> { run: List<Id>, reason: Reason }
 pub data Outcome<Id: Key + Copy + Owned> {
   outline: Outline<Id>,
   blocked: List<Blocked<Id>>,  // These are in the reading order of the old outline.
+  added: List<Id>,             // The ids that group used.
 }
 
 // Why some nodes don't make an outline. Each case names the first node that's wrong.
@@ -74,7 +78,12 @@ pub type BadOutline<Id: Key + Copy + Owned> =
   | parent_takes_no_children(Id)
 
 // Why a call can't be carried out at all. A run that can't move isn't a failure.
-pub type BadRequest<Id: Key + Copy + Owned> = unknown_node(Id)
+pub type BadRequest<Id: Key + Copy + Owned> =
+  | unknown_node(Id)
+  // An id for a new group is already in the outline, or was given twice.
+  | id_in_use(Id)
+  // This holds the number of ids that group needs.
+  | too_few_ids(Size)
 
 // Makes an outline from its rows, in reading order.
 pub fn Outline.from_rows(take rows: List<Row<Id>>) -> Outline<Id> fails BadOutline<Id> {
@@ -122,6 +131,10 @@ pub fn Outline.apply(
       target = rules.target(place)
       runs.map(run => rules.move_to(run, target))
     }
+    :group(new_ids) => {
+      @check_new_ids(new_ids, runs.size)
+      runs.map(run => rules.group(run))
+    }
   }
 
   var moves = List<Move>(), blocked = List<Blocked<Id>>()
@@ -132,12 +145,17 @@ pub fn Outline.apply(
     }
   }
 
+  var added = List<Id>()
   rows = match command {
     :indent | :outdent(:adopt) => rewrite.shifted(@rows, moves)
     :outdent(:stay) | :move_up | :move_down | :move_to(_) => rewrite.relocated(@rows, moves)
+    :group(new_ids) => {
+      added.extend(new_ids[..moves.size])
+      rewrite.grouped(@rows, moves, added)
+    }
   }
 
-  Outcome { outline: Outline { rows }, blocked }
+  Outcome { outline: Outline { rows }, blocked, added }
 }
 
 // An id that isn't in the outline is refused, since the caller's selection must be out of date.
@@ -149,4 +167,15 @@ fn Outline.selected(self, selection: [Id]) -> Set<Id> fails BadRequest<Id> {
   }
 
   selected
+}
+
+fn Outline.check_new_ids(self, new_ids: [Id], needed: Size) fails BadRequest<Id> {
+  if new_ids.size < needed { fail :too_few_ids(needed) }
+  var fresh = Set<Id>()
+  for id in new_ids {
+    if fresh.has(id) { fail :id_in_use(id) }
+    fresh.add(id)
+  }
+
+  if @rows.first_where(row => fresh.has(row.id)) is some(row) { fail :id_in_use(row.id) }
 }

@@ -31,3 +31,17 @@ pub fn relocated<Id: Key + Copy + Owned>(rows: [Row<Id>], moves: [Move]) -> List
 }
 
 data Rank { gap: Size, tie: Int }
+
+// Gives each run its new depth, and puts a new row above it, with the next of the ids.
+pub fn grouped<Id: Key + Copy + Owned>(rows: [Row<Id>], moves: [Move], ids: [Id]) -> List<Row<Id>> {
+  deeper = shifted(rows, moves)
+  var out = List<Row<Id>>(), done: Size = 0
+  for index, move in moves {
+    out.extend(deeper[done..move.run.start])
+    out.push(Row { id: ids[index], depth: move.run.depth })
+    done = move.run.start
+  }
+
+  out.extend(deeper[done..])
+  out
+}

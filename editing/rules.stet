@@ -93,6 +93,10 @@ pub fn Rules.move_to(self, run: Run, target: Target) -> Verdict {
   @within_limit(Move { run, depth: @rows[parent].depth + 1, gap: target.gap })
 }
 
+pub fn Rules.group(self, run: Run) -> Verdict {
+  @within_limit(Move { run, depth: run.depth + 1, gap: run.start })
+}
+
 fn Rules.has_later_siblings(self, run: Run) -> Bool {
   @rows.get(run.end) is some(next) and next.depth == run.depth
 }

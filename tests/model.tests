@@ -10,6 +10,7 @@ pub type Model {
   takes_no_children: Set<Text>,
   depth_limit: Size?,
   pub readonly blocked: List<Blocked<Text>> = [],
+  pub readonly added: List<Text> = [],
 }
 
 pub fn Model.new(rows: [Row<Text>], depth_limit: Size?) -> Model {
@@ -92,6 +93,7 @@ pub fn Model.apply(edit self, selection: [Text], command: Command<Text>) {
       :move_up => @move_up(run)
       :move_down => @move_down(run)
       :move_to(_) => @move_to_marker(run)
+      :group(new_ids) => @group(run, new_ids[@added.size])
     }
 
     if refusal is some(reason) { @blocked.push(Blocked { run, reason }) }
@@ -148,6 +150,16 @@ fn Model.move_to_marker(edit self, run: [Text]) -> Reason? {
   if @is_within(marker, run) { return :inside_itself }
   parent = @parent(marker)
   @put(run, parent, @children[parent][..@index(marker)].count(child => not run.has(child)))
+}
+
+fn Model.group(edit self, run: [Text], id: Str) -> Reason? {
+  if @is_too_deep(run, @depth(run[0]) + 1) { return :too_deep }
+  parent = @parent(run[0])
+  index = @index(run[0])
+  @children[parent].insert(index, id)
+  @children[id] = []
+  @added.push(id)
+  @put(run, id, 0)
 }
 
 // Moves the run to this index among the parent's other children, if it may go there.

@@ -14,8 +14,9 @@ fn places(ids: [Text]) -> List<Place<Text>> {
   all
 }
 
-fn commands(places: [Place<Text>]) -> List<Command<Text>> {
+fn commands(places: [Place<Text>], new_ids: [Text]) -> List<Command<Text>> {
   var all: List<Command<Text>> = [:indent, :outdent(:stay), :outdent(:adopt), :move_up, :move_down]
+  all.push(:group(new_ids))
   for place in places { all.push(:move_to(place)) }
   all
 }
@@ -27,6 +28,7 @@ fn check(tree: Outline<Text>, selection: [Text], command: Command<Text>, depth_l
   model.apply(selection, command)
   expect outcome.outline.rows == model.rows()
   expect outcome.blocked == model.blocked
+  expect outcome.added == model.added
   check_no_harm(tree, selection, command, depth_limit, outcome)
 }
 
@@ -38,7 +40,7 @@ fn check_no_harm(
   outcome: Outcome<Text>,
 ) {
   expect Outline.from_rows(outcome.outline.rows) succeeds
-  expect outcome.outline.ids().sorted() == tree.ids().sorted()
+  expect outcome.outline.ids().sorted() == (tree.ids() + outcome.added).sorted()
   if command is :indent | :outdent(:adopt) { expect outcome.outline.ids() == tree.ids() }
 
   before = Model.new(tree.rows, none)
@@ -87,7 +89,9 @@ test "every command keeps the rules, on every outline of up to four nodes" {
   for rows in all_outlines(each(0..5)) {
     tree = Outline.from_rows(rows)
     for selection in all_selections(tree.ids()) {
-      for command in commands(places(tree.ids())) { check(tree, selection, command, depth_limit) }
+      for command in commands(places(tree.ids()), ["w", "x", "y", "z"]) {
+        check(tree, selection, command, depth_limit)
+      }
     }
   }
 }
@@ -103,10 +107,11 @@ test "the rules hold through a series of commands on a larger outline" (seed: u3
 
   var tree = Outline.from_rows(rows)
   depth_limit = Size.of(rng.below(6) - 1)
-  for _ in 0..10 {
+  for step in 0..10 {
     selection = tree.ids().filter(_ => rng.below(3) == 0)
     place = rng.choice(places(tree.ids())) else panic("there are places")
-    command = rng.choice(commands([place])) else panic("there are commands")
+    new_ids = List.filled_by(selection.size, index => "group {step}.{index}")
+    command = rng.choice(commands([place], new_ids)) else panic("there are commands")
     check(tree, selection, command, depth_limit)
     tree = tree.apply(selection, command, depth_limit).outline
   }

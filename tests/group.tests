@@ -1,0 +1,22 @@
+import ./notation { after, ids, parse }
+
+fn group(tree: Str, selection: Str, new_ids: Str) -> Text {
+  after(tree, selection, :group(ids(new_ids)))
+}
+
+test group {
+  "a b", "", ""               => "a b"
+  "a. b(c) d e", "abce", "XY" => "X(a. b(c)) d Y(e)"
+  "a(b) c", "bc", "XYZ"       => "a(X(b)) Y(c)"
+}
+
+test "a run that's too deep to group uses no id" {
+  expect after("a(b) c d", "ad", :group(ids("XY")), 1) == "a(b) c X(d) | a: too_deep"
+  expect parse("a(b) c d").apply(ids("ad"), :group(ids("XY")), 1).added == ["X"]
+}
+
+test "there has to be a new id for each run" {
+  expect group("a b c", "ac", "X") fails :too_few_ids(2)
+  expect group("a b c", "ac", "XX") fails :id_in_use("X")
+  expect group("a b c", "ac", "Xb") fails :id_in_use("b")
+}
