@@ -30,6 +30,8 @@ pub type Command<Id: Key + Copy + Owned> =
   // The run becomes the children of a new node, which takes its place. The new nodes use these ids
   // in order. Give at least one for each run, which one for each selected node always is.
   | group(List<Id>)
+  // The run's nodes are removed, and their children take their places.
+  | dissolve
 
 // A gap in the outline as it is before the move. The node that marks it may itself be selected.
 pub type Place<Id: Key + Copy + Owned> =
@@ -59,6 +61,8 @@ pub type Reason =
   | too_deep
   // The place is under one of the run's own nodes.
   | inside_itself
+  // One of the run's nodes can't take children, so dissolving it would just delete it.
+  | not_a_container
   // A later run of the same siblings is blocked, and adopting it would change its parent.
   | would_adopt_blocked_run
 
@@ -69,6 +73,7 @@ pub data Outcome<Id: Key + Copy + Owned> {
   outline: Outline<Id>,
   blocked: List<Blocked<Id>>,  // These are in the reading order of the old outline.
   added: List<Id>,             // The ids that group used.
+  removed: List<Id>,           // The nodes that dissolve removed.
 }
 
 // Why some nodes don't make an outline. Each case names the first node that's wrong.
@@ -135,6 +140,7 @@ pub fn Outline.apply(
       @check_new_ids(new_ids, runs.size)
       runs.map(run => rules.group(run))
     }
+    :dissolve => runs.map(run => rules.dissolve(run))
   }
 
   var moves = List<Move>(), blocked = List<Blocked<Id>>()
@@ -145,7 +151,7 @@ pub fn Outline.apply(
     }
   }
 
-  var added = List<Id>()
+  var added = List<Id>(), removed = List<Id>()
   rows = match command {
     :indent | :outdent(:adopt) => rewrite.shifted(@rows, moves)
     :outdent(:stay) | :move_up | :move_down | :move_to(_) => rewrite.relocated(@rows, moves)
@@ -153,9 +159,10 @@ pub fn Outline.apply(
       added.extend(new_ids[..moves.size])
       rewrite.grouped(@rows, moves, added)
     }
+    :dissolve => rewrite.dissolved(@rows, moves, edit removed)
   }
 
-  Outcome { outline: Outline { rows }, blocked, added }
+  Outcome { outline: Outline { rows }, blocked, added, removed }
 }
 
 // An id that isn't in the outline is refused, since the caller's selection must be out of date.

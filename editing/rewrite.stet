@@ -45,3 +45,28 @@ pub fn grouped<Id: Key + Copy + Owned>(rows: [Row<Id>], moves: [Move], ids: [Id]
   out.extend(deeper[done..])
   out
 }
+
+// Drops each run's members, and lifts their descendants by a level. Their ids go in removed.
+pub fn dissolved<Id: Key + Copy + Owned>(
+  rows: [Row<Id>],
+  moves: [Move],
+  edit removed: List<Id>,
+) -> List<Row<Id>> {
+  var out = List<Row<Id>>(), done: Size = 0
+  for move in moves {
+    out.extend(rows[done..move.run.start])
+    for at in move.run.start..move.run.end {
+      row = rows[at]
+      if row.depth == move.run.depth {
+        removed.push(row.id)
+      } else {
+        out.push(Row { ..row, depth: row.depth - 1 })
+      }
+    }
+
+    done = move.run.end
+  }
+
+  out.extend(rows[done..])
+  out
+}

@@ -5,6 +5,7 @@ import ./links { Links, link_rows }
 import ./runs { Run }
 
 // The run's members end up at this depth, in the gap above the row that's now at this position.
+// If they're dissolved, it's their children that do.
 pub data Move { run: Run, depth: Size, gap: Size }
 
 pub type Verdict = allowed(Move) | blocked(Run, Reason)
@@ -95,6 +96,15 @@ pub fn Rules.move_to(self, run: Run, target: Target) -> Verdict {
 
 pub fn Rules.group(self, run: Run) -> Verdict {
   @within_limit(Move { run, depth: run.depth + 1, gap: run.start })
+}
+
+// A node that can't take children is content, such as a shape, and dissolving it would delete it.
+pub fn Rules.dissolve(self, run: Run) -> Verdict {
+  if @rows[run.start..run.end].any(row => row.depth == run.depth and not row.takes_children) {
+    return :blocked(run, :not_a_container)
+  }
+
+  :allowed(Move { run, depth: run.depth, gap: run.start })
 }
 
 fn Rules.has_later_siblings(self, run: Run) -> Bool {

@@ -11,6 +11,7 @@ pub type Model {
   depth_limit: Size?,
   pub readonly blocked: List<Blocked<Text>> = [],
   pub readonly added: List<Text> = [],
+  pub readonly removed: List<Text> = [],
 }
 
 pub fn Model.new(rows: [Row<Text>], depth_limit: Size?) -> Model {
@@ -94,6 +95,7 @@ pub fn Model.apply(edit self, selection: [Text], command: Command<Text>) {
       :move_down => @move_down(run)
       :move_to(_) => @move_to_marker(run)
       :group(new_ids) => @group(run, new_ids[@added.size])
+      :dissolve => @dissolve(run)
     }
 
     if refusal is some(reason) { @blocked.push(Blocked { run, reason }) }
@@ -160,6 +162,19 @@ fn Model.group(edit self, run: [Text], id: Str) -> Reason? {
   @children[id] = []
   @added.push(id)
   @put(run, id, 0)
+}
+
+fn Model.dissolve(edit self, run: [Text]) -> Reason? {
+  if run.any(id => @takes_no_children.has(id)) { return :not_a_container }
+  for id in run {
+    parent = @parent(id)
+    children = @children.swap_remove(id) else panic("every node has a list of children")
+    @children[parent] =
+      @children[parent].flat_map(child => if child == id { children } else { [child] })
+    @removed.push(id)
+  }
+
+  none
 }
 
 // Moves the run to this index among the parent's other children, if it may go there.

@@ -16,7 +16,7 @@ fn places(ids: [Text]) -> List<Place<Text>> {
 
 fn commands(places: [Place<Text>], new_ids: [Text]) -> List<Command<Text>> {
   var all: List<Command<Text>> = [:indent, :outdent(:stay), :outdent(:adopt), :move_up, :move_down]
-  all.push(:group(new_ids))
+  all.extend([:group(new_ids), :dissolve])
   for place in places { all.push(:move_to(place)) }
   all
 }
@@ -28,7 +28,7 @@ fn check(tree: Outline<Text>, selection: [Text], command: Command<Text>, depth_l
   model.apply(selection, command)
   expect outcome.outline.rows == model.rows()
   expect outcome.blocked == model.blocked
-  expect outcome.added == model.added
+  expect outcome.added == model.added and outcome.removed == model.removed
   check_no_harm(tree, selection, command, depth_limit, outcome)
 }
 
@@ -40,14 +40,17 @@ fn check_no_harm(
   outcome: Outcome<Text>,
 ) {
   expect Outline.from_rows(outcome.outline.rows) succeeds
-  expect outcome.outline.ids().sorted() == (tree.ids() + outcome.added).sorted()
+  expect (outcome.outline.ids() + outcome.removed).sorted() == (tree.ids() + outcome.added).sorted()
+  expect outcome.removed.all(id => command is :dissolve and selection.has(id))
   if command is :indent | :outdent(:adopt) { expect outcome.outline.ids() == tree.ids() }
 
   before = Model.new(tree.rows, none)
   after = Model.new(outcome.outline.rows, none)
   for id in tree.ids() {
+    if outcome.removed.has(id) { continue }
     if depth_limit is some(limit) { expect after.depth(id) <= max(limit, before.depth(id)) }
-    if before.is_within(before.parent(id), selection) {
+    if before.is_within(before.parent(id), selection)
+        and not outcome.removed.has(before.parent(id)) {
       expect after.parent(id) == before.parent(id)
     }
 
