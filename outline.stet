@@ -5,6 +5,7 @@
 
 pub module
 
+import ./editing/parents
 import ./editing/rewrite
 import ./editing/rules { Move, Rules }
 import ./editing/runs { find_runs }
@@ -12,6 +13,9 @@ import ./editing/runs { find_runs }
 // One node, as a line of the outline. A top-level node has depth 0, and any other is a child of the
 // nearest row above it that's one level shallower.
 pub data Row<Id: Key + Copy + Owned> { id: Id, depth: Size, takes_children: Bool = true }
+
+// One node, as a database would hold it. A top-level node has no parent.
+pub data Node<Id: Key + Copy + Owned> { id: Id, parent: Id? = none, takes_children: Bool = true }
 
 // The rows are in reading order, from top to bottom.
 pub type Outline<Id: Key + Copy + Owned> { pub readonly rows: List<Row<Id>> }
@@ -76,11 +80,13 @@ pub data Outcome<Id: Key + Copy + Owned> {
   removed: List<Id>,           // The nodes that dissolve removed.
 }
 
-// Why some nodes don't make an outline. Each case names the first node that's wrong.
+// Why some nodes don't make an outline. Each case names a node that's wrong.
 pub type BadOutline<Id: Key + Copy + Owned> =
   | duplicate_id(Id)
   | missing_parent(Id)
   | parent_takes_no_children(Id)
+  // Following this node's parents never reaches the top level.
+  | cycle(Id)
 
 // Why a call can't be carried out at all. A run that can't move isn't a failure.
 pub type BadRequest<Id: Key + Copy + Owned> =
@@ -106,6 +112,15 @@ pub fn Outline.from_rows(take rows: List<Row<Id>>) -> Outline<Id> fails BadOutli
 
   Outline { rows }
 }
+
+// Makes an outline from nodes that name their parents. Siblings keep the order that they have in
+// the list, and a parent may come after its children.
+pub fn Outline.from_nodes(nodes: [Node<Id>]) -> Outline<Id> fails BadOutline<Id> {
+  Outline.from_rows(parents.to_rows(nodes))
+}
+
+// Returns every node with its parent, in reading order.
+pub fn Outline.nodes(self) -> List<Node<Id>> { parents.to_nodes(@rows) }
 
 // Returns every node's id, in reading order.
 pub fn Outline.ids(self) -> List<Id> { @rows.map(row => row.id) }

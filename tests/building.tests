@@ -1,4 +1,4 @@
-import outline { Outline, Row }
+import outline { Node, Outline, Row }
 import ./notation { show }
 
 fn row(id: Str, depth: Size) -> Row<Text> { Row { id, depth } }
@@ -23,4 +23,22 @@ test "a row can't skip a level" {
 test "a node that can't take children can't start with any" {
   leaf = Row<Text> { id: "a", depth: 0, takes_children: false }
   expect Outline.from_rows([leaf, row("b", 1)]) fails :parent_takes_no_children("b")
+}
+
+fn node(id: Str, parent: Text?) -> Node<Text> { Node { id, parent } }
+
+test "nodes may come in any order, and are returned in reading order" {
+  tree = Outline.from_nodes([node("c", "a"), node("a", none), node("d", none), node("b", "a")])
+  expect show(tree) == "a(c b) d"
+  expect tree.nodes() == [node("a", none), node("c", "a"), node("b", "a"), node("d", none)]
+}
+
+test "nodes that don't make a tree are refused" {
+  expect Outline.from_nodes([node("a", none), node("a", "a")]) fails :duplicate_id("a")
+  expect Outline.from_nodes([node("a", "x")]) fails :missing_parent("a")
+  expect Outline.from_nodes([node("a", "a")]) fails :cycle("a")
+  expect Outline.from_nodes([node("a", none), node("b", "c"), node("c", "b")]) fails :cycle("b")
+
+  leaf = Node<Text> { id: "a", takes_children: false }
+  expect Outline.from_nodes([node("b", "a"), leaf]) fails :parent_takes_no_children("b")
 }

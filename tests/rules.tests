@@ -40,6 +40,7 @@ fn check_no_harm(
   outcome: Outcome<Text>,
 ) {
   expect Outline.from_rows(outcome.outline.rows) succeeds
+  expect Outline.from_nodes(outcome.outline.nodes()).rows == outcome.outline.rows
   expect (outcome.outline.ids() + outcome.removed).sorted() == (tree.ids() + outcome.added).sorted()
   expect outcome.removed.all(id => command is :dissolve and selection.has(id))
   if command is :indent | :outdent(:adopt) { expect outcome.outline.ids() == tree.ids() }
