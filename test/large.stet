@@ -1,0 +1,41 @@
+// Runs every command on outlines of a million nodes, which only ends in time if no command is
+// quadratic, and only fits on the stack if none recurses.
+import outline { Command, Outline, Row }
+
+const size = 1_000_000
+
+data WrongSize { name: Text }
+
+fn try_commands(shape: Str, depth_at: fn(Size) -> Size) {
+  rows = List.filled_by(size, at => Row<Int> { id: at, depth: depth_at(at) })
+  tree = Outline.from_nodes(Outline.from_rows(rows).nodes())
+
+  // This is every third node of the last three quarters.
+  selection = tree.ids().filter(id => id % 3 == 0 and id > size / 4)
+  commands: List<(Text, Command<Int>)> = [
+    ("indent", :indent),
+    ("outdent, stay", :outdent(:stay)),
+    ("outdent, adopt", :outdent(:adopt)),
+    ("move_up", :move_up),
+    ("move_down", :move_down),
+    ("move_to", :move_to(:first_in(1))),
+    ("group", :group(selection.map(id => -id))),
+    ("dissolve", :dissolve),
+  ]
+
+  for (name, command) in commands {
+    start = Clock.monotonic()
+    outcome = tree.apply(selection, command, depth_limit: size)
+    Console.print("{shape}, {name}: {(Clock.monotonic() - start).ms()} ms")
+    if outcome.outline.rows.size != size + outcome.added.size - outcome.removed.size {
+      fail WrongSize { name }
+    }
+  }
+}
+
+fn main() {
+  try_commands("wide", at => min(at, 1))
+  try_commands("deep", at => at)
+  try_commands("bushy", at => at % 5)
+  try_commands("deep, with siblings", at => at / 2)
+}
