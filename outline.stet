@@ -19,6 +19,13 @@ pub data Node<Id: Key + Copy + Owned> { id: Id, parent: Id? = none, takes_childr
 
 // The rows are in reading order, from top to bottom.
 pub type Outline<Id: Key + Copy + Owned> { pub readonly rows: List<Row<Id>> }
+  // This is tested whenever an outline is made, so a bug here can't hand a caller a broken one.
+  where every at, row in rows { row.depth <= deepest_allowed(rows, at) }
+
+// A row may be a child of the row above it only if that one takes children.
+fn deepest_allowed<Id: Key + Copy + Owned>(rows: [Row<Id>], at: Size) -> Int {
+  if at == 0 { 0 } else { Int(rows[at - 1].depth) + Int(rows[at - 1].takes_children) }
+}
 
 // What to do with each run of the selection. A node's descendants always go with it.
 pub type Command<Id: Key + Copy + Owned> =
