@@ -7,7 +7,7 @@ pub module
 
 import ./editing/parents
 import ./editing/rewrite
-import ./editing/rules { Move, Rules }
+import ./editing/rules { Plan, Rules }
 import ./editing/runs { find_runs }
 
 // One node, as a line of the outline. A top-level node has depth 0, and any other is a child of the
@@ -147,31 +147,8 @@ pub fn Outline.apply(
   depth_limit: Size? = none,
 ) -> Outcome<Id> fails BadRequest<Id> {
   runs = find_runs(@rows, @selected(selection))
-  rules = Rules.new(@rows, depth_limit)
-  verdicts = match command {
-    :indent => runs.map(run => rules.indent(run))
-    :outdent(:stay) => runs.map(run => rules.outdent_past_siblings(run))
-    :outdent(:adopt) => rules.outdent_adopting(runs)
-    :move_up => runs.map(run => rules.move_up(run))
-    :move_down => runs.map(run => rules.move_down(run))
-    :move_to(place) => {
-      target = rules.target(place)
-      runs.map(run => rules.move_to(run, target))
-    }
-    :group(new_ids) => {
-      @check_new_ids(new_ids, runs.size)
-      runs.map(run => rules.group(run))
-    }
-    :dissolve => runs.map(run => rules.dissolve(run))
-  }
-
-  var moves = List<Move>(), blocked = List<Blocked<Id>>()
-  for verdict in verdicts {
-    match verdict {
-      :allowed(move) => moves.push(move)
-      :blocked(run, reason) => blocked.push(Blocked { run: run.members(@rows), reason })
-    }
-  }
+  if command is :group(new_ids) { @check_new_ids(new_ids, runs.size) }
+  Plan { moves, blocked } = Rules.new(@rows, depth_limit).plan(runs, command)
 
   var added = List<Id>(), removed = List<Id>()
   rows = match command {

@@ -1,6 +1,6 @@
 // Decides where each run goes, or why it can't. Every run is judged against the outline as it was
 // before the command, and nothing here changes it.
-import ../outline { BadRequest, Place, Reason, Row }
+import ../outline { BadRequest, Blocked, Command, Place, Reason, Row }
 import ./links { Links, link_rows }
 import ./runs { Run }
 
@@ -8,10 +8,13 @@ import ./runs { Run }
 // If they're dissolved, it's their children that do.
 pub data Move { run: Run, depth: Size, gap: Size }
 
-pub type Verdict = allowed(Move) | blocked(Run, Reason)
+// Every run is in one of these lists, and both are in reading order.
+pub data Plan<Id: Key + Copy + Owned> { moves: List<Move>, blocked: List<Blocked<Id>> }
+
+type Verdict = allowed(Move) | blocked(Run, Reason)
 
 // A Place, as positions in the list of rows.
-pub data Target { parent: Size?, gap: Size }
+data Target { parent: Size?, gap: Size }
 
 pub type Rules<Id: Key + Copy + Owned> { rows: [Row<Id>], links: List<Links>, depth_limit: Size? }
 
@@ -19,19 +22,47 @@ pub fn Rules.new(rows: [Row<Id>], depth_limit: Size?) -> Rules<Id> {
   Rules { rows, links: link_rows(rows), depth_limit }
 }
 
-pub fn Rules.indent(self, run: Run) -> Verdict {
+pub fn Rules.plan(self, runs: [Run], command: Command<Id>) -> Plan<Id> fails BadRequest<Id> {
+  var moves = List<Move>(), blocked = List<Blocked<Id>>()
+  for verdict in @judge(runs, command) {
+    match verdict {
+      :allowed(move) => moves.push(move)
+      :blocked(run, reason) => blocked.push(Blocked { run: run.members(@rows), reason })
+    }
+  }
+
+  Plan { moves, blocked }
+}
+
+fn Rules.judge(self, runs: [Run], command: Command<Id>) -> List<Verdict> fails BadRequest<Id> {
+  match command {
+    :indent => runs.map(run => @indent(run))
+    :outdent(:stay) => runs.map(run => @outdent_past_siblings(run))
+    :outdent(:adopt) => @outdent_adopting(runs)
+    :move_up => runs.map(run => @move_up(run))
+    :move_down => runs.map(run => @move_down(run))
+    :move_to(place) => {
+      target = @target(place)
+      runs.map(run => @move_to(run, target))
+    }
+    :group(_) => runs.map(run => @group(run))
+    :dissolve => runs.map(run => @dissolve(run))
+  }
+}
+
+fn Rules.indent(self, run: Run) -> Verdict {
   parent = @links[run.start].previous_sibling else return :blocked(run, :no_previous_sibling)
   if not @rows[parent].takes_children { return :blocked(run, :takes_no_children) }
   @within_limit(Move { run, depth: run.depth + 1, gap: run.start })
 }
 
-pub fn Rules.outdent_past_siblings(self, run: Run) -> Verdict {
+fn Rules.outdent_past_siblings(self, run: Run) -> Verdict {
   parent = @links[run.start].parent else return :blocked(run, :at_top_level)
   :allowed(Move { run, depth: run.depth - 1, gap: @links[parent].end })
 }
 
 // This works from the bottom up, since a blocked run holds back the runs that would adopt it.
-pub fn Rules.outdent_adopting(self, runs: [Run]) -> List<Verdict> {
+fn Rules.outdent_adopting(self, runs: [Run]) -> List<Verdict> {
   var verdicts = List<Verdict>(), parents_of_blocked = Set<Size>()
   for run in reverse runs {
     verdicts.push(match @links[run.start].parent {
@@ -55,17 +86,17 @@ fn Rules.can_adopt_rest(self, run: Run) -> Bool {
   @rows[last_member].takes_children
 }
 
-pub fn Rules.move_up(self, run: Run) -> Verdict {
+fn Rules.move_up(self, run: Run) -> Verdict {
   previous = @links[run.start].previous_sibling else return :blocked(run, :no_previous_sibling)
   :allowed(Move { run, depth: run.depth, gap: previous })
 }
 
-pub fn Rules.move_down(self, run: Run) -> Verdict {
+fn Rules.move_down(self, run: Run) -> Verdict {
   if not @has_later_siblings(run) { return :blocked(run, :no_next_sibling) }
   :allowed(Move { run, depth: run.depth, gap: @links[run.end].end })
 }
 
-pub fn Rules.target(self, place: Place<Id>) -> Target fails BadRequest<Id> {
+fn Rules.target(self, place: Place<Id>) -> Target fails BadRequest<Id> {
   match place {
     :top => Target { parent: none, gap: 0 }
     :bottom => Target { parent: none, gap: @rows.size }
@@ -87,19 +118,19 @@ fn Rules.position(self, id: Id) -> Size fails BadRequest<Id> {
   @rows.find_where(row => row.id == id) else fail :unknown_node(id)
 }
 
-pub fn Rules.move_to(self, run: Run, target: Target) -> Verdict {
+fn Rules.move_to(self, run: Run, target: Target) -> Verdict {
   parent = target.parent else return :allowed(Move { run, depth: 0, gap: target.gap })
   if run.start <= parent < run.end { return :blocked(run, :inside_itself) }
   if not @rows[parent].takes_children { return :blocked(run, :takes_no_children) }
   @within_limit(Move { run, depth: @rows[parent].depth + 1, gap: target.gap })
 }
 
-pub fn Rules.group(self, run: Run) -> Verdict {
+fn Rules.group(self, run: Run) -> Verdict {
   @within_limit(Move { run, depth: run.depth + 1, gap: run.start })
 }
 
 // A node that can't take children is content, such as a shape, and dissolving it would delete it.
-pub fn Rules.dissolve(self, run: Run) -> Verdict {
+fn Rules.dissolve(self, run: Run) -> Verdict {
   if @rows[run.start..run.end].any(row => row.depth == run.depth and not row.takes_children) {
     return :blocked(run, :not_a_container)
   }
