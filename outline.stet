@@ -146,6 +146,9 @@ pub fn Outline.apply(
   command: Command<Id>,
   depth_limit: Size? = none,
 ) -> Outcome<Id> fails BadRequest<Id> {
+  // Indenting never changes the reading order, and nor does an outdent that adopts.
+  claim if succeeds and command is :indent | :outdent(:adopt) { result.outline.ids() == @ids() }
+
   runs = find_runs(@rows, @selected(selection))
   if command is :group(new_ids) { @check_new_ids(new_ids, runs.size) }
   Plan { moves, blocked } = Rules.new(@rows, depth_limit).plan(runs, command)

@@ -4,9 +4,15 @@ import ./rules { Move }
 
 // Gives each run its new depth, and leaves every row where it is.
 pub fn shifted<Id: Key + Copy + Owned>(rows: [Row<Id>], moves: [Move]) -> List<Row<Id>> {
+  claim result.map(row => row.id) == rows.map(row => row.id)
+
   var out = copy rows
   for move in moves {
+    invariant out.size == rows.size and every i, row in rows { out[i].id == row.id }
+
     for at in move.run.start..move.run.end {
+      invariant out.size == rows.size and every i, row in rows { out[i].id == row.id }
+
       out[at].depth = rows[at].depth - move.run.depth + move.depth
     }
   }

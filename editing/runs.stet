@@ -5,10 +5,43 @@ import ../outline { Row }
 // their descendants are the rows from start up to end.
 pub data Run { start: Size, end: Size, depth: Size }
 
+// The run is some whole subtrees, whose roots are siblings.
+pub spec fn Run.is_in<Id: Key + Copy + Owned>(self, rows: [Row<Id>]) -> Bool {
+  @start < @end <= rows.size
+    and rows[@start].depth == @depth
+    and (every at in @start..@end { rows[at].depth >= @depth })
+    and (@end == rows.size or rows[@end].depth <= @depth)
+}
+
+pub spec fn Run.is_selected<Id: Key + Copy + Owned>(
+  self,
+  rows: [Row<Id>],
+  selected: Set<Id>,
+) -> Bool {
+  @end <= rows.size and every at in @start..@end {
+    if rows[at].depth == @depth { selected.has(rows[at].id) }
+  }
+}
+
+// The runs are in reading order, and no row is in two of them.
+pub spec fn are_apart(runs: [Run]) -> Bool {
+  every later in 0..runs.size {
+    every earlier in 0..later { runs[earlier].end <= runs[later].start }
+  }
+}
+
 // Returns the runs in reading order.
 pub fn find_runs<Id: Key + Copy + Owned>(rows: [Row<Id>], selected: Set<Id>) -> List<Run> {
+  claim every run in result { run.is_in(rows) and run.is_selected(rows, selected) }
+  claim are_apart(result)
+
   var runs = List<Run>(), at: Size = 0
   while at < rows.size {
+    invariant at <= rows.size and are_apart(runs)
+    invariant every run in runs {
+      run.end <= at and run.is_in(rows) and run.is_selected(rows, selected)
+    }
+
     decreases rows.size - at
 
     if selected.has(rows[at].id) {
@@ -26,6 +59,10 @@ pub fn find_runs<Id: Key + Copy + Owned>(rows: [Row<Id>], selected: Set<Id>) -> 
 }
 
 fn run_from<Id: Key + Copy + Owned>(rows: [Row<Id>], selected: Set<Id>, start: Size) -> Run {
+  require start < rows.size
+  claim result.start == start and result.is_in(rows)
+  claim if selected.has(rows[start].id) { result.is_selected(rows, selected) }
+
   depth = rows[start].depth
   var end = start + 1
   while end < rows.size {
