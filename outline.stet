@@ -21,6 +21,12 @@ pub data Node<Id: Key + Copy + Owned> { id: Id, parent: Id? = none, takes_childr
 pub type Outline<Id: Key + Copy + Owned> { pub readonly rows: List<Row<Id>> }
   // This is tested whenever an outline is made, so a bug here can't hand a caller a broken one.
   where every at, row in rows { row.depth <= deepest_allowed(rows, at) }
+  claim every id: Id { copies(@rows, id) <= 1 }
+
+// The number of rows that have this id.
+pub spec fn copies<Id: Key + Copy + Owned>(rows: [Row<Id>], id: Id) -> Int {
+  rows.count(row => row.id == id)
+}
 
 // A row may be a child of the row above it only if that one takes children.
 fn deepest_allowed<Id: Key + Copy + Owned>(rows: [Row<Id>], at: Size) -> Int {
@@ -107,6 +113,8 @@ pub type BadRequest<Id: Key + Copy + Owned> =
 pub fn Outline.from_rows(take rows: List<Row<Id>>) -> Outline<Id> fails BadOutline<Id> {
   var seen = Set<Id>()
   for at, row in rows {
+    invariant every id: Id { copies(rows[..at], id) == Int(seen.has(id)) }
+
     if seen.has(row.id) { fail :duplicate_id(row.id) }
     seen.add(row.id)
 
@@ -146,6 +154,28 @@ pub fn Outline.apply(
   command: Command<Id>,
   depth_limit: Size? = none,
 ) -> Outcome<Id> fails BadRequest<Id> {
+  // No node is lost or duplicated.
+  claim if succeeds {
+    every id: Id {
+      copies(result.outline.rows, id)
+        == copies(@rows, id) + result.added.count_of(id) - result.removed.count_of(id)
+    }
+  }
+
+  // Only dissolve removes nodes, and only selected ones. Only group adds any, with the ids given.
+  claim if succeeds {
+    every id in result.removed { command is :dissolve and selection.has(id) }
+  }
+
+  claim if succeeds {
+    every id in result.added { command is :group(new_ids) and new_ids.has(id) }
+  }
+
+  // A command that names no node fails exactly when a selected node isn't in the outline.
+  claim if command is not :move_to(_) | :group(_) {
+    fails == any id in selection { copies(@rows, id) == 0 }
+  }
+
   // Indenting never changes the reading order, and nor does an outdent that adopts.
   claim if succeeds and command is :indent | :outdent(:adopt) { result.outline.ids() == @ids() }
 
@@ -169,19 +199,33 @@ pub fn Outline.apply(
 
 // An id that isn't in the outline is refused, since the caller's selection must be out of date.
 fn Outline.selected(self, selection: [Id]) -> Set<Id> fails BadRequest<Id> {
-  selected = Set.of(selection)
-  if @rows.count(row => selected.has(row.id)) < selected.size {
-    known = Set.of(@ids())
-    if selection.first_where(id => not known.has(id)) is some(id) { fail :unknown_node(id) }
+  claim fails == any id in selection { copies(@rows, id) == 0 }
+  claim if succeeds {
+    every id: Id { result.has(id) == selection.has(id) }
   }
 
+  selected = Set.of(selection)
+  var found = Set<Id>()
+  for at, row in @rows {
+    invariant every id in selection { found.has(id) == (copies(@rows[..at], id) > 0) }
+
+    if selected.has(row.id) { found.add(row.id) }
+  }
+
+  if selection.first_where(id => not found.has(id)) is some(id) { fail :unknown_node(id) }
   selected
 }
 
 fn Outline.check_new_ids(self, new_ids: [Id], needed: Size) fails BadRequest<Id> {
+  claim if succeeds {
+    needed <= new_ids.size and every id: Id { copies(@rows, id) + new_ids.count_of(id) <= 1 }
+  }
+
   if new_ids.size < needed { fail :too_few_ids(needed) }
   var fresh = Set<Id>()
-  for id in new_ids {
+  for at, id in new_ids {
+    invariant every other: Id { new_ids[..at].count_of(other) == Int(fresh.has(other)) }
+
     if fresh.has(id) { fail :id_in_use(id) }
     fresh.add(id)
   }

@@ -2,16 +2,30 @@
 // before the command, and nothing here changes it.
 import ../outline { BadRequest, Blocked, Command, Place, Reason, Row }
 import ./links { Links, link_rows }
-import ./runs { Run }
+import ./runs { Run, are_apart }
 
 // The run's members end up at this depth, in the gap above the row that's now at this position.
 // If they're dissolved, it's their children that do.
 pub data Move { run: Run, depth: Size, gap: Size }
 
+// The moves are in reading order, and no row is in two of them.
+pub spec fn never_overlap(moves: [Move]) -> Bool {
+  every later in 0..moves.size {
+    every earlier in 0..later { moves[earlier].run.end <= moves[later].run.start }
+  }
+}
+
 // Every run is in one of these lists, and both are in reading order.
 pub data Plan<Id: Key + Copy + Owned> { moves: List<Move>, blocked: List<Blocked<Id>> }
 
 type Verdict = allowed(Move) | blocked(Run, Reason)
+
+spec fn Verdict.run(self) -> Run {
+  match self {
+    :allowed(move) => move.run
+    :blocked(run, _) => run
+  }
+}
 
 // A Place, as positions in the list of rows.
 data Target { parent: Size?, gap: Size }
@@ -23,8 +37,22 @@ pub fn Rules.new(rows: [Row<Id>], depth_limit: Size?) -> Rules<Id> {
 }
 
 pub fn Rules.plan(self, runs: [Run], command: Command<Id>) -> Plan<Id> fails BadRequest<Id> {
+  proved require are_apart(runs)
+  claim if succeeds {
+    never_overlap(result.moves) and result.moves.size + result.blocked.size == runs.size
+  }
+
+  claim if succeeds {
+    every move in result.moves { runs.has(move.run) }
+  }
+
   var moves = List<Move>(), blocked = List<Blocked<Id>>()
-  for verdict in @judge(runs, command) {
+  for index, verdict in @judge(runs, command) {
+    invariant never_overlap(moves) and moves.size + blocked.size == index
+    invariant every move in moves {
+      any earlier in 0..index { runs[earlier] == move.run }
+    }
+
     match verdict {
       :allowed(move) => moves.push(move)
       :blocked(run, reason) => blocked.push(Blocked { run: run.members(@rows), reason })
@@ -35,6 +63,10 @@ pub fn Rules.plan(self, runs: [Run], command: Command<Id>) -> Plan<Id> fails Bad
 }
 
 fn Rules.judge(self, runs: [Run], command: Command<Id>) -> List<Verdict> fails BadRequest<Id> {
+  claim if succeeds {
+    result.size == runs.size and every index, run in runs { result[index].run() == run }
+  }
+
   match command {
     :indent => runs.map(run => @indent(run))
     :outdent(:stay) => runs.map(run => @outdent_past_siblings(run))
@@ -63,8 +95,13 @@ fn Rules.outdent_past_siblings(self, run: Run) -> Verdict {
 
 // This works from the bottom up, since a blocked run holds back the runs that would adopt it.
 fn Rules.outdent_adopting(self, runs: [Run]) -> List<Verdict> {
+  claim result.size == runs.size and every index, run in runs { result[index].run() == run }
+
   var verdicts = List<Verdict>(), parents_of_blocked = Set<Size>()
-  for run in reverse runs {
+  for index, run in reverse runs {
+    invariant verdicts.size == runs.size - index
+    invariant every done, verdict in verdicts { verdict.run() == runs[runs.size - 1 - done] }
+
     verdicts.push(match @links[run.start].parent {
       none => :blocked(run, :at_top_level)
       some(parent) if not @can_adopt_rest(run) => {

@@ -23,6 +23,10 @@ pub spec fn Run.is_selected<Id: Key + Copy + Owned>(
   }
 }
 
+pub spec fn Run.has_member<Id: Key + Copy + Owned>(self, rows: [Row<Id>], id: Id) -> Bool {
+  @end <= rows.size and any at in @start..@end { rows[at].depth == @depth and rows[at].id == id }
+}
+
 // The runs are in reading order, and no row is in two of them.
 pub spec fn are_apart(runs: [Run]) -> Bool {
   every later in 0..runs.size {
