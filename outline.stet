@@ -28,6 +28,11 @@ pub spec fn copies<Id: Key + Copy + Owned>(rows: [Row<Id>], id: Id) -> Int {
   rows.count(row => row.id == id)
 }
 
+// The row is within the limit, or is no deeper than it was among the old rows.
+pub spec fn Row.honors(self, limit: Int, old_rows: [Row<Id>]) -> Bool {
+  @depth <= limit or any was in old_rows { was.id == @id and @depth <= was.depth }
+}
+
 // A row may be a child of the row above it only if that one takes children.
 fn deepest_allowed<Id: Key + Copy + Owned>(rows: [Row<Id>], at: Size) -> Int {
   if at == 0 { 0 } else { Int(rows[at - 1].depth) + Int(rows[at - 1].takes_children) }
@@ -174,6 +179,11 @@ pub fn Outline.apply(
   // A command that names no node fails exactly when a selected node isn't in the outline.
   claim if command is not :move_to(_) | :group(_) {
     fails == any id in selection { copies(@rows, id) == 0 }
+  }
+
+  // No node is pushed past the depth limit.
+  claim if succeeds and depth_limit is some(limit) {
+    every row in result.outline.rows { row.honors(limit, @rows) }
   }
 
   // Indenting never changes the reading order, and nor does an outdent that adopts.

@@ -2,16 +2,49 @@
 import ../outline { Row, copies }
 import ./rules { Move, never_overlap }
 
+spec fn is_shifted<Id: Key + Copy + Owned>(
+  row: Row<Id>,
+  at: Int,
+  rows: [Row<Id>],
+  moves: [Move],
+) -> Bool {
+  0 <= at < rows.size
+    and row.id == rows[at].id
+    and (row.depth == rows[at].depth or any move in moves {
+      move.run.start <= at < move.run.end
+        and row.depth == rows[at].depth - move.run.depth + move.depth
+    })
+}
+
+pub spec fn all_fit<Id: Key + Copy + Owned>(moves: [Move], rows: [Row<Id>], limit: Size) -> Bool {
+  every move in moves { move.fits(rows, limit) }
+}
+
+pub spec fn all_honor<Id: Key + Copy + Owned>(
+  new_rows: [Row<Id>],
+  limit: Size,
+  rows: [Row<Id>],
+) -> Bool {
+  every row in new_rows { row.honors(limit, rows) }
+}
+
 // Gives each run its new depth, and leaves every row where it is.
 pub fn shifted<Id: Key + Copy + Owned>(rows: [Row<Id>], moves: [Move]) -> List<Row<Id>> {
   claim result.map(row => row.id) == rows.map(row => row.id)
+  claim result.size == rows.size
+    and every at in 0..rows.size { is_shifted(result[at], at, rows, moves) }
+  claim every limit: Size {
+    if all_fit(moves, rows, limit) { all_honor(result, limit, rows) }
+  }
 
   var out = copy rows
   for move in moves {
-    invariant out.size == rows.size and every i, row in rows { out[i].id == row.id }
+    invariant out.size == rows.size
+      and every i in 0..rows.size { is_shifted(out[i], i, rows, moves) }
 
     for at in move.run.start..move.run.end {
-      invariant out.size == rows.size and every i, row in rows { out[i].id == row.id }
+      invariant out.size == rows.size
+        and every i in 0..rows.size { is_shifted(out[i], i, rows, moves) }
 
       out[at].depth = rows[at].depth - move.run.depth + move.depth
     }
@@ -23,6 +56,9 @@ pub fn shifted<Id: Key + Copy + Owned>(rows: [Row<Id>], moves: [Move]) -> List<R
 // Gives each run its new depth, and carries it to its gap.
 pub fn relocated<Id: Key + Copy + Owned>(rows: [Row<Id>], moves: [Move]) -> List<Row<Id>> {
   claim every id: Id { copies(result, id) == copies(rows, id) }
+  claim every limit: Size {
+    if all_fit(moves, rows, limit) { all_honor(result, limit, rows) }
+  }
 
   // A row that stays is in its own gap, after any runs that arrive there.
   var ranks = List.filled_by(rows.size, at => Rank { gap: at, tie: 1 })
@@ -32,9 +68,25 @@ pub fn relocated<Id: Key + Copy + Owned>(rows: [Row<Id>], moves: [Move]) -> List
     for at in move.run.start..move.run.end { ranks[at] = Rank { gap: move.gap, tie: -move.depth } }
   }
 
+  sorted_by_rank(shifted(rows, moves), ranks)
+}
+
+fn sorted_by_rank<Id: Key + Copy + Owned>(
+  take rows: List<Row<Id>>,
+  ranks: [Rank],
+) -> List<Row<Id>> {
+  claim is_permutation(result, old rows)
+
   var ranked = List<(Rank, Row<Id>)>()
-  for at, row in take shifted(rows, moves) { ranked.push((ranks[at], row)) }
+  for at, row in take rows {
+    invariant identical(ranked.map(pair => pair.1), (old rows)[..at])
+
+    ranked.push((ranks[at], row))
+  }
+
+  spec unsorted = ranked
   ranked.sort_by(pair => (pair.0.gap, pair.0.tie))
+  proof permutation_map(ranked, unsorted, pair => pair.1)
   ranked.map(pair => pair.1)
 }
 
@@ -43,7 +95,11 @@ data Rank { gap: Size, tie: Int }
 // Gives each run its new depth, and puts a new row above it, with the next of the ids.
 pub fn grouped<Id: Key + Copy + Owned>(rows: [Row<Id>], moves: [Move], ids: [Id]) -> List<Row<Id>> {
   proved require ids.size == moves.size
+  proved require every move in moves { move.run.is_in(rows) and move.depth == move.run.depth + 1 }
   claim every id: Id { copies(result, id) == copies(rows, id) + ids.count_of(id) }
+  claim every limit: Size {
+    if all_fit(moves, rows, limit) { all_honor(result, limit, rows) }
+  }
 
   deeper = shifted(rows, moves)
   var out = List<Row<Id>>(), done: Size = 0
@@ -51,6 +107,10 @@ pub fn grouped<Id: Key + Copy + Owned>(rows: [Row<Id>], moves: [Move], ids: [Id]
     invariant done <= rows.size
     invariant every id: Id {
       copies(out, id) == copies(deeper[..done], id) + ids[..index].count_of(id)
+    }
+
+    invariant every limit: Size {
+      if all_fit(moves, rows, limit) { all_honor(out, limit, rows) }
     }
 
     out.extend(deeper[done..move.run.start])
@@ -70,6 +130,7 @@ pub fn dissolved<Id: Key + Copy + Owned>(
 ) -> List<Row<Id>> {
   proved require removed.is_empty()
   proved require every move in moves { move.run.is_in(rows) }
+  claim all_honor(result, 0, rows)
   claim every id: Id {
     copies(result, id) + removed.count_of(id) == copies(rows, id)
   }
@@ -89,6 +150,8 @@ pub fn dissolved<Id: Key + Copy + Owned>(
       any other in moves { other.run.has_member(rows, id) }
     }
 
+    invariant all_honor(out, 0, rows)
+
     out.extend(rows[done..move.run.start])
     for at in move.run.start..move.run.end {
       invariant every id: Id {
@@ -98,6 +161,8 @@ pub fn dissolved<Id: Key + Copy + Owned>(
       invariant every id in removed {
         any other in moves { other.run.has_member(rows, id) }
       }
+
+      invariant all_honor(out, 0, rows)
 
       row = rows[at]
       if row.depth == move.run.depth {

@@ -8,6 +8,18 @@ import ./runs { Run, are_apart }
 // If they're dissolved, it's their children that do.
 pub data Move { run: Run, depth: Size, gap: Size }
 
+// If the move goes deeper, none of its rows ends up past the limit.
+pub spec fn Move.fits<Id: Key + Copy + Owned>(self, rows: [Row<Id>], depth_limit: Size?) -> Bool {
+  limit = depth_limit else return true
+  @depth <= @run.depth
+    or (@run.end <= rows.size
+      and every at in @run.start..@run.end { rows[at].depth - @run.depth + @depth <= limit })
+}
+
+pub spec fn Move.follows<Id: Key + Copy + Owned>(self, command: Command<Id>) -> Bool {
+  if command is :indent | :group(_) { @depth == @run.depth + 1 }
+}
+
 // The moves are in reading order, and no row is in two of them.
 pub spec fn never_overlap(moves: [Move]) -> Bool {
   every later in 0..moves.size {
@@ -30,7 +42,11 @@ spec fn Verdict.run(self) -> Run {
 // A Place, as positions in the list of rows.
 data Target { parent: Size?, gap: Size }
 
-pub type Rules<Id: Key + Copy + Owned> { rows: [Row<Id>], links: List<Links>, depth_limit: Size? }
+pub type Rules<Id: Key + Copy + Owned> {
+  pub readonly rows: [Row<Id>],
+  pub readonly depth_limit: Size?,
+  links: List<Links>,
+}
 
 pub fn Rules.new(rows: [Row<Id>], depth_limit: Size?) -> Rules<Id> {
   Rules { rows, links: link_rows(rows), depth_limit }
@@ -46,9 +62,14 @@ pub fn Rules.plan(self, runs: [Run], command: Command<Id>) -> Plan<Id> fails Bad
     every move in result.moves { runs.has(move.run) }
   }
 
+  claim if succeeds {
+    every move in result.moves { move.fits(@rows, @depth_limit) and move.follows(command) }
+  }
+
   var moves = List<Move>(), blocked = List<Blocked<Id>>()
   for index, verdict in @judge(runs, command) {
     invariant never_overlap(moves) and moves.size + blocked.size == index
+    invariant every move in moves { move.fits(@rows, @depth_limit) and move.follows(command) }
     invariant every move in moves {
       any earlier in 0..index { runs[earlier] == move.run }
     }
@@ -65,6 +86,12 @@ pub fn Rules.plan(self, runs: [Run], command: Command<Id>) -> Plan<Id> fails Bad
 fn Rules.judge(self, runs: [Run], command: Command<Id>) -> List<Verdict> fails BadRequest<Id> {
   claim if succeeds {
     result.size == runs.size and every index, run in runs { result[index].run() == run }
+  }
+
+  claim if succeeds {
+    every verdict in result {
+      if verdict is :allowed(move) { move.fits(@rows, @depth_limit) and move.follows(command) }
+    }
   }
 
   match command {
@@ -96,10 +123,17 @@ fn Rules.outdent_past_siblings(self, run: Run) -> Verdict {
 // This works from the bottom up, since a blocked run holds back the runs that would adopt it.
 fn Rules.outdent_adopting(self, runs: [Run]) -> List<Verdict> {
   claim result.size == runs.size and every index, run in runs { result[index].run() == run }
+  claim every verdict in result {
+    if verdict is :allowed(move) { move.depth < move.run.depth }
+  }
 
   var verdicts = List<Verdict>(), parents_of_blocked = Set<Size>()
   for index, run in reverse runs {
     invariant verdicts.size == runs.size - index
+    invariant every verdict in verdicts {
+      if verdict is :allowed(move) { move.depth < move.run.depth }
+    }
+
     invariant every done, verdict in verdicts { verdict.run() == runs[runs.size - 1 - done] }
 
     verdicts.push(match @links[run.start].parent {
@@ -181,6 +215,9 @@ fn Rules.has_later_siblings(self, run: Run) -> Bool {
 
 // Only a move that goes deeper is held to the limit, so an outline that's past it can be repaired.
 fn Rules.within_limit(self, move: Move) -> Verdict {
+  claim result.run() == move.run
+  claim if result is :allowed(allowed) { allowed == move and move.fits(@rows, @depth_limit) }
+
   Move { run, depth, .. } = move
   if depth > run.depth and @depth_limit is some(limit) {
     if @rows[run.start..run.end].any(row => row.depth - run.depth > limit - depth) {
