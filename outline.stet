@@ -189,6 +189,15 @@ pub fn Outline.apply(
   // Indenting never changes the reading order, and nor does an outdent that adopts.
   claim if succeeds and command is :indent | :outdent(:adopt) { result.outline.ids() == @ids() }
 
+  // Indenting moves a node by one level at most, however many of its ancestors are selected. If no
+  // run is blocked, every selected node does move.
+  claim if succeeds and command is :indent {
+    every at, row in @rows {
+      levels = result.outline.rows[at].depth - row.depth
+      levels == 1 or (levels == 0 and not (selection.has(row.id) and result.blocked.is_empty()))
+    }
+  }
+
   runs = find_runs(@rows, @selected(selection))
   if command is :group(new_ids) { @check_new_ids(new_ids, runs.size) }
   Plan { moves, blocked } = Rules.new(@rows, depth_limit).plan(runs, command)

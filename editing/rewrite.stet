@@ -16,6 +16,19 @@ spec fn is_shifted<Id: Key + Copy + Owned>(
     })
 }
 
+// The move's rows have their new depths, up to this end.
+spec fn is_done<Id: Key + Copy + Owned>(
+  move: Move,
+  end: Int,
+  new_rows: [Row<Id>],
+  rows: [Row<Id>],
+) -> Bool {
+  every at in move.run.start..end {
+    at < min(rows.size, new_rows.size)
+      and new_rows[at].depth == rows[at].depth - move.run.depth + move.depth
+  }
+}
+
 pub spec fn all_fit<Id: Key + Copy + Owned>(moves: [Move], rows: [Row<Id>], limit: Size) -> Bool {
   every move in moves { move.fits(rows, limit) }
 }
@@ -37,14 +50,28 @@ pub fn shifted<Id: Key + Copy + Owned>(rows: [Row<Id>], moves: [Move]) -> List<R
     if all_fit(moves, rows, limit) { all_honor(result, limit, rows) }
   }
 
+  claim if never_overlap(moves) {
+    every move in moves { is_done(move, move.run.end, result, rows) }
+  }
+
   var out = copy rows
-  for move in moves {
+  for index, move in moves {
+    invariant if never_overlap(moves) {
+      every earlier in 0..index { is_done(moves[earlier], moves[earlier].run.end, out, rows) }
+    }
+
     invariant out.size == rows.size
       and every i in 0..rows.size { is_shifted(out[i], i, rows, moves) }
 
     for at in move.run.start..move.run.end {
       invariant out.size == rows.size
         and every i in 0..rows.size { is_shifted(out[i], i, rows, moves) }
+
+      invariant if never_overlap(moves) {
+        every earlier in 0..index { is_done(moves[earlier], moves[earlier].run.end, out, rows) }
+      }
+
+      invariant is_done(move, at, out, rows)
 
       out[at].depth = rows[at].depth - move.run.depth + move.depth
     }

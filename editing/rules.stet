@@ -66,9 +66,17 @@ pub fn Rules.plan(self, runs: [Run], command: Command<Id>) -> Plan<Id> fails Bad
     every move in result.moves { move.fits(@rows, @depth_limit) and move.follows(command) }
   }
 
+  claim if succeeds and result.blocked.is_empty() {
+    every index, run in runs { result.moves[index].run == run }
+  }
+
   var moves = List<Move>(), blocked = List<Blocked<Id>>()
   for index, verdict in @judge(runs, command) {
     invariant never_overlap(moves) and moves.size + blocked.size == index
+    invariant if blocked.is_empty() {
+      every done in 0..index { moves[done].run == runs[done] }
+    }
+
     invariant every move in moves { move.fits(@rows, @depth_limit) and move.follows(command) }
     invariant every move in moves {
       any earlier in 0..index { runs[earlier] == move.run }

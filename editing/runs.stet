@@ -38,12 +38,23 @@ pub spec fn are_apart(runs: [Run]) -> Bool {
 pub fn find_runs<Id: Key + Copy + Owned>(rows: [Row<Id>], selected: Set<Id>) -> List<Run> {
   claim every run in result { run.is_in(rows) and run.is_selected(rows, selected) }
   claim are_apart(result)
+  claim every at, row in rows {
+    if selected.has(row.id) {
+      any run in result { run.start <= at < run.end }
+    }
+  }
 
   var runs = List<Run>(), at: Size = 0
   while at < rows.size {
     invariant at <= rows.size and are_apart(runs)
     invariant every run in runs {
       run.end <= at and run.is_in(rows) and run.is_selected(rows, selected)
+    }
+
+    invariant every done in 0..at {
+      if selected.has(rows[done].id) {
+        any run in runs { run.start <= done < run.end }
+      }
     }
 
     decreases rows.size - at
