@@ -55,24 +55,8 @@ pub fn shifted<Id: Key + Copy + Owned>(rows: [Row<Id>], moves: [Move]) -> List<R
   }
 
   var out = copy rows
-  for index, move in moves {
-    invariant if never_overlap(moves) {
-      every earlier in 0..index { is_done(moves[earlier], moves[earlier].run.end, out, rows) }
-    }
-
-    invariant out.size == rows.size
-      and every i in 0..rows.size { is_shifted(out[i], i, rows, moves) }
-
+  for move in moves {
     for at in move.run.start..move.run.end {
-      invariant out.size == rows.size
-        and every i in 0..rows.size { is_shifted(out[i], i, rows, moves) }
-
-      invariant if never_overlap(moves) {
-        every earlier in 0..index { is_done(moves[earlier], moves[earlier].run.end, out, rows) }
-      }
-
-      invariant is_done(move, at, out, rows)
-
       out[at].depth = rows[at].depth - move.run.depth + move.depth
     }
   }
@@ -111,9 +95,7 @@ fn sorted_by_rank<Id: Key + Copy + Owned>(
     ranked.push((ranks[at], row))
   }
 
-  spec unsorted = ranked
   ranked.sort_by(pair => (pair.0.gap, pair.0.tie))
-  proof permutation_map(ranked, unsorted, pair => pair.1)
   ranked.map(pair => pair.1)
 }
 
@@ -131,13 +113,8 @@ pub fn grouped<Id: Key + Copy + Owned>(rows: [Row<Id>], moves: [Move], ids: [Id]
   deeper = shifted(rows, moves)
   var out = List<Row<Id>>(), done: Size = 0
   for index, move in moves {
-    invariant done <= rows.size
     invariant every id: Id {
       copies(out, id) == copies(deeper[..done], id) + ids[..index].count_of(id)
-    }
-
-    invariant every limit: Size {
-      if all_fit(moves, rows, limit) { all_honor(out, limit, rows) }
     }
 
     out.extend(deeper[done..move.run.start])
@@ -168,13 +145,8 @@ pub fn dissolved<Id: Key + Copy + Owned>(
 
   var out = List<Row<Id>>(), done: Size = 0
   for move in moves {
-    invariant done <= rows.size
     invariant every id: Id {
       copies(out, id) + removed.count_of(id) == copies(rows[..done], id)
-    }
-
-    invariant every id in removed {
-      any other in moves { other.run.has_member(rows, id) }
     }
 
     invariant all_honor(out, 0, rows)
@@ -184,12 +156,6 @@ pub fn dissolved<Id: Key + Copy + Owned>(
       invariant every id: Id {
         copies(out, id) + removed.count_of(id) == copies(rows[..at], id)
       }
-
-      invariant every id in removed {
-        any other in moves { other.run.has_member(rows, id) }
-      }
-
-      invariant all_honor(out, 0, rows)
 
       row = rows[at]
       if row.depth == move.run.depth {

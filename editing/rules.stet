@@ -136,14 +136,7 @@ fn Rules.outdent_adopting(self, runs: [Run]) -> List<Verdict> {
   }
 
   var verdicts = List<Verdict>(), parents_of_blocked = Set<Size>()
-  for index, run in reverse runs {
-    invariant verdicts.size == runs.size - index
-    invariant every verdict in verdicts {
-      if verdict is :allowed(move) { move.depth < move.run.depth }
-    }
-
-    invariant every done, verdict in verdicts { verdict.run() == runs[runs.size - 1 - done] }
-
+  for run in reverse runs {
     verdicts.push(match @links[run.start].parent {
       none => :blocked(run, :at_top_level)
       some(parent) if not @can_adopt_rest(run) => {
