@@ -23,16 +23,6 @@ pub type Outline<Id: Key + Copy + Owned> { pub readonly rows: List<Row<Id>> }
   where every at, row in rows { row.depth <= deepest_allowed(rows, at) }
   claim every id: Id { copies(@rows, id) <= 1 }
 
-// The number of rows that have this id.
-pub spec fn copies<Id: Key + Copy + Owned>(rows: [Row<Id>], id: Id) -> Int {
-  rows.count(row => row.id == id)
-}
-
-// The row is within the limit, or is no deeper than it was among the old rows.
-pub spec fn Row.honors(self, limit: Int, old_rows: [Row<Id>]) -> Bool {
-  @depth <= limit or any was in old_rows { was.id == @id and @depth <= was.depth }
-}
-
 // A row may be a child of the row above it only if that one takes children.
 fn deepest_allowed<Id: Key + Copy + Owned>(rows: [Row<Id>], at: Size) -> Int {
   if at == 0 { 0 } else { Int(rows[at - 1].depth) + Int(rows[at - 1].takes_children) }
@@ -116,6 +106,8 @@ pub type BadRequest<Id: Key + Copy + Owned> =
 
 // Makes an outline from its rows, in reading order.
 pub fn Outline.from_rows(take rows: List<Row<Id>>) -> Outline<Id> fails BadOutline<Id> {
+  claim if succeeds { identical(result.rows, old rows) }
+
   var seen = Set<Id>()
   for at, row in rows {
     invariant every id: Id { copies(rows[..at], id) == Int(seen.has(id)) }
@@ -176,7 +168,7 @@ pub fn Outline.apply(
     every id in result.added { command is :group(new_ids) and new_ids.has(id) }
   }
 
-  // A command that names no node fails exactly when a selected node isn't in the outline.
+  // A command that holds no ids fails exactly when a selected node isn't in the outline.
   claim if command is not :move_to(_) | :group(_) {
     fails == any id in selection { copies(@rows, id) == 0 }
   }
@@ -250,4 +242,16 @@ fn Outline.check_new_ids(self, new_ids: [Id], needed: Size) fails BadRequest<Id>
   }
 
   if @rows.first_where(row => fresh.has(row.id)) is some(row) { fail :id_in_use(row.id) }
+}
+
+// The claims above are written in these terms.
+
+// The number of rows that have this id.
+pub spec fn copies<Id: Key + Copy + Owned>(rows: [Row<Id>], id: Id) -> Int {
+  rows.count(row => row.id == id)
+}
+
+// The row is within the limit, or is no deeper than it was among the old rows.
+pub spec fn Row.honors(self, limit: Int, old_rows: [Row<Id>]) -> Bool {
+  @depth <= limit or any was in old_rows { was.id == @id and @depth <= was.depth }
 }

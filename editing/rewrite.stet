@@ -2,47 +2,9 @@
 import ../outline { Row, copies }
 import ./rules { Move, never_overlap }
 
-spec fn is_shifted<Id: Key + Copy + Owned>(
-  row: Row<Id>,
-  at: Int,
-  rows: [Row<Id>],
-  moves: [Move],
-) -> Bool {
-  0 <= at < rows.size
-    and row.id == rows[at].id
-    and (row.depth == rows[at].depth or any move in moves {
-      move.run.start <= at < move.run.end
-        and row.depth == rows[at].depth - move.run.depth + move.depth
-    })
-}
-
-// The move's rows have their new depths, up to this end.
-spec fn is_done<Id: Key + Copy + Owned>(
-  move: Move,
-  end: Int,
-  new_rows: [Row<Id>],
-  rows: [Row<Id>],
-) -> Bool {
-  every at in move.run.start..end {
-    at < min(rows.size, new_rows.size)
-      and new_rows[at].depth == rows[at].depth - move.run.depth + move.depth
-  }
-}
-
-pub spec fn all_fit<Id: Key + Copy + Owned>(moves: [Move], rows: [Row<Id>], limit: Size) -> Bool {
-  every move in moves { move.fits(rows, limit) }
-}
-
-pub spec fn all_honor<Id: Key + Copy + Owned>(
-  new_rows: [Row<Id>],
-  limit: Size,
-  rows: [Row<Id>],
-) -> Bool {
-  every row in new_rows { row.honors(limit, rows) }
-}
-
 // Gives each run its new depth, and leaves every row where it is.
 pub fn shifted<Id: Key + Copy + Owned>(rows: [Row<Id>], moves: [Move]) -> List<Row<Id>> {
+  proved require every move in moves { move.run.is_in(rows) }
   claim result.map(row => row.id) == rows.map(row => row.id)
   claim result.size == rows.size
     and every at in 0..rows.size { is_shifted(result[at], at, rows, moves) }
@@ -51,7 +13,7 @@ pub fn shifted<Id: Key + Copy + Owned>(rows: [Row<Id>], moves: [Move]) -> List<R
   }
 
   claim if never_overlap(moves) {
-    every move in moves { is_done(move, move.run.end, result, rows) }
+    every move in moves { is_done(move, result, rows) }
   }
 
   var out = copy rows
@@ -66,6 +28,7 @@ pub fn shifted<Id: Key + Copy + Owned>(rows: [Row<Id>], moves: [Move]) -> List<R
 
 // Gives each run its new depth, and carries it to its gap.
 pub fn relocated<Id: Key + Copy + Owned>(rows: [Row<Id>], moves: [Move]) -> List<Row<Id>> {
+  proved require every move in moves { move.run.is_in(rows) }
   claim every id: Id { copies(result, id) == copies(rows, id) }
   claim every limit: Size {
     if all_fit(moves, rows, limit) { all_honor(result, limit, rows) }
@@ -86,6 +49,7 @@ fn sorted_by_rank<Id: Key + Copy + Owned>(
   take rows: List<Row<Id>>,
   ranks: [Rank],
 ) -> List<Row<Id>> {
+  require ranks.size == rows.size
   claim is_permutation(result, old rows)
 
   var ranked = List<(Rank, Row<Id>)>()
@@ -99,11 +63,12 @@ fn sorted_by_rank<Id: Key + Copy + Owned>(
   ranked.map(pair => pair.1)
 }
 
+// Rows are sorted by their gap, and then by tie.
 data Rank { gap: Size, tie: Int }
 
 // Gives each run its new depth, and puts a new row above it, with the next of the ids.
 pub fn grouped<Id: Key + Copy + Owned>(rows: [Row<Id>], moves: [Move], ids: [Id]) -> List<Row<Id>> {
-  proved require ids.size == moves.size
+  proved require ids.size == moves.size and never_overlap(moves)
   proved require every move in moves { move.run.is_in(rows) and move.depth == move.run.depth + 1 }
   claim every id: Id { copies(result, id) == copies(rows, id) + ids.count_of(id) }
   claim every limit: Size {
@@ -132,9 +97,9 @@ pub fn dissolved<Id: Key + Copy + Owned>(
   moves: [Move],
   edit removed: List<Id>,
 ) -> List<Row<Id>> {
-  proved require removed.is_empty()
+  proved require removed.is_empty() and never_overlap(moves)
   proved require every move in moves { move.run.is_in(rows) }
-  claim all_honor(result, 0, rows)
+  claim all_honor(result, 0, rows)  // No row goes deeper.
   claim every id: Id {
     copies(result, id) + removed.count_of(id) == copies(rows, id)
   }
@@ -170,4 +135,41 @@ pub fn dissolved<Id: Key + Copy + Owned>(
 
   out.extend(rows[done..])
   out
+}
+
+// The claims above are written in these terms.
+
+// The row is the old one at this position, at its old depth or the one that a move gives it.
+spec fn is_shifted<Id: Key + Copy + Owned>(
+  row: Row<Id>,
+  at: Int,
+  rows: [Row<Id>],
+  moves: [Move],
+) -> Bool {
+  0 <= at < rows.size
+    and row.id == rows[at].id
+    and (row.depth == rows[at].depth or any move in moves {
+      move.run.start <= at < move.run.end
+        and row.depth == rows[at].depth - move.run.depth + move.depth
+    })
+}
+
+// The move's rows have their new depths.
+spec fn is_done<Id: Key + Copy + Owned>(move: Move, new_rows: [Row<Id>], rows: [Row<Id>]) -> Bool {
+  every at in move.run.start..move.run.end {
+    at < min(rows.size, new_rows.size)
+      and new_rows[at].depth == rows[at].depth - move.run.depth + move.depth
+  }
+}
+
+spec fn all_fit<Id: Key + Copy + Owned>(moves: [Move], rows: [Row<Id>], limit: Size) -> Bool {
+  every move in moves { move.fits(rows, limit) }
+}
+
+spec fn all_honor<Id: Key + Copy + Owned>(
+  new_rows: [Row<Id>],
+  limit: Size,
+  rows: [Row<Id>],
+) -> Bool {
+  every row in new_rows { row.honors(limit, rows) }
 }

@@ -8,36 +8,10 @@ import ./runs { Run, are_apart }
 // If they're dissolved, it's their children that do.
 pub data Move { run: Run, depth: Size, gap: Size }
 
-// If the move goes deeper, none of its rows ends up past the limit.
-pub spec fn Move.fits<Id: Key + Copy + Owned>(self, rows: [Row<Id>], depth_limit: Size?) -> Bool {
-  limit = depth_limit else return true
-  @depth <= @run.depth
-    or (@run.end <= rows.size
-      and every at in @run.start..@run.end { rows[at].depth - @run.depth + @depth <= limit })
-}
-
-pub spec fn Move.follows<Id: Key + Copy + Owned>(self, command: Command<Id>) -> Bool {
-  if command is :indent | :group(_) { @depth == @run.depth + 1 }
-}
-
-// The moves are in reading order, and no row is in two of them.
-pub spec fn never_overlap(moves: [Move]) -> Bool {
-  every later in 0..moves.size {
-    every earlier in 0..later { moves[earlier].run.end <= moves[later].run.start }
-  }
-}
-
 // Every run is in one of these lists, and both are in reading order.
 pub data Plan<Id: Key + Copy + Owned> { moves: List<Move>, blocked: List<Blocked<Id>> }
 
 type Verdict = allowed(Move) | blocked(Run, Reason)
-
-spec fn Verdict.run(self) -> Run {
-  match self {
-    :allowed(move) => move.run
-    :blocked(run, _) => run
-  }
-}
 
 // A Place, as positions in the list of rows.
 data Target { parent: Size?, gap: Size }
@@ -227,4 +201,33 @@ fn Rules.within_limit(self, move: Move) -> Verdict {
   }
 
   :allowed(move)
+}
+
+// The claims above are written in these terms.
+
+// If the move goes deeper, none of its rows ends up past the limit.
+pub spec fn Move.fits<Id: Key + Copy + Owned>(self, rows: [Row<Id>], depth_limit: Size?) -> Bool {
+  limit = depth_limit else return true
+  @depth <= @run.depth
+    or (@run.end <= rows.size
+      and every at in @run.start..@run.end { rows[at].depth - @run.depth + @depth <= limit })
+}
+
+// Indenting and grouping go exactly one level deeper.
+pub spec fn Move.follows<Id: Key + Copy + Owned>(self, command: Command<Id>) -> Bool {
+  if command is :indent | :group(_) { @depth == @run.depth + 1 }
+}
+
+// The moves are in reading order, and no row is in two of them.
+pub spec fn never_overlap(moves: [Move]) -> Bool {
+  every later in 0..moves.size {
+    every earlier in 0..later { moves[earlier].run.end <= moves[later].run.start }
+  }
+}
+
+spec fn Verdict.run(self) -> Run {
+  match self {
+    :allowed(move) => move.run
+    :blocked(run, _) => run
+  }
 }

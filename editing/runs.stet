@@ -5,35 +5,6 @@ import ../outline { Row }
 // their descendants are the rows from start up to end.
 pub data Run { start: Size, end: Size, depth: Size }
 
-// The run is some whole subtrees, whose roots are siblings.
-pub spec fn Run.is_in<Id: Key + Copy + Owned>(self, rows: [Row<Id>]) -> Bool {
-  @start < @end <= rows.size
-    and rows[@start].depth == @depth
-    and (every at in @start..@end { rows[at].depth >= @depth })
-    and (@end == rows.size or rows[@end].depth <= @depth)
-}
-
-pub spec fn Run.is_selected<Id: Key + Copy + Owned>(
-  self,
-  rows: [Row<Id>],
-  selected: Set<Id>,
-) -> Bool {
-  @end <= rows.size and every at in @start..@end {
-    if rows[at].depth == @depth { selected.has(rows[at].id) }
-  }
-}
-
-pub spec fn Run.has_member<Id: Key + Copy + Owned>(self, rows: [Row<Id>], id: Id) -> Bool {
-  @end <= rows.size and any at in @start..@end { rows[at].depth == @depth and rows[at].id == id }
-}
-
-// The runs are in reading order, and no row is in two of them.
-pub spec fn are_apart(runs: [Run]) -> Bool {
-  every later in 0..runs.size {
-    every earlier in 0..later { runs[earlier].end <= runs[later].start }
-  }
-}
-
 // Returns the runs in reading order.
 pub fn find_runs<Id: Key + Copy + Owned>(rows: [Row<Id>], selected: Set<Id>) -> List<Run> {
   claim every run in result { run.is_in(rows) and run.is_selected(rows, selected) }
@@ -92,4 +63,36 @@ fn run_from<Id: Key + Copy + Owned>(rows: [Row<Id>], selected: Set<Id>, start: S
 // Returns the ids of the siblings themselves, without their descendants.
 pub fn Run.members<Id: Key + Copy + Owned>(self, rows: [Row<Id>]) -> List<Id> {
   rows[@start..@end].filter(row => row.depth == @depth).map(row => row.id)
+}
+
+// The claims above are written in these terms.
+
+// The run is some whole subtrees, whose roots are siblings.
+pub spec fn Run.is_in<Id: Key + Copy + Owned>(self, rows: [Row<Id>]) -> Bool {
+  @start < @end <= rows.size
+    and rows[@start].depth == @depth
+    and (every at in @start..@end { rows[at].depth >= @depth })
+    and (@end == rows.size or rows[@end].depth <= @depth)
+}
+
+// Every one of the run's siblings is selected.
+pub spec fn Run.is_selected<Id: Key + Copy + Owned>(
+  self,
+  rows: [Row<Id>],
+  selected: Set<Id>,
+) -> Bool {
+  @end <= rows.size and every at in @start..@end {
+    if rows[at].depth == @depth { selected.has(rows[at].id) }
+  }
+}
+
+pub spec fn Run.has_member<Id: Key + Copy + Owned>(self, rows: [Row<Id>], id: Id) -> Bool {
+  @end <= rows.size and any at in @start..@end { rows[at].depth == @depth and rows[at].id == id }
+}
+
+// The runs are in reading order, and no row is in two of them.
+pub spec fn are_apart(runs: [Run]) -> Bool {
+  every later in 0..runs.size {
+    every earlier in 0..later { runs[earlier].end <= runs[later].start }
+  }
 }
