@@ -42,3 +42,12 @@ test "nodes that don't make a tree are refused" {
   leaf = Node<Text> { id: "a", takes_children: false }
   expect Outline.from_nodes([node("b", "a"), leaf]) fails :parent_takes_no_children("b")
 }
+
+data LayerId { page: Int, number: Int }
+
+test "an id may be a record of the caller's own" {
+  first = LayerId { page: 1, number: 1 }
+  second = LayerId { page: 2, number: 1 }
+  tree = Outline<LayerId>.from_nodes([Node { id: first }, Node { id: second }])
+  expect tree.apply([second], :indent).outline.nodes()[1] == Node { id: second, parent: first }
+}

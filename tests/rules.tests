@@ -87,10 +87,10 @@ fn all_selections(ids: [Text]) -> List<List<Text>> {
   others + others.map(selection => selection + [first])
 }
 
-test "every command keeps the rules, on every outline of up to four nodes" {
+test "every command keeps the rules, on every outline of up to five nodes" {
   set_time_limit(120s)
   depth_limit = each(none, some(1))
-  for rows in all_outlines(each(0..5)) {
+  for rows in all_outlines(each(0..6)) {
     tree = Outline.from_rows(rows)
     for selection in all_selections(tree.ids()) {
       for command in commands(places(tree.ids()), ["w", "x", "y", "z"]) {
