@@ -96,6 +96,18 @@ pub type BadOutline<Id: Key + Copy + Owned> =
   // Following this node's parents never reaches the top level.
   | cycle(Id)
 
+// The messages leave out the id, since an id needn't be printable, or safe to log.
+BadOutline<Id: Key + Copy + Owned> is Shown {
+  fn text(self) -> LogLine {
+    match self {
+      :duplicate_id(_) => "two nodes have the same id"
+      :missing_parent(_) => "a node's parent is missing"
+      :parent_takes_no_children(_) => "a node's parent can't take children"
+      :cycle(_) => "a node is its own ancestor"
+    }
+  }
+}
+
 // Why a call can't be carried out at all. A run that can't move isn't a failure.
 pub type BadRequest<Id: Key + Copy + Owned> =
   | unknown_node(Id)
@@ -103,6 +115,16 @@ pub type BadRequest<Id: Key + Copy + Owned> =
   | id_in_use(Id)
   // This holds the number of ids that group needs.
   | too_few_ids(Size)
+
+BadRequest<Id: Key + Copy + Owned> is Shown {
+  fn text(self) -> LogLine {
+    match self {
+      :unknown_node(_) => "a node isn't in the outline"
+      :id_in_use(_) => "an id for a new group is already in use"
+      :too_few_ids(needed) => "grouping needs a new id for each run, {needed} in all"
+    }
+  }
+}
 
 // Makes an outline from its rows, in reading order.
 pub fn Outline.from_rows(take rows: List<Row<Id>>) -> Outline<Id> fails BadOutline<Id> {

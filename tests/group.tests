@@ -20,3 +20,8 @@ test "there has to be a new id for each run" {
   expect group("a b c", "ac", "XX") fails :id_in_use("X")
   expect group("a b c", "ac", "Xb") fails :id_in_use("b")
 }
+
+test "the message for too few ids says how many are needed" {
+  message = group("a b c", "ac", "X") catch e { "{e}" }
+  expect message == "grouping needs a new id for each run, 2 in all"
+}
