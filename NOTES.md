@@ -17,3 +17,12 @@ SPEC.md is a short brief. These are the readings that were chosen, for the owner
 4. A run that can't move stays put, and I'm told why. The other runs still move.
 5. No command pushes a node past my depth limit.
 6. What I get back is still an outline, and a node that can't take children never gets any.
+
+## Other rules
+- If several reasons apply to a run, it gets the first that README.md lists for the command.
+- Moving up or down never takes a run out of its parent.
+- A place may be marked by a selected node. The runs then gather at that gap, and a run that's already there counts as moved.
+- When a place is inside one of the runs, only that run is blocked, and the others move into it.
+- A new group can take children. A run that's too deep to group uses no id, but still counts toward the ids that are needed.
+- Spare ids for groups have to be unused and distinct too.
+- An empty selection changes nothing.

@@ -1,0 +1,13 @@
+// The examples in README.md's table of commands.
+import ./notation { after }
+
+test "each example in the README is right" {
+  expect after("a B C d", "BC", :indent) == "a(B C) d"
+  expect after("a(b C d)", "C", :outdent(:stay)) == "a(b d) C"
+  expect after("a(b C d)", "C", :outdent(:adopt)) == "a(b) C(d)"
+  expect after("a B c D", "BD", :move_up) == "B a D c"
+  expect after("A b C d", "AC", :move_down) == "b A d C"
+  expect after("A b(c) D", "AD", :move_to(:last_in("b"))) == "b(c A D)"
+  expect after("A B c D", "ABD", :group(["x", "y"])) == "x(A B) c y(D)"
+  expect after("A(b c) d", "A", :dissolve) == "b c d"
+}
