@@ -6,6 +6,7 @@ import ./rules { Move, never_overlap }
 pub fn shifted<Id: Key + Copy + Owned>(rows: [Row<Id>], moves: [Move]) -> List<Row<Id>> {
   proved require every move in moves { move.run.is_in(rows) }
   claim result.map(row => row.id) == rows.map(row => row.id)
+  claim every id: Id { copies(result, id) == copies(rows, id) }
   claim result.size == rows.size
     and every at in 0..rows.size { is_shifted(result[at], at, rows, moves) }
   claim every limit: Size {
@@ -51,6 +52,7 @@ fn sorted_by_rank<Id: Key + Copy + Owned>(
 ) -> List<Row<Id>> {
   require ranks.size == rows.size
   claim is_permutation(result, old rows)
+  claim every id: Id { copies(result, id) == copies(old rows, id) }
 
   var ranked = List<(Rank, Row<Id>)>()
   for at, row in take rows {
