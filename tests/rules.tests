@@ -1,7 +1,7 @@
 // Tries every command on every small outline, and on larger generated ones. Each outcome has to
 // match the model's, and to keep the rules in NOTES.md, which are checked without the model's
 // edits.
-import outline { Command, Outcome, Outline, Place, Row }
+import outline { Command, Outcome, Outline, Place, Reason, Row }
 import random
 import ./model { Model }
 
@@ -87,16 +87,27 @@ fn all_selections(ids: [Text]) -> List<List<Text>> {
   others + others.map(selection => selection + [first])
 }
 
-test "every command keeps the rules, on every outline of up to five nodes" {
+// Five nodes go no deeper than 4, so these are all the limits that could block a run.
+test "every command keeps the rules, on every outline of up to five nodes, under every limit" {
   set_time_limit(120s)
-  depth_limit = each(none, some(1))
-  for rows in all_outlines(each(0..6)) {
+  size = each(0..6)
+  depth_limit = Size.of(each(-1..size))
+  for rows in all_outlines(size) {
     tree = Outline.from_rows(rows)
     for selection in all_selections(tree.ids()) {
       for command in commands(places(tree.ids()), ["w", "x", "y", "z"]) {
         check(tree, selection, command, depth_limit)
       }
     }
+  }
+}
+
+// It takes five nodes for one run to hold back another, and six to put anything around them.
+test "an outdent that adopts keeps the rules, on every outline of six nodes" {
+  set_time_limit(120s)
+  for rows in all_outlines(6) {
+    tree = Outline.from_rows(rows)
+    for selection in all_selections(tree.ids()) { check(tree, selection, :outdent(:adopt), none) }
   }
 }
 
@@ -119,4 +130,35 @@ test "the rules hold through a series of commands on a larger outline" (seed: u3
     check(tree, selection, command, depth_limit)
     tree = tree.apply(selection, command, depth_limit).outline
   }
+}
+
+// Long lists of siblings, many of which can't take children, are where runs hold each other back.
+fn crowded_outline(edit rng: random.Rng) -> Outline<Text> {
+  var rows: List<Row<Text>> = [Row { id: "0", depth: 0 }]
+  for number in 1..=8 + rng.below(12) {
+    step = rng.choice([-1, 0, 0, 0, 0, 0, 0, 1]) else panic("there are steps")
+    depth = min(max(rows[number - 1].depth + step, 1), deepest_next(rows))
+    rows.push(Row { id: "{number}", depth, takes_children: rng.below(2) == 0 })
+  }
+
+  Outline.from_rows(rows) catch _ { panic("a test's outline is well formed") }
+}
+
+// The seed is fixed, so that the counts can't fall short by chance.
+test "every command keeps the rules on crowded outlines, where every reason comes up often" {
+  var rng = random.new(1), times = Map<Reason, Int>()
+  for _ in 0..1000 {
+    tree = crowded_outline(edit rng)
+    selection = tree.ids().filter(_ => rng.below(3) == 0)
+    place = rng.choice(places(tree.ids())) else panic("there are places")
+    depth_limit = Size.of(rng.below(5) - 1)
+    for command in commands([place], selection.map(id => "group {id}")) {
+      check(tree, selection, command, depth_limit)
+      for blocked in tree.apply(selection, command, depth_limit).blocked {
+        times.increment(blocked.reason)
+      }
+    }
+  }
+
+  for reason in Reason.all { expect (times.get(reason) else 0) >= 100 }
 }
