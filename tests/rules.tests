@@ -128,7 +128,15 @@ test "the rules hold through a series of commands on a larger outline" (seed: u3
     new_ids = List.filled_by(selection.size, index => "group {step}.{index}")
     command = rng.choice(commands([place], new_ids)) else panic("there are commands")
     check(tree, selection, command, depth_limit)
-    tree = tree.apply(selection, command, depth_limit).outline
+    outcome = tree.apply(selection, command, depth_limit)
+
+    // Adding descendants and repeats to the selection, in any order, makes no difference.
+    model = Model.new(tree.rows, none)
+    var wider =
+      selection + tree.ids().filter(id => model.is_within(id, selection) and rng.below(2) == 0)
+    rng.shuffle(edit wider)
+    expect tree.apply(wider, command, depth_limit) == outcome
+    tree = outcome.outline
   }
 }
 
