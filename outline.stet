@@ -9,6 +9,7 @@ import ./editing/parents
 import ./editing/rewrite
 import ./editing/rules { Plan, Rules }
 import ./editing/runs { find_runs }
+import ./editing/shape { copies, has_no_repeats, is_nested }
 
 // One node, as a line of the outline. A top-level node has depth 0, and any other is a child of the
 // nearest row above it that's one level shallower.
@@ -128,6 +129,8 @@ BadRequest<Id: Key + Copy + Owned> is Shown {
 
 // Makes an outline from its rows, in reading order.
 pub fn Outline.from_rows(take rows: List<Row<Id>>) -> Outline<Id> fails BadOutline<Id> {
+  // Every good outline is accepted as it stands, and nothing else is.
+  claim succeeds == (is_nested(old rows) and has_no_repeats(old rows))
   claim if succeeds { identical(result.rows, old rows) }
 
   var seen = Set<Id>()
@@ -267,11 +270,6 @@ fn Outline.check_new_ids(self, new_ids: [Id], needed: Size) fails BadRequest<Id>
 }
 
 // The claims above are written in these terms.
-
-// The number of rows that have this id.
-pub spec fn copies<Id: Key + Copy + Owned>(rows: [Row<Id>], id: Id) -> Int {
-  rows.count(row => row.id == id)
-}
 
 // The row is within the limit, or is no deeper than it was among the old rows.
 pub spec fn Row.honors(self, limit: Int, old_rows: [Row<Id>]) -> Bool {

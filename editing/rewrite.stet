@@ -1,6 +1,7 @@
 // Carries out the moves that the rules allowed. They come in reading order, and never overlap.
-import ../outline { Row, copies }
+import ../outline { Row }
 import ./rules { Move, never_overlap }
+import ./shape { copies }
 
 // Gives each run its new depth, and leaves every row where it is.
 pub fn shifted<Id: Key + Copy + Owned>(rows: [Row<Id>], moves: [Move]) -> List<Row<Id>> {
