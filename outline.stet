@@ -9,7 +9,7 @@ import ./editing/parents
 import ./editing/rewrite
 import ./editing/rules { Plan, Rules }
 import ./editing/runs { find_runs }
-import ./editing/shape { copies, has_no_repeats, is_nested }
+import ./editing/shape { copies, describes, has_no_repeats, is_nested }
 
 // One node, as a line of the outline. A top-level node has depth 0, and any other is a child of the
 // nearest row above it that's one level shallower.
@@ -157,7 +157,11 @@ pub fn Outline.from_nodes(nodes: [Node<Id>]) -> Outline<Id> fails BadOutline<Id>
 }
 
 // Returns every node with its parent, in reading order.
-pub fn Outline.nodes(self) -> List<Node<Id>> { parents.to_nodes(@rows) }
+pub fn Outline.nodes(self) -> List<Node<Id>> {
+  claim result.size == @rows.size and every at, node in result { describes(node, @rows, at) }
+
+  parents.to_nodes(@rows)
+}
 
 // Returns every node's id, in reading order.
 pub fn Outline.ids(self) -> List<Id> { @rows.map(row => row.id) }

@@ -1,6 +1,7 @@
 // Converts between rows and nodes that name their parents.
 import ../outline { BadOutline, Node, Row }
 import ./links { link_rows }
+import ./shape { is_nested, describes }
 
 // Puts the nodes in reading order. This uses a stack of its own, so any depth is safe.
 pub fn to_rows<Id: Key + Copy + Owned>(nodes: [Node<Id>]) -> List<Row<Id>> fails BadOutline<Id> {
@@ -35,6 +36,9 @@ pub fn to_rows<Id: Key + Copy + Owned>(nodes: [Node<Id>]) -> List<Row<Id>> fails
 }
 
 pub fn to_nodes<Id: Key + Copy + Owned>(rows: [Row<Id>]) -> List<Node<Id>> {
+  proved require is_nested(rows)
+  claim result.size == rows.size and every at, node in result { describes(node, rows, at) }
+
   links = link_rows(rows)
   List.filled_by(rows.size, at => Node {
     id: rows[at].id,

@@ -1,8 +1,9 @@
 // Decides where each run goes, or why it can't. Every run is judged against the outline as it was
 // before the command, and nothing here changes it.
 import ../outline { BadRequest, Blocked, Command, Place, Reason, Row }
-import ./links { Links, link_rows }
+import ./links { Links, are_links, link_rows }
 import ./runs { Run, are_apart }
+import ./shape { is_nested }
 
 // The run's members end up at this depth, in the gap above the row that's now at this position.
 // If they're dissolved, it's their children that do.
@@ -21,8 +22,11 @@ pub type Rules<Id: Key + Copy + Owned> {
   pub readonly depth_limit: Size?,
   links: List<Links>,
 }
+  claim is_nested(@rows) and are_links(@links, @rows)
 
 pub fn Rules.new(rows: [Row<Id>], depth_limit: Size?) -> Rules<Id> {
+  proved require is_nested(rows)
+
   Rules { rows, links: link_rows(rows), depth_limit }
 }
 
