@@ -169,7 +169,12 @@ pub fn Outline.ids(self) -> List<Id> { @rows.map(row => row.id) }
 // Reduces a selection to its topmost members, and returns each run of adjacent siblings among them,
 // in reading order. The selection's own order and repeats don't matter.
 pub fn Outline.runs(self, selection: [Id]) -> List<List<Id>> fails BadRequest<Id> {
-  find_runs(@rows, @selected(selection)).map(run => run.members(@rows))
+  claim fails == any id in selection { copies(@rows, id) == 0 }
+  claim if succeeds {
+    result == find_runs(@rows, selection).map(run => run.member_ids(@rows))
+  }
+
+  find_runs(@rows, selection).map(run => run.members(@rows))
 }
 
 // Carries out a command on every run of the selection that can move, and returns the new outline.
@@ -219,7 +224,7 @@ pub fn Outline.apply(
     }
   }
 
-  runs = find_runs(@rows, @selected(selection))
+  runs = find_runs(@rows, selection)
   if command is :group(new_ids) { @check_new_ids(new_ids, runs.size) }
   Plan { moves, blocked } = Rules.new(@rows, depth_limit).plan(runs, command)
 
@@ -235,25 +240,6 @@ pub fn Outline.apply(
   }
 
   Outcome { outline: Outline { rows }, blocked, added, removed }
-}
-
-// An id that isn't in the outline is refused, since the caller's selection must be out of date.
-fn Outline.selected(self, selection: [Id]) -> Set<Id> fails BadRequest<Id> {
-  claim fails == any id in selection { copies(@rows, id) == 0 }
-  claim if succeeds {
-    every id: Id { result.has(id) == selection.has(id) }
-  }
-
-  selected = Set.of(selection)
-  var found = Set<Id>()
-  for at, row in @rows {
-    invariant every id in selection { found.has(id) == (copies(@rows[..at], id) > 0) }
-
-    if selected.has(row.id) { found.add(row.id) }
-  }
-
-  if selection.first_where(id => not found.has(id)) is some(id) { fail :unknown_node(id) }
-  selected
 }
 
 fn Outline.check_new_ids(self, new_ids: [Id], needed: Size) fails BadRequest<Id> {

@@ -31,7 +31,7 @@ pub fn Rules.new(rows: [Row<Id>], depth_limit: Size?) -> Rules<Id> {
 }
 
 pub fn Rules.plan(self, runs: [Run], command: Command<Id>) -> Plan<Id> fails BadRequest<Id> {
-  proved require are_apart(runs)
+  proved require are_apart(runs) and every run in runs { run.is_in(@rows) }
   claim if succeeds {
     never_overlap(result.moves) and result.moves.size + result.blocked.size == runs.size
   }
