@@ -202,10 +202,14 @@ pub fn Outline.apply(
     every id in result.added { command is :group(new_ids) and new_ids.has(id) }
   }
 
-  // A command that holds no ids fails exactly when a selected node isn't in the outline.
-  claim if command is not :move_to(_) | :group(_) {
-    fails == any id in selection { copies(@rows, id) == 0 }
-  }
+  // It fails only for an id that isn't in the outline, or for new ids that won't do.
+  claim fails
+    == ((any id in selection { copies(@rows, id) == 0 }) or match command {
+      :move_to(place) => not place.is_in(@rows)
+      :group(new_ids) =>
+        new_ids.size < find_runs(@rows, selection).size or not are_new(new_ids, @rows)
+      else => false
+    })
 
   // No node is pushed past the depth limit.
   claim if succeeds and depth_limit is some(limit) {
@@ -243,9 +247,7 @@ pub fn Outline.apply(
 }
 
 fn Outline.check_new_ids(self, new_ids: [Id], needed: Size) fails BadRequest<Id> {
-  claim if succeeds {
-    needed <= new_ids.size and every id: Id { copies(@rows, id) + new_ids.count_of(id) <= 1 }
-  }
+  claim succeeds == (needed <= new_ids.size and are_new(new_ids, @rows))
 
   if new_ids.size < needed { fail :too_few_ids(needed) }
   var fresh = Set<Id>()
@@ -260,6 +262,18 @@ fn Outline.check_new_ids(self, new_ids: [Id], needed: Size) fails BadRequest<Id>
 }
 
 // The claims above are written in these terms.
+
+// No id is in the outline already, or is given twice.
+pub spec fn are_new<Id: Key + Copy + Owned>(ids: [Id], rows: [Row<Id>]) -> Bool {
+  every id in ids { copies(rows, id) == 0 and ids.count_of(id) == 1 }
+}
+
+pub spec fn Place.is_in(self, rows: [Row<Id>]) -> Bool {
+  match self {
+    :before(id) | :after(id) | :first_in(id) | :last_in(id) => copies(rows, id) > 0
+    :top | :bottom => true
+  }
+}
 
 // The row is within the limit, or is no deeper than it was among the old rows.
 pub spec fn Row.honors(self, limit: Int, old_rows: [Row<Id>]) -> Bool {

@@ -32,6 +32,7 @@ pub fn Rules.new(rows: [Row<Id>], depth_limit: Size?) -> Rules<Id> {
 
 pub fn Rules.plan(self, runs: [Run], command: Command<Id>) -> Plan<Id> fails BadRequest<Id> {
   proved require are_apart(runs) and every run in runs { run.is_in(@rows) }
+  claim fails == (command is :move_to(place) and not place.is_in(@rows))
   claim if succeeds {
     never_overlap(result.moves) and result.moves.size + result.blocked.size == runs.size
   }
@@ -70,6 +71,7 @@ pub fn Rules.plan(self, runs: [Run], command: Command<Id>) -> Plan<Id> fails Bad
 }
 
 fn Rules.judge(self, runs: [Run], command: Command<Id>) -> List<Verdict> fails BadRequest<Id> {
+  claim fails == (command is :move_to(place) and not place.is_in(@rows))
   claim if succeeds {
     result.size == runs.size and every index, run in runs { result[index].run() == run }
   }
