@@ -6,10 +6,13 @@
 pub module
 
 import ./editing/parents
+import ./editing/request { Request }
 import ./editing/rewrite
 import ./editing/rules { Plan, Rules }
 import ./editing/runs { find_runs }
-import ./editing/shape { copies, describes, has_no_repeats, is_nested }
+import ./editing/shape {
+  copies, describes, end_of, has_no_repeats, is_nested, parent_of, position_of,
+}
 
 // One node, as a line of the outline. A top-level node has depth 0, and any other is a child of the
 // nearest row above it that's one level shallower.
@@ -185,6 +188,12 @@ pub fn Outline.apply(
   command: Command<Id>,
   depth_limit: Size? = none,
 ) -> Outcome<Id> fails BadRequest<Id> {
+  spec runs_found = find_runs(@rows, selection)
+  spec request = Request { rows: @rows, runs: runs_found, command, depth_limit }
+
+  // A run is reported as blocked exactly when the command's rules refuse it, and with that reason.
+  claim if succeeds { request.is_report(result.blocked, request.runs) }
+
   // No node is lost or duplicated.
   claim if succeeds {
     every id: Id {
@@ -272,6 +281,26 @@ pub spec fn Place.is_in(self, rows: [Row<Id>]) -> Bool {
   match self {
     :before(id) | :after(id) | :first_in(id) | :last_in(id) => copies(rows, id) > 0
     :top | :bottom => true
+  }
+}
+
+// The row that the place is directly under, or -1 for the top level.
+pub spec fn Place.parent(self, rows: [Row<Id>]) -> Int {
+  match self {
+    :before(id) | :after(id) => parent_of(rows, position_of(rows, id))
+    :first_in(id) | :last_in(id) => position_of(rows, id)
+    :top | :bottom => -1
+  }
+}
+
+// The row that the place is just above.
+pub spec fn Place.gap(self, rows: [Row<Id>]) -> Int {
+  match self {
+    :before(id) => position_of(rows, id)
+    :first_in(id) => position_of(rows, id) + 1
+    :after(id) | :last_in(id) => end_of(rows, position_of(rows, id))
+    :top => 0
+    :bottom => rows.size
   }
 }
 

@@ -2,8 +2,9 @@
 // before the command, and nothing here changes it.
 import ../outline { BadRequest, Blocked, Command, Place, Reason, Row }
 import ./links { Links, are_links, link_rows }
+import ./request { Request, cannot_adopt }
 import ./runs { Run, are_apart }
-import ./shape { is_nested }
+import ./shape { is_nested, parent_of, position_of, room_has_a_parent }
 
 // The run's members end up at this depth, in the gap above the row that's now at this position.
 // If they're dissolved, it's their children that do.
@@ -33,33 +34,25 @@ pub fn Rules.new(rows: [Row<Id>], depth_limit: Size?) -> Rules<Id> {
 pub fn Rules.plan(self, runs: [Run], command: Command<Id>) -> Plan<Id> fails BadRequest<Id> {
   proved require are_apart(runs) and every run in runs { run.is_in(@rows) }
   claim fails == (command is :move_to(place) and not place.is_in(@rows))
+  spec request = @request(runs, command)
   claim if succeeds {
-    never_overlap(result.moves) and result.moves.size + result.blocked.size == runs.size
+    request.is_report(result.blocked, runs) and are_the_moves(result.moves, request, runs)
   }
 
+  claim if succeeds { result.moves.size + result.blocked.size == runs.size }
   claim if succeeds {
-    every move in result.moves { runs.has(move.run) }
-  }
-
-  claim if succeeds {
-    every move in result.moves { move.fits(@rows, @depth_limit) and move.follows(command) }
-  }
-
-  claim if succeeds and result.blocked.is_empty() {
-    every index, run in runs { result.moves[index].run == run }
+    every move in result.moves { move.fits(@rows, @depth_limit) }
   }
 
   var moves = List<Move>(), blocked = List<Blocked<Id>>()
   for index, verdict in @judge(runs, command) {
-    invariant never_overlap(moves) and moves.size + blocked.size == index
-    invariant if blocked.is_empty() {
-      every done in 0..index { moves[done].run == runs[done] }
-    }
+    invariant moves.size + blocked.size == index
+    invariant request.is_report(blocked, runs[..index])
+    invariant are_the_moves(moves, request, runs[..index])
+    invariant every move in moves { move.fits(@rows, @depth_limit) }
 
-    invariant every move in moves { move.fits(@rows, @depth_limit) and move.follows(command) }
-    invariant every move in moves {
-      any earlier in 0..index { runs[earlier] == move.run }
-    }
+    prove verdict.is_right(request, runs[index])
+    prove runs[..index + 1] == runs[..index] + [runs[index]]
 
     match verdict {
       :allowed(move) => moves.push(move)
@@ -71,16 +64,9 @@ pub fn Rules.plan(self, runs: [Run], command: Command<Id>) -> Plan<Id> fails Bad
 }
 
 fn Rules.judge(self, runs: [Run], command: Command<Id>) -> List<Verdict> fails BadRequest<Id> {
+  proved require are_apart(runs) and every run in runs { run.is_in(@rows) }
   claim fails == (command is :move_to(place) and not place.is_in(@rows))
-  claim if succeeds {
-    result.size == runs.size and every index, run in runs { result[index].run() == run }
-  }
-
-  claim if succeeds {
-    every verdict in result {
-      if verdict is :allowed(move) { move.fits(@rows, @depth_limit) and move.follows(command) }
-    }
-  }
+  claim if succeeds { are_right(result, @request(runs, command)) }
 
   match command {
     :indent => runs.map(run => @indent(run))
@@ -98,25 +84,42 @@ fn Rules.judge(self, runs: [Run], command: Command<Id>) -> List<Verdict> fails B
 }
 
 fn Rules.indent(self, run: Run) -> Verdict {
+  proved require run.is_in(@rows)
+  claim @is_right(result, run, :indent)
+
   parent = @links[run.start].previous_sibling else return :blocked(run, :no_previous_sibling)
   if not @rows[parent].takes_children { return :blocked(run, :takes_no_children) }
   @within_limit(Move { run, depth: run.depth + 1, gap: run.start })
 }
 
 fn Rules.outdent_past_siblings(self, run: Run) -> Verdict {
+  proved require run.is_in(@rows)
+  claim @is_right(result, run, :outdent(:stay))
+
   parent = @links[run.start].parent else return :blocked(run, :at_top_level)
   :allowed(Move { run, depth: run.depth - 1, gap: @links[parent].end })
 }
 
 // This works from the bottom up, since a blocked run holds back the runs that would adopt it.
 fn Rules.outdent_adopting(self, runs: [Run]) -> List<Verdict> {
-  claim result.size == runs.size and every index, run in runs { result[index].run() == run }
-  claim every verdict in result {
-    if verdict is :allowed(move) { move.depth < move.run.depth }
-  }
+  proved require are_apart(runs) and every run in runs { run.is_in(@rows) }
+  spec request = @request(runs, :outdent(:adopt))
+  claim are_right(result, request)
 
   var verdicts = List<Verdict>(), parents_of_blocked = Set<Size>()
-  for run in reverse runs {
+  for index, run in reverse runs {
+    invariant verdicts.size == runs.size - index
+    invariant every count, verdict in verdicts {
+      verdict.is_right(request, runs[runs.size - 1 - count])
+    }
+
+    invariant every parent: Size {
+      parents_of_blocked.has(parent) == any later in index..runs.size {
+        parent_of(@rows, runs[later].start) == parent and cannot_adopt(@rows, runs[later])
+      }
+    }
+
+    proof if run.depth > 0 { room_has_a_parent(@rows, run.start, run.depth) }
     verdicts.push(match @links[run.start].parent {
       none => :blocked(run, :at_top_level)
       some(parent) if not @can_adopt_rest(run) => {
@@ -133,22 +136,34 @@ fn Rules.outdent_adopting(self, runs: [Run]) -> List<Verdict> {
 }
 
 fn Rules.can_adopt_rest(self, run: Run) -> Bool {
+  proved require run.is_in(@rows)
+  claim result == not cannot_adopt(@rows, run)
+
   if not @has_later_siblings(run) { return true }
   last_member = @links[run.end].previous_sibling else panic("the next row is the run's sibling")
   @rows[last_member].takes_children
 }
 
 fn Rules.move_up(self, run: Run) -> Verdict {
+  proved require run.is_in(@rows)
+  claim @is_right(result, run, :move_up)
+
   previous = @links[run.start].previous_sibling else return :blocked(run, :no_previous_sibling)
   :allowed(Move { run, depth: run.depth, gap: previous })
 }
 
 fn Rules.move_down(self, run: Run) -> Verdict {
+  proved require run.is_in(@rows)
+  claim @is_right(result, run, :move_down)
+
   if not @has_later_siblings(run) { return :blocked(run, :no_next_sibling) }
   :allowed(Move { run, depth: run.depth, gap: @links[run.end].end })
 }
 
 fn Rules.target(self, place: Place<Id>) -> Target fails BadRequest<Id> {
+  claim succeeds == place.is_in(@rows)
+  claim if succeeds { result.is_at(place, @rows) }
+
   match place {
     :top => Target { parent: none, gap: 0 }
     :bottom => Target { parent: none, gap: @rows.size }
@@ -171,6 +186,11 @@ fn Rules.position(self, id: Id) -> Size fails BadRequest<Id> {
 }
 
 fn Rules.move_to(self, run: Run, target: Target) -> Verdict {
+  proved require run.is_in(@rows) and (target.parent else -1) < @rows.size
+  claim every place: Place<Id> {
+    if target.is_at(place, @rows) { @is_right(result, run, :move_to(place)) }
+  }
+
   parent = target.parent else return :allowed(Move { run, depth: 0, gap: target.gap })
   if run.start <= parent < run.end { return :blocked(run, :inside_itself) }
   if not @rows[parent].takes_children { return :blocked(run, :takes_no_children) }
@@ -178,11 +198,17 @@ fn Rules.move_to(self, run: Run, target: Target) -> Verdict {
 }
 
 fn Rules.group(self, run: Run) -> Verdict {
+  proved require run.is_in(@rows)
+  claim every ids: List<Id> { @is_right(result, run, :group(ids)) }
+
   @within_limit(Move { run, depth: run.depth + 1, gap: run.start })
 }
 
 // A node that can't take children is content, such as a shape, and dissolving it would delete it.
 fn Rules.dissolve(self, run: Run) -> Verdict {
+  proved require run.is_in(@rows)
+  claim @is_right(result, run, :dissolve)
+
   if @rows[run.start..run.end].any(row => row.depth == run.depth and not row.takes_children) {
     return :blocked(run, :not_a_container)
   }
@@ -196,8 +222,9 @@ fn Rules.has_later_siblings(self, run: Run) -> Bool {
 
 // Only a move that goes deeper is held to the limit, so an outline that's past it can be repaired.
 fn Rules.within_limit(self, move: Move) -> Verdict {
-  claim result.run() == move.run
-  claim if result is :allowed(allowed) { allowed == move and move.fits(@rows, @depth_limit) }
+  proved require move.run.is_in(@rows)
+  claim result
+    == if move.fits(@rows, @depth_limit) { :allowed(move) } else { :blocked(move.run, :too_deep) }
 
   Move { run, depth, .. } = move
   if depth > run.depth and @depth_limit is some(limit) {
@@ -219,9 +246,25 @@ pub spec fn Move.fits<Id: Key + Copy + Owned>(self, rows: [Row<Id>], depth_limit
       and every at in @run.start..@run.end { rows[at].depth - @run.depth + @depth <= limit })
 }
 
-// Indenting and grouping go exactly one level deeper.
-pub spec fn Move.follows<Id: Key + Copy + Owned>(self, command: Command<Id>) -> Bool {
-  if command is :indent | :group(_) { @depth == @run.depth + 1 }
+// There's a move for each of these runs that isn't refused, to where the command should take it.
+pub spec fn are_the_moves<Id: Key + Copy + Owned>(
+  moves: [Move],
+  request: Request<Id>,
+  runs: [Run],
+) -> Bool {
+  never_overlap(moves)
+    and (every move in moves { runs.has(move.run) and move.follows(request) })
+    and every run in runs {
+      if request.refusal(run) is none {
+        any move in moves { move.run == run }
+      }
+    }
+}
+
+pub spec fn Move.follows<Id: Key + Copy + Owned>(self, request: Request<Id>) -> Bool {
+  request.refusal(@run) is none
+    and @depth == request.new_depth(@run)
+    and @gap == request.new_gap(@run)
 }
 
 // The moves are in reading order, and no row is in two of them.
@@ -231,9 +274,28 @@ pub spec fn never_overlap(moves: [Move]) -> Bool {
   }
 }
 
-spec fn Verdict.run(self) -> Run {
+spec fn Rules.request(self, runs: [Run], command: Command<Id>) -> Request<Id> {
+  Request { rows: @rows, runs, command, depth_limit: @depth_limit }
+}
+
+spec fn Target.is_at<Id: Key + Copy + Owned>(self, place: Place<Id>, rows: [Row<Id>]) -> Bool {
+  (@parent else -1) == place.parent(rows) and @gap == place.gap(rows)
+}
+
+// The verdict is right whatever the other runs are.
+spec fn Rules.is_right(self, verdict: Verdict, run: Run, command: Command<Id>) -> Bool {
+  every runs: List<Run> { verdict.is_right(@request(runs, command), run) }
+}
+
+spec fn are_right<Id: Key + Copy + Owned>(verdicts: [Verdict], request: Request<Id>) -> Bool {
+  verdicts.size == request.runs.size
+    and every index, run in request.runs { verdicts[index].is_right(request, run) }
+}
+
+spec fn Verdict.is_right<Id: Key + Copy + Owned>(self, request: Request<Id>, run: Run) -> Bool {
   match self {
-    :allowed(move) => move.run
-    :blocked(run, _) => run
+    :allowed(move) =>
+      move.run == run and move.follows(request) and move.fits(request.rows, request.depth_limit)
+    :blocked(blocked, reason) => blocked == run and reason == request.refusal(run)
   }
 }

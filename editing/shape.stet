@@ -68,6 +68,21 @@ pub spec fn next_shallower<Id: Key + Copy + Owned>(rows: [Row<Id>], gap: Int, de
   if rows[gap].depth < depth { gap } else { next_shallower(rows, gap + 1, depth) }
 }
 
+// The top level always does.
+pub spec fn takes_children_at<Id: Key + Copy + Owned>(rows: [Row<Id>], at: Int) -> Bool {
+  if 0 <= at < rows.size { rows[at].takes_children } else { true }
+}
+
+// The row that has this id, or -1 if there's none.
+pub spec fn position_of<Id: Key + Copy + Owned>(rows: [Row<Id>], id: Id) -> Int {
+  claim result == -1 or (0 <= result < rows.size and rows[result].id == id)
+  claim every at, row in rows {
+    if row.id == id { 0 <= result <= at }
+  }
+
+  rows.find_where(row => row.id == id) else -1
+}
+
 // The id at this position, or none for the top level.
 pub spec fn id_at<Id: Key + Copy + Owned>(rows: [Row<Id>], at: Int) -> Id? {
   if 0 <= at < rows.size { rows[at].id } else { none }
@@ -90,4 +105,18 @@ pub proof fn room_has_a_parent<Id: Key + Copy + Owned>(rows: [Row<Id>], gap: Int
 
   prove has_room(rows, 0, rows[0].depth)
   prove parent + 1 == gap or has_room(rows, parent + 1, rows[parent + 1].depth)
+}
+
+pub proof fn one_copy_each<Id: Key + Copy + Owned>(rows: [Row<Id>]) {
+  require every id: Id { copies(rows, id) <= 1 }
+  claim has_no_repeats(rows)
+
+  prove every later in 0..rows.size {
+    every earlier in 0..later { rows[earlier].id != rows[later].id }
+  } by {
+    spec id = rows[later].id
+    prove copies(rows, id) == copies(rows[..later], id) + copies(rows[later..], id)
+    prove copies(rows[later..], id) > 0
+    prove copies(rows[..later], id) == 0
+  }
 }

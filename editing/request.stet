@@ -1,0 +1,100 @@
+// What each command should do with a run, as README.md tells it. This is only for the claims. It's
+// never run, and mustn't share code with the rules that it judges.
+import ../outline { Blocked, Command, Reason, Row }
+import ./runs { Run }
+import ./shape { end_of, parent_of, previous_sibling_of, takes_children_at }
+
+pub spec data Request<Id: Key + Copy + Owned> {
+  rows: List<Row<Id>>,
+  runs: List<Run>,
+  command: Command<Id>,
+  depth_limit: Size?,
+}
+
+// Why the run is blocked, or none if it moves.
+pub spec fn Request.refusal(self, run: Run) -> Reason? {
+  has_previous_sibling = previous_sibling_of(@rows, run.start) >= 0
+  match @command {
+    :indent | :move_up if not has_previous_sibling => :no_previous_sibling
+    :move_down if not run.has_next_sibling(@rows) => :no_next_sibling
+    :outdent(_) if run.depth == 0 => :at_top_level
+    :outdent(:adopt) if cannot_adopt(@rows, run) => :takes_no_children
+    :outdent(:adopt) if @is_held_back(run) => :would_adopt_blocked_run
+    :move_to(place) if run.start <= place.parent(@rows) < run.end => :inside_itself
+    :indent | :move_to(_) if not takes_children_at(@rows, @new_parent(run)) => :takes_no_children
+    :indent | :move_to(_) | :group(_) if @is_too_deep(run) => :too_deep
+    :dissolve if has_content(@rows, run) => :not_a_container
+    else => none
+  }
+}
+
+// The old row that the run ends up under. A group comes between the two, and if the run is
+// dissolved, it's its children that end up there.
+pub spec fn Request.new_parent(self, run: Run) -> Int {
+  match @command {
+    :indent => previous_sibling_of(@rows, run.start)
+    :outdent(_) => parent_of(@rows, parent_of(@rows, run.start))
+    :move_to(place) => place.parent(@rows)
+    :move_up | :move_down | :group(_) | :dissolve => parent_of(@rows, run.start)
+  }
+}
+
+pub spec fn Request.new_depth(self, run: Run) -> Int {
+  match @command {
+    :indent | :group(_) => run.depth + 1
+    :outdent(_) => run.depth - 1
+    :move_to(place) => if @rows.get(place.parent(@rows)) is some(parent) {
+      parent.depth + 1
+    } else {
+      0
+    }
+    :move_up | :move_down | :dissolve => run.depth
+  }
+}
+
+// The run ends up in the gap above this old row.
+pub spec fn Request.new_gap(self, run: Run) -> Int {
+  match @command {
+    :outdent(:stay) => end_of(@rows, parent_of(@rows, run.start))
+    :move_up => previous_sibling_of(@rows, run.start)
+    :move_down => end_of(@rows, run.end)
+    :move_to(place) => place.gap(@rows)
+    :indent | :outdent(:adopt) | :group(_) | :dissolve => run.start
+  }
+}
+
+// The list has each run that's refused, with its reason, in reading order, and has nothing else.
+pub spec fn Request.is_report(self, blocked: [Blocked<Id>], runs: [Run]) -> Bool {
+  refused = runs.filter(run => @refusal(run) is not none)
+  blocked.size == refused.size and every index, run in refused {
+    blocked[index].run == run.member_ids(@rows) and blocked[index].reason == @refusal(run)
+  }
+}
+
+spec fn Request.is_too_deep(self, run: Run) -> Bool {
+  limit = @depth_limit else return false
+  levels = @new_depth(run) - run.depth
+  levels > 0
+    and run.end <= @rows.size
+    and any at in run.start..run.end { @rows[at].depth + levels > limit }
+}
+
+// A later run of the same siblings can't adopt those that follow it.
+pub spec fn Request.is_held_back(self, run: Run) -> Bool {
+  any later in @runs {
+    later.start > run.start
+      and parent_of(@rows, later.start) == parent_of(@rows, run.start)
+      and cannot_adopt(@rows, later)
+  }
+}
+
+// Siblings follow the run, and its last member can't take children.
+pub spec fn cannot_adopt<Id: Key + Copy + Owned>(rows: [Row<Id>], run: Run) -> Bool {
+  run.has_next_sibling(rows) and not takes_children_at(rows, previous_sibling_of(rows, run.end))
+}
+
+// One of the run's members can't take children.
+spec fn has_content<Id: Key + Copy + Owned>(rows: [Row<Id>], run: Run) -> Bool {
+  run.end <= rows.size
+    and any at in run.start..run.end { rows[at].depth == run.depth and not rows[at].takes_children }
+}
