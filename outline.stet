@@ -9,9 +9,9 @@ import ./editing/parents
 import ./editing/request { Request }
 import ./editing/rewrite
 import ./editing/rules { Plan, Rules }
-import ./editing/runs { find_runs }
+import ./editing/runs { find_runs, is_carried }
 import ./editing/shape {
-  copies, describes, end_of, has_no_repeats, is_nested, parent_of, position_of,
+  copies, describes, end_of, has_no_repeats, is_nested, one_copy_each, parent_of, position_of,
 }
 
 // One node, as a line of the outline. A top-level node has depth 0, and any other is a child of the
@@ -237,9 +237,20 @@ pub fn Outline.apply(
     }
   }
 
+  proof one_copy_each(@rows)
   runs = find_runs(@rows, selection)
   if command is :group(new_ids) { @check_new_ids(new_ids, runs.size) }
   Plan { moves, blocked } = Rules.new(@rows, depth_limit).plan(runs, command)
+  prove if blocked.is_empty() {
+    every at, row in @rows {
+      if selection.has(row.id) { rewrite.move_at(moves, at) is not none }
+    }
+  } by {
+    prove every run in runs { request.refusal(run) is none }
+    prove every at, row in @rows {
+      if selection.has(row.id) { is_carried(@rows, selection, at) }
+    }
+  }
 
   var added = List<Id>(), removed = List<Id>()
   rows = match command {

@@ -63,6 +63,14 @@ pub spec fn Request.new_gap(self, run: Run) -> Int {
   }
 }
 
+// A row's place in the new reading order, which goes by gap, then by tie, and then by old position.
+pub spec data Turn { gap: Int, tie: Int, at: Int }
+
+pub spec fn Turn.precedes(self, other: Turn) -> Bool {
+  if @gap != other.gap { return @gap < other.gap }
+  if @tie != other.tie { @tie < other.tie } else { @at < other.at }
+}
+
 // The list has each run that's refused, with its reason, in reading order, and has nothing else.
 pub spec fn Request.is_report(self, blocked: [Blocked<Id>], runs: [Run]) -> Bool {
   refused = runs.filter(run => @refusal(run) is not none)

@@ -1,25 +1,29 @@
 // Carries out the moves that the rules allowed. They come in reading order, and never overlap.
 import ../outline { Row }
+import ./request { Turn }
 import ./rules { Move, never_overlap }
-import ./shape { copies }
+import ./shape { copies, has_no_repeats, id_at, position_of }
 
 // Gives each run its new depth, and leaves every row where it is.
 pub fn shifted<Id: Key + Copy + Owned>(rows: [Row<Id>], moves: [Move]) -> List<Row<Id>> {
-  proved require every move in moves { move.run.is_in(rows) }
+  proved require are_in(moves, rows)
+  claim are_shifted(result, rows, moves)
   claim result.map(row => row.id) == rows.map(row => row.id)
   claim every id: Id { copies(result, id) == copies(rows, id) }
-  claim result.size == rows.size
-    and every at in 0..rows.size { is_shifted(result[at], at, rows, moves) }
   claim every limit: Size {
     if all_fit(moves, rows, limit) { all_honor(result, limit, rows) }
   }
 
-  claim if never_overlap(moves) {
-    every move in moves { is_done(move, result, rows) }
-  }
-
   var out = copy rows
-  for move in moves {
+  for index, move in moves {
+    invariant out.size == rows.size and every at, row in out {
+      if index < moves.size and at >= moves[index].run.start {
+        identical(row, rows[at])
+      } else {
+        is_shifted(row, rows, moves, at)
+      }
+    }
+
     for at in move.run.start..move.run.end {
       out[at].depth = rows[at].depth - move.run.depth + move.depth
     }
@@ -30,7 +34,8 @@ pub fn shifted<Id: Key + Copy + Owned>(rows: [Row<Id>], moves: [Move]) -> List<R
 
 // Gives each run its new depth, and carries it to its gap.
 pub fn relocated<Id: Key + Copy + Owned>(rows: [Row<Id>], moves: [Move]) -> List<Row<Id>> {
-  proved require every move in moves { move.run.is_in(rows) }
+  proved require are_in(moves, rows) and has_no_repeats(rows)
+  claim are_relocated(result, rows, moves)
   claim every id: Id { copies(result, id) == copies(rows, id) }
   claim every limit: Size {
     if all_fit(moves, rows, limit) { all_honor(result, limit, rows) }
@@ -38,7 +43,15 @@ pub fn relocated<Id: Key + Copy + Owned>(rows: [Row<Id>], moves: [Move]) -> List
 
   // A row that stays is in its own gap, after any runs that arrive there.
   var ranks = List.filled_by(rows.size, at => Rank { gap: at, tie: 1 })
-  for move in moves {
+  for index, move in moves {
+    invariant ranks.size == rows.size and every at, rank in ranks {
+      if index < moves.size and at >= moves[index].run.start {
+        rank == Rank { gap: at, tie: 1 }
+      } else {
+        rank.turn(at) == turn_of(moves, at)
+      }
+    }
+
     // Where several subtrees end at one gap, the deepest run has to come first to stay inside its
     // own. Runs of one depth keep their order, since the sort is stable.
     for at in move.run.start..move.run.end { ranks[at] = Rank { gap: move.gap, tie: -move.depth } }
@@ -52,17 +65,44 @@ fn sorted_by_rank<Id: Key + Copy + Owned>(
   ranks: [Rank],
 ) -> List<Row<Id>> {
   require ranks.size == rows.size
+  proved require has_no_repeats(rows)
   claim is_permutation(result, old rows)
+  claim every later in 0..result.size {
+    every earlier in 0..later {
+      one = position_of(old rows, result[earlier].id)
+      other = position_of(old rows, result[later].id)
+      one >= 0 and other >= 0 and ranks[one].turn(one).precedes(ranks[other].turn(other))
+    }
+  }
+
   claim every id: Id { copies(result, id) == copies(old rows, id) }
 
   var ranked = List<(Rank, Row<Id>)>()
   for at, row in take rows {
     invariant identical(ranked.map(pair => pair.1), (old rows)[..at])
+    invariant ranked.size == at and every done, pair in ranked {
+      pair.0 == ranks[done] and identical(pair.1, (old rows)[done])
+    }
 
     ranked.push((ranks[at], row))
   }
 
+  spec unsorted = ranked
+  prove every at, pair in ranked { position_of(old rows, pair.1.id) == at }
   ranked.sort_by(pair => (pair.0.gap, pair.0.tie))
+  prove every pair in ranked {
+    at = position_of(old rows, pair.1.id)
+    at >= 0 and pair.0 == ranks[at]
+  }
+
+  prove every later in 0..ranked.size {
+    every earlier in 0..later {
+      if ranked[earlier].0 == ranked[later].0 {
+        position_of(old rows, ranked[earlier].1.id) < position_of(old rows, ranked[later].1.id)
+      }
+    }
+  }
+
   ranked.map(pair => pair.1)
 }
 
@@ -71,18 +111,33 @@ data Rank { gap: Size, tie: Int }
 
 // Gives each run its new depth, and puts a new row above it, with the next of the ids.
 pub fn grouped<Id: Key + Copy + Owned>(rows: [Row<Id>], moves: [Move], ids: [Id]) -> List<Row<Id>> {
-  proved require ids.size == moves.size and never_overlap(moves)
-  proved require every move in moves { move.run.is_in(rows) and move.depth == move.run.depth + 1 }
+  proved require are_in(moves, rows) and has_no_repeats(rows)
+  proved require ids.size == moves.size and every id in ids { position_of(rows, id) < 0 }
+  proved require every move in moves { move.depth == move.run.depth + 1 }
+  claim are_grouped(result, rows, moves, ids)
   claim every id: Id { copies(result, id) == copies(rows, id) + ids.count_of(id) }
   claim every limit: Size {
     if all_fit(moves, rows, limit) { all_honor(result, limit, rows) }
   }
 
   deeper = shifted(rows, moves)
+  prove every at, row in deeper { position_of(rows, row.id) == at }
   var out = List<Row<Id>>(), done: Size = 0
   for index, move in moves {
     invariant every id: Id {
       copies(out, id) == copies(deeper[..done], id) + ids[..index].count_of(id)
+    }
+
+    invariant out.size == done + index
+      and done == if index == 0 { 0 } else { moves[index - 1].run.start }
+    invariant every row in out { position_of(rows, row.id) < done }
+    invariant are_in_old_order(out, rows) and are_old_or_groups(out, rows, moves, index)
+    invariant every earlier in 0..index {
+      at = moves[earlier].run.start + earlier
+      at < out.size
+        and out[at] == Row { id: ids[earlier], depth: moves[earlier].run.depth }
+        and (earlier == index - 1
+          or (at + 1 < out.size and out[at + 1].id == rows[moves[earlier].run.start].id))
     }
 
     out.extend(deeper[done..move.run.start])
@@ -100,8 +155,8 @@ pub fn dissolved<Id: Key + Copy + Owned>(
   moves: [Move],
   edit removed: List<Id>,
 ) -> List<Row<Id>> {
-  proved require removed.is_empty() and never_overlap(moves)
-  proved require every move in moves { move.run.is_in(rows) }
+  proved require removed.is_empty() and are_in(moves, rows) and has_no_repeats(rows)
+  claim are_dissolved(result, rows, moves)
   claim all_honor(result, 0, rows)  // No row goes deeper.
   claim every id: Id {
     copies(result, id) + removed.count_of(id) == copies(rows, id)
@@ -111,8 +166,15 @@ pub fn dissolved<Id: Key + Copy + Owned>(
     any move in moves { move.run.has_member(rows, id) }
   }
 
+  prove every at, row in rows { position_of(rows, row.id) == at }
   var out = List<Row<Id>>(), done: Size = 0
-  for move in moves {
+  for index, move in moves {
+    invariant done == if index == 0 { 0 } else { moves[index - 1].run.end }
+    invariant are_in_old_order(out, rows)
+    invariant every row in out {
+      position_of(rows, row.id) < done and is_lifted(row, rows, moves)
+    }
+
     invariant every id: Id {
       copies(out, id) + removed.count_of(id) == copies(rows[..done], id)
     }
@@ -121,6 +183,11 @@ pub fn dissolved<Id: Key + Copy + Owned>(
 
     out.extend(rows[done..move.run.start])
     for at in move.run.start..move.run.end {
+      invariant are_in_old_order(out, rows)
+      invariant every row in out {
+        position_of(rows, row.id) < at and is_lifted(row, rows, moves)
+      }
+
       invariant every id: Id {
         copies(out, id) + removed.count_of(id) == copies(rows[..at], id)
       }
@@ -142,27 +209,120 @@ pub fn dissolved<Id: Key + Copy + Owned>(
 
 // The claims above are written in these terms.
 
-// The row is the old one at this position, at its old depth or the one that a move gives it.
-spec fn is_shifted<Id: Key + Copy + Owned>(
-  row: Row<Id>,
-  at: Int,
+pub spec fn are_shifted<Id: Key + Copy + Owned>(
+  new_rows: [Row<Id>],
   rows: [Row<Id>],
   moves: [Move],
 ) -> Bool {
-  0 <= at < rows.size
-    and row.id == rows[at].id
-    and (row.depth == rows[at].depth or any move in moves {
-      move.run.start <= at < move.run.end
-        and row.depth == rows[at].depth - move.run.depth + move.depth
-    })
+  new_rows.size == rows.size and every at, row in new_rows { is_shifted(row, rows, moves, at) }
 }
 
-// The move's rows have their new depths.
-spec fn is_done<Id: Key + Copy + Owned>(move: Move, new_rows: [Row<Id>], rows: [Row<Id>]) -> Bool {
-  every at in move.run.start..move.run.end {
-    at < min(rows.size, new_rows.size)
-      and new_rows[at].depth == rows[at].depth - move.run.depth + move.depth
+pub spec fn are_relocated<Id: Key + Copy + Owned>(
+  new_rows: [Row<Id>],
+  rows: [Row<Id>],
+  moves: [Move],
+) -> Bool {
+  (every row in new_rows { is_shifted(row, rows, moves, position_of(rows, row.id)) })
+    and every later in 0..new_rows.size {
+      every earlier in 0..later {
+        one = position_of(rows, new_rows[earlier].id)
+        other = position_of(rows, new_rows[later].id)
+        turn_of(moves, one).precedes(turn_of(moves, other))
+      }
+    }
+}
+
+pub spec fn are_grouped<Id: Key + Copy + Owned>(
+  new_rows: [Row<Id>],
+  rows: [Row<Id>],
+  moves: [Move],
+  ids: [Id],
+) -> Bool {
+  are_in_old_order(new_rows, rows)
+    and are_old_or_groups(new_rows, rows, moves, moves.size)
+    and every index, move in moves {
+      at = move.run.start + index
+      at + 1 < new_rows.size
+        and index < ids.size
+        and new_rows[at] == Row { id: ids[index], depth: move.run.depth }
+        and new_rows[at + 1].id == id_at(rows, move.run.start)
+    }
+}
+
+pub spec fn are_dissolved<Id: Key + Copy + Owned>(
+  new_rows: [Row<Id>],
+  rows: [Row<Id>],
+  moves: [Move],
+) -> Bool {
+  are_in_old_order(new_rows, rows) and every row in new_rows { is_lifted(row, rows, moves) }
+}
+
+// The moves' runs are in the list, in reading order.
+pub spec fn are_in<Id: Key + Copy + Owned>(moves: [Move], rows: [Row<Id>]) -> Bool {
+  never_overlap(moves) and every move in moves { move.run.is_in(rows) }
+}
+
+// The move whose run holds this row.
+pub spec fn move_at(moves: [Move], at: Int) -> Move? {
+  claim if result is some(move) { moves.has(move) and move.run.start <= at < move.run.end }
+  claim every move in moves {
+    if never_overlap(moves) and move.run.start <= at < move.run.end { result == move }
   }
+
+  moves.first_where(move => move.run.start <= at < move.run.end)
+}
+
+// The row is the old one at this position, at the depth that the moves give it.
+pub spec fn is_shifted<Id: Key + Copy + Owned>(
+  row: Row<Id>,
+  rows: [Row<Id>],
+  moves: [Move],
+  at: Int,
+) -> Bool {
+  levels = if move_at(moves, at) is some(move) { move.depth - move.run.depth } else { 0 }
+  0 <= at < rows.size
+    and row.id == rows[at].id
+    and row.takes_children == rows[at].takes_children
+    and row.depth == rows[at].depth + levels
+}
+
+pub spec fn turn_of(moves: [Move], at: Int) -> Turn {
+  if move_at(moves, at) is some(move) {
+    Turn { gap: move.gap, tie: -move.depth, at }
+  } else {
+    Turn { gap: at, tie: 1, at }
+  }
+}
+
+spec fn Rank.turn(self, at: Int) -> Turn { Turn { gap: @gap, tie: @tie, at } }
+
+// Leaving aside any that are new, the rows are in the order that they had.
+pub spec fn are_in_old_order<Id: Key + Copy + Owned>(new_rows: [Row<Id>], rows: [Row<Id>]) -> Bool {
+  every later in 0..new_rows.size {
+    was = position_of(rows, new_rows[later].id)
+    was < 0 or every earlier in 0..later { position_of(rows, new_rows[earlier].id) < was }
+  }
+}
+
+// Each row is an old one at its new depth, or the group for one of the first few moves.
+spec fn are_old_or_groups<Id: Key + Copy + Owned>(
+  new_rows: [Row<Id>],
+  rows: [Row<Id>],
+  moves: [Move],
+  count: Int,
+) -> Bool {
+  every at, row in new_rows {
+    is_shifted(row, rows, moves, position_of(rows, row.id))
+      or any index in 0..min(count, moves.size) { at == moves[index].run.start + index }
+  }
+}
+
+// The row is an old one that wasn't dissolved, and it's a level higher if an ancestor was.
+spec fn is_lifted<Id: Key + Copy + Owned>(row: Row<Id>, rows: [Row<Id>], moves: [Move]) -> Bool {
+  at = position_of(rows, row.id)
+  if at < 0 or row.takes_children != rows[at].takes_children { return false }
+  move = move_at(moves, at) else return row.depth == rows[at].depth
+  rows[at].depth > move.run.depth and row.depth == rows[at].depth - 1
 }
 
 spec fn all_fit<Id: Key + Copy + Owned>(moves: [Move], rows: [Row<Id>], limit: Size) -> Bool {
