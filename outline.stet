@@ -13,6 +13,7 @@ import ./editing/runs { find_runs, is_carried }
 import ./editing/shape {
   copies, describes, end_of, has_no_repeats, is_nested, one_copy_each, parent_of, position_of,
 }
+import ./proofs/placing
 
 // One node, as a line of the outline. A top-level node has depth 0, and any other is a child of the
 // nearest row above it that's one level shallower.
@@ -194,6 +195,9 @@ pub fn Outline.apply(
   // A run is reported as blocked exactly when the command's rules refuse it, and with that reason.
   claim if succeeds { request.is_report(result.blocked, request.runs) }
 
+  // Every other run moves, and each node ends up at the depth and in the order that it should.
+  claim if succeeds { request.is_result(result.outline.rows) }
+
   // No node is lost or duplicated.
   claim if succeeds {
     every id: Id {
@@ -263,6 +267,7 @@ pub fn Outline.apply(
     :dissolve => rewrite.dissolved(@rows, moves, edit removed)
   }
 
+  proof placing.result_is_as_asked(request, moves, rows, added, removed)
   Outcome { outline: Outline { rows }, blocked, added, removed }
 }
 

@@ -1,8 +1,10 @@
 // What each command should do with a run, as README.md tells it. This is only for the claims. It's
 // never run, and mustn't share code with the rules that it judges.
 import ../outline { Blocked, Command, Reason, Row }
-import ./runs { Run }
-import ./shape { end_of, parent_of, previous_sibling_of, takes_children_at }
+import ./runs { Run, are_apart }
+import ./shape {
+  end_of, has_no_repeats, parent_of, position_of, previous_sibling_of, takes_children_at,
+}
 
 pub spec data Request<Id: Key + Copy + Owned> {
   rows: List<Row<Id>>,
@@ -13,6 +15,8 @@ pub spec data Request<Id: Key + Copy + Owned> {
 
 // Why the run is blocked, or none if it moves.
 pub spec fn Request.refusal(self, run: Run) -> Reason? {
+  opaque
+
   has_previous_sibling = previous_sibling_of(@rows, run.start) >= 0
   match @command {
     :indent | :move_up if not has_previous_sibling => :no_previous_sibling
@@ -61,6 +65,103 @@ pub spec fn Request.new_gap(self, run: Run) -> Int {
     :move_to(place) => place.gap(@rows)
     :indent | :outdent(:adopt) | :group(_) | :dissolve => run.start
   }
+}
+
+// These rows are the one outline that the request should give, but for the ids of its groups.
+pub spec fn Request.is_result(self, after: [Row<Id>]) -> Bool {
+  has_no_repeats(after)
+    and (every at, row in @rows { @is_dissolved(at) or position_of(after, row.id) >= 0 })
+    and @are_placed(after)
+    and @are_in_order(after)
+    and @has_groups(after)
+}
+
+pub spec fn Request.are_placed(self, after: [Row<Id>]) -> Bool {
+  every now, row in after {
+    @is_placed(row, position_of(@rows, row.id)) or @is_group(after, now)
+  }
+}
+
+// The row is the old one at this position, at the depth that it should have now.
+pub spec fn Request.is_placed(self, row: Row<Id>, was: Int) -> Bool {
+  0 <= was < @rows.size
+    and not @is_dissolved(was)
+    and row.takes_children == @rows[was].takes_children
+    and row.depth == @depth_after(was)
+}
+
+pub spec fn Request.are_in_order(self, after: [Row<Id>]) -> Bool {
+  every later in 0..after.size {
+    every earlier in 0..later {
+      one = position_of(@rows, after[earlier].id)
+      other = position_of(@rows, after[later].id)
+      one < 0 or other < 0 or @turn(one).precedes(@turn(other))
+    }
+  }
+}
+
+// Just above each run that's grouped, there's a new row at the depth that the run had.
+pub spec fn Request.has_groups(self, after: [Row<Id>]) -> Bool {
+  every run in @runs {
+    if @is_grouped(run) {
+      after.get(@group_of(run, after)) is some(group)
+        and position_of(@rows, group.id) < 0
+        and group.depth == run.depth
+        and group.takes_children
+    }
+  }
+}
+
+pub spec fn Request.is_group(self, after: [Row<Id>], now: Int) -> Bool {
+  any run in @runs { @is_grouped(run) and now == @group_of(run, after) }
+}
+
+pub spec fn Request.is_grouped(self, run: Run) -> Bool {
+  @command is :group(_) and @refusal(run) is none
+}
+
+pub spec fn Request.group_of(self, run: Run, after: [Row<Id>]) -> Int {
+  @position_in(after, run.start) - 1
+}
+
+// Where an old row is now, or -1 if it's gone.
+pub spec fn Request.position_in(self, after: [Row<Id>], at: Int) -> Int {
+  if 0 <= at < @rows.size { position_of(after, @rows[at].id) } else { -1 }
+}
+
+// The run that holds this row, unless it's blocked.
+pub spec fn Request.moving_run(self, at: Int) -> Run? {
+  claim if result is some(run) {
+    @runs.has(run) and run.start <= at < run.end and @refusal(run) is none
+  }
+
+  claim every run in @runs {
+    if are_apart(@runs) and run.start <= at < run.end and @refusal(run) is none { result == run }
+  }
+
+  @runs.first_where(run => run.start <= at < run.end and @refusal(run) is none)
+}
+
+// The row is one of the siblings that make up a run, and that run isn't blocked.
+pub spec fn Request.is_moving_member(self, at: Int) -> Bool {
+  0 <= at < @rows.size and @moving_run(at) is some(run) and @rows[at].depth == run.depth
+}
+
+pub spec fn Request.is_dissolved(self, at: Int) -> Bool {
+  @command is :dissolve and @is_moving_member(at)
+}
+
+// All the rows of a run go up or down by the same number of levels, and no other row does.
+pub spec fn Request.depth_after(self, at: Int) -> Int {
+  row = @rows.get(at) else return -1
+  run = @moving_run(at) else return row.depth
+  row.depth - run.depth + @new_depth(run) - Int(@command is :dissolve)
+}
+
+// A run that lands in a gap comes before the row below it, and a deeper run before a shallower one.
+pub spec fn Request.turn(self, at: Int) -> Turn {
+  run = @moving_run(at) else return Turn { gap: at, tie: 1, at }
+  Turn { gap: @new_gap(run), tie: -@new_depth(run), at }
 }
 
 // A row's place in the new reading order, which goes by gap, then by tie, and then by old position.

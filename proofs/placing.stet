@@ -1,0 +1,155 @@
+// Shows that the rewrites, given the rules' moves, make the outline that was asked for.
+import ../editing/request { Request }
+import ../editing/rewrite {
+  are_dissolved, are_grouped, are_relocated, are_shifted, move_at, turn_of,
+}
+import ../editing/rules { Move, are_the_moves }
+import ../editing/runs { are_apart }
+import ../editing/shape { copies, has_no_repeats, one_copy_each, position_of }
+import ../outline { Row }
+
+pub proof fn result_is_as_asked<Id: Key + Copy + Owned>(
+  request: Request<Id>,
+  moves: [Move],
+  after: [Row<Id>],
+  added: [Id],
+  removed: [Id],
+) {
+  require are_ready(request, moves)
+  require every id: Id { copies(after, id) <= 1 }
+  require every id: Id {
+    copies(after, id) == copies(request.rows, id) + added.count_of(id) - removed.count_of(id)
+  }
+
+  require every id in added { position_of(request.rows, id) < 0 }
+  require every id in removed {
+    request.command is :dissolve and any move in moves { move.run.has_member(request.rows, id) }
+  }
+
+  require match request.command {
+    :indent | :outdent(:adopt) => are_shifted(after, request.rows, moves)
+    :outdent(:stay) | :move_up | :move_down | :move_to(_) =>
+      are_relocated(after, request.rows, moves)
+    :group(_) => are_grouped(after, request.rows, moves, added)
+    :dissolve => are_dissolved(after, request.rows, moves)
+  }
+
+  claim request.is_result(after)
+
+  one_copy_each(after)
+  prove every at, row in request.rows {
+    request.is_dissolved(at) or position_of(after, row.id) >= 0
+  } by {
+    moves_agree(request, moves, at)
+    prove copies(request.rows, row.id) > 0
+    prove if not request.is_dissolved(at) { not removed.has(row.id) }
+    prove if not request.is_dissolved(at) { copies(after, row.id) > 0 }
+  }
+
+  match request.command {
+    :indent | :outdent(:adopt) => shifting_is_right(request, moves, after)
+    :outdent(:stay) | :move_up | :move_down | :move_to(_) =>
+      relocating_is_right(request, moves, after)
+    :group(_) => grouping_is_right(request, moves, after, added)
+    :dissolve => dissolving_is_right(request, moves, after)
+  }
+}
+
+spec fn are_ready<Id: Key + Copy + Owned>(request: Request<Id>, moves: [Move]) -> Bool {
+  has_no_repeats(request.rows)
+    and are_apart(request.runs)
+    and (every run in request.runs { run.is_in(request.rows) })
+    and are_the_moves(moves, request, request.runs)
+}
+
+proof fn moves_agree<Id: Key + Copy + Owned>(request: Request<Id>, moves: [Move], at: Int) {
+  require are_ready(request, moves)
+  claim match move_at(moves, at) {
+    some(move) => request.moving_run(at) == move.run and move.follows(request)
+    none => request.moving_run(at) is none
+  }
+
+  claim turn_of(moves, at) == request.turn(at)
+}
+
+proof fn shifting_is_right<Id: Key + Copy + Owned>(
+  request: Request<Id>,
+  moves: [Move],
+  after: [Row<Id>],
+) {
+  require are_ready(request, moves), request.command is :indent | :outdent(:adopt)
+  require are_shifted(after, request.rows, moves)
+  claim request.are_placed(after) and request.are_in_order(after)
+
+  prove every at, row in after {
+    position_of(request.rows, row.id) == at and request.is_placed(row, at)
+  } by {
+    moves_agree(request, moves, at)
+  }
+
+  order_is_kept(request)
+}
+
+proof fn relocating_is_right<Id: Key + Copy + Owned>(
+  request: Request<Id>,
+  moves: [Move],
+  after: [Row<Id>],
+) {
+  require are_ready(request, moves),
+    request.command is :outdent(:stay) | :move_up | :move_down | :move_to(_)
+  require are_relocated(after, request.rows, moves)
+  claim request.are_placed(after) and request.are_in_order(after)
+
+  prove every row in after {
+    was = position_of(request.rows, row.id)
+    request.is_placed(row, was) and turn_of(moves, was) == request.turn(was)
+  } by {
+    moves_agree(request, moves, position_of(request.rows, row.id))
+  }
+}
+
+proof fn grouping_is_right<Id: Key + Copy + Owned>(
+  request: Request<Id>,
+  moves: [Move],
+  after: [Row<Id>],
+  added: [Id],
+) {
+  require are_ready(request, moves), request.command is :group(_)
+  require are_grouped(after, request.rows, moves, added), has_no_repeats(after)
+  require every id in added { position_of(request.rows, id) < 0 }
+  claim request.are_placed(after) and request.are_in_order(after) and request.has_groups(after)
+
+  prove every index, move in moves { request.group_of(move.run, after) == move.run.start + index }
+  prove every now, row in after {
+    request.is_placed(row, position_of(request.rows, row.id)) or request.is_group(after, now)
+  } by {
+    moves_agree(request, moves, position_of(request.rows, row.id))
+  }
+
+  order_is_kept(request)
+}
+
+proof fn dissolving_is_right<Id: Key + Copy + Owned>(
+  request: Request<Id>,
+  moves: [Move],
+  after: [Row<Id>],
+) {
+  require are_ready(request, moves), request.command is :dissolve
+  require are_dissolved(after, request.rows, moves)
+  claim request.are_placed(after) and request.are_in_order(after)
+
+  prove every row in after { request.is_placed(row, position_of(request.rows, row.id)) } by {
+    moves_agree(request, moves, position_of(request.rows, row.id))
+  }
+
+  order_is_kept(request)
+}
+
+// These commands leave each run in its own gap.
+pub proof fn order_is_kept<Id: Key + Copy + Owned>(request: Request<Id>) {
+  require are_apart(request.runs)
+  require request.command is :indent | :outdent(:adopt) | :group(_) | :dissolve
+  claim every later in 0..request.rows.size {
+    every earlier in 0..later { request.turn(earlier).precedes(request.turn(later)) }
+  }
+}
