@@ -13,6 +13,7 @@ import ./editing/runs { find_runs, is_carried }
 import ./editing/shape {
   copies, describes, end_of, has_no_repeats, is_nested, one_copy_each, parent_of, position_of,
 }
+import ./proofs/nesting
 import ./proofs/placing
 
 // One node, as a line of the outline. A top-level node has depth 0, and any other is a child of the
@@ -197,6 +198,7 @@ pub fn Outline.apply(
 
   // Every other run moves, and each node ends up at the depth and in the order that it should.
   claim if succeeds { request.is_result(result.outline.rows) }
+  claim if succeeds { request.has_parents(result.outline.rows) }
 
   // No node is lost or duplicated.
   claim if succeeds {
@@ -268,6 +270,7 @@ pub fn Outline.apply(
   }
 
   proof placing.result_is_as_asked(request, moves, rows, added, removed)
+  proof nesting.parents_are_right(request, selection, rows)
   Outcome { outline: Outline { rows }, blocked, added, removed }
 }
 

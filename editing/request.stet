@@ -1,9 +1,9 @@
 // What each command should do with a run, as README.md tells it. This is only for the claims. It's
 // never run, and mustn't share code with the rules that it judges.
 import ../outline { Blocked, Command, Reason, Row }
-import ./runs { Run, are_apart }
+import ./runs { Run, are_apart, are_the_runs }
 import ./shape {
-  end_of, has_no_repeats, parent_of, position_of, previous_sibling_of, takes_children_at,
+  end_of, has_no_repeats, is_nested, parent_of, position_of, previous_sibling_of, takes_children_at,
 }
 
 pub spec data Request<Id: Key + Copy + Owned> {
@@ -11,6 +11,14 @@ pub spec data Request<Id: Key + Copy + Owned> {
   runs: List<Run>,
   command: Command<Id>,
   depth_limit: Size?,
+}
+
+// The request is about a good outline, and has the runs of this selection.
+pub spec fn Request.is_for(self, selection: [Id]) -> Bool {
+  is_nested(@rows)
+    and has_no_repeats(@rows)
+    and are_the_runs(@runs, @rows, selection)
+    and if @command is :move_to(place) { place.is_in(@rows) }
 }
 
 // Why the run is blocked, or none if it moves.
@@ -122,6 +130,44 @@ pub spec fn Request.is_grouped(self, run: Run) -> Bool {
 
 pub spec fn Request.group_of(self, run: Run, after: [Row<Id>]) -> Int {
   @position_in(after, run.start) - 1
+}
+
+// Each row has the parent that it should. That isn't spelled out for those in an adoption.
+pub spec fn Request.has_parents(self, after: [Row<Id>]) -> Bool {
+  every at in 0..@rows.size {
+    @is_dissolved(at) or @is_in_adoption(at) or @has_parent(after, at)
+  }
+}
+
+pub spec fn Request.has_parent(self, after: [Row<Id>], at: Int) -> Bool {
+  parent = parent_of(after, @position_in(after, at))
+  expected = @position_in(after, @parent_after(at))
+  if @moving_run(at) is some(run) and @is_grouped(run) and @is_moving_member(at) {
+    parent == @group_of(run, after) and parent_of(after, parent) == expected
+  } else {
+    parent == expected
+  }
+}
+
+// Only a run's members get a new parent, or their children if they're dissolved.
+pub spec fn Request.parent_after(self, at: Int) -> Int {
+  if @rows.get(at) is some(row)
+      and @moving_run(at) is some(run)
+      and row.depth == run.depth + Int(@command is :dissolve) {
+    @new_parent(run)
+  } else {
+    parent_of(@rows, at)
+  }
+}
+
+// The row is a member of a run that's outdented to adopt, or is a later sibling of one.
+pub spec fn Request.is_in_adoption(self, at: Int) -> Bool {
+  @command is :outdent(:adopt)
+    and (@is_moving_member(at) or any run in @runs {
+      @refusal(run) is none
+        and run.end <= at
+        and parent_of(@rows, run.start) == parent_of(@rows, at)
+    })
 }
 
 // Where an old row is now, or -1 if it's gone.

@@ -1,0 +1,282 @@
+// Shows that rows at the right depths, in the right order, have the right parents, and so nest.
+import ../editing/request { Request }
+import ../editing/runs { Run, is_carried }
+import ../editing/shape {
+  has_no_repeats, has_room, is_nested, parent_of, position_of, room_has_a_parent,
+}
+import ../outline { Row }
+import ./placing { order_is_kept }
+
+pub proof fn parents_are_right<Id: Key + Copy + Owned>(
+  request: Request<Id>,
+  selection: [Id],
+  after: [Row<Id>],
+) {
+  require request.is_for(selection), request.is_result(after)
+  claim request.has_parents(after)
+  claim if request.command is not :outdent(:adopt) { is_nested(after) }
+
+  prove every at in 0..request.rows.size {
+    if has_known_parent(request, at) {
+      request.has_parent(after, at) and fits_in(request, after, at)
+    }
+  } by {
+    parent_is_right(request, selection, after, at)
+  }
+
+  if request.command is not :outdent(:adopt) {
+    prove every now, row in after { has_room(after, now, row.depth) } by {
+      if request.is_placed(row, position_of(request.rows, row.id)) {
+        prove request.position_in(after, position_of(request.rows, row.id)) == now
+        prove fits_in(request, after, position_of(request.rows, row.id))
+      } else {
+        prove every run in request.runs {
+          if request.is_grouped(run) and now == request.group_of(run, after) {
+            has_room(after, now, row.depth)
+          }
+        } by {
+          prove request.moving_run(run.start) == run and fits_in(request, after, run.start)
+        }
+      }
+    }
+  }
+}
+
+spec fn has_known_parent<Id: Key + Copy + Owned>(request: Request<Id>, at: Int) -> Bool {
+  0 <= at < request.rows.size and not request.is_dissolved(at) and not request.is_in_adoption(at)
+}
+
+// There's room for the row where it is now, and for the group that it's a member of.
+spec fn fits_in<Id: Key + Copy + Owned>(request: Request<Id>, after: [Row<Id>], at: Int) -> Bool {
+  has_room(after, request.position_in(after, at), request.depth_after(at))
+    and if request.moving_run(at) is some(run) and request.is_grouped(run) and at == run.start {
+      has_room(after, request.group_of(run, after), run.depth)
+    }
+}
+
+// The row's new depth, or its group's if it's a member of one.
+spec fn level<Id: Key + Copy + Owned>(request: Request<Id>, at: Int) -> Int {
+  request.depth_after(at) - Int(request.command is :group(_) and request.is_moving_member(at))
+}
+
+proof fn parent_is_right<Id: Key + Copy + Owned>(
+  request: Request<Id>,
+  selection: [Id],
+  after: [Row<Id>],
+  at: Int,
+) {
+  require request.is_for(selection), request.is_result(after), has_known_parent(request, at)
+  claim request.has_parent(after, at) and fits_in(request, after, at)
+
+  spec parent = request.parent_after(at)
+  spec top = request.position_in(after, parent)
+  parent_comes_first(request, selection, at)
+  is_found(request, after, at)
+  if parent >= 0 {
+    is_found(request, after, parent)
+    order_is_by_turn(request, after, parent, at)
+  }
+
+  prove every now in top + 1..request.position_in(after, at) {
+    after[now].depth >= level(request, at)
+  } by {
+    spec other = stands_for(request, after, now)
+    row_stands_for(request, selection, after, now)
+    order_is_by_turn(request, after, other, at)
+    if parent >= 0 { order_is_by_turn(request, after, parent, other) }
+    if other != at { nothing_comes_between(request, selection, at, other) }
+  }
+
+  if request.moving_run(at) is some(run)
+      and request.is_grouped(run)
+      and request.is_moving_member(at) {
+    group_is_parent(request, selection, after, run, at)
+    prove top < request.group_of(run, after) by {
+      is_found(request, after, run.start)
+      parent_comes_first(request, selection, run.start)
+      if parent >= 0 { order_is_by_turn(request, after, parent, run.start) }
+    }
+  }
+}
+
+proof fn group_is_parent<Id: Key + Copy + Owned>(
+  request: Request<Id>,
+  selection: [Id],
+  after: [Row<Id>],
+  run: Run,
+  at: Int,
+) {
+  require request.is_for(selection), request.is_result(after)
+  require request.moving_run(at) == run, request.is_grouped(run), request.is_moving_member(at)
+
+  spec group = request.group_of(run, after)
+  claim 0 <= group < request.position_in(after, at)
+  claim every now in group + 1..request.position_in(after, at) { after[now].depth > run.depth }
+
+  is_found(request, after, at)
+  is_found(request, after, run.start)
+  order_is_by_turn(request, after, run.start, at)
+  prove every now in group + 1..request.position_in(after, at) { after[now].depth > run.depth } by {
+    spec other = stands_for(request, after, now)
+    row_stands_for(request, selection, after, now)
+    order_is_by_turn(request, after, other, at)
+    order_is_by_turn(request, after, run.start, other)
+    prove request.moving_run(other) == run
+  }
+}
+
+// The old row that's at this position now, or that's just below it if a group is there.
+spec fn stands_for<Id: Key + Copy + Owned>(
+  request: Request<Id>,
+  after: [Row<Id>],
+  now: Int,
+) -> Int {
+  row = after.get(now) else return -1
+  if position_of(request.rows, row.id) >= 0 { return position_of(request.rows, row.id) }
+  next = after.get(now + 1) else return -1
+  position_of(request.rows, next.id)
+}
+
+proof fn row_stands_for<Id: Key + Copy + Owned>(
+  request: Request<Id>,
+  selection: [Id],
+  after: [Row<Id>],
+  now: Int,
+) {
+  require request.is_for(selection), request.is_result(after), 0 <= now < after.size
+
+  spec at = stands_for(request, after, now)
+  claim 0 <= at < request.rows.size and not request.is_dissolved(at)
+  claim if request.position_in(after, at) == now {
+    after[now].depth == request.depth_after(at)
+  } else {
+    request.position_in(after, at) == now + 1
+      and position_of(request.rows, after[now].id) < 0
+      and after[now].depth == level(request, at)
+      and request.moving_run(at) is some(run)
+      and run.start == at
+  }
+
+  if request.runs.first_where(
+    run => request.is_grouped(run) and now == request.group_of(run, after)
+  ) is some(run) {
+    is_found(request, after, run.start)
+    prove at == run.start and request.moving_run(at) == run
+  }
+}
+
+pub proof fn is_found<Id: Key + Copy + Owned>(request: Request<Id>, after: [Row<Id>], at: Int) {
+  require has_no_repeats(request.rows),
+    request.is_result(after),
+    0 <= at < request.rows.size,
+    not request.is_dissolved(at)
+
+  spec now = request.position_in(after, at)
+  claim 0 <= now < after.size and position_of(request.rows, after[now].id) == at
+  claim request.is_placed(after[now], at)
+}
+
+pub proof fn order_is_by_turn<Id: Key + Copy + Owned>(
+  request: Request<Id>,
+  after: [Row<Id>],
+  one: Int,
+  other: Int,
+) {
+  require has_no_repeats(request.rows), request.is_result(after)
+  require 0 <= one < request.rows.size, not request.is_dissolved(one)
+  require 0 <= other < request.rows.size, not request.is_dissolved(other)
+  claim (request.position_in(after, one) < request.position_in(after, other))
+    == request.turn(one).precedes(request.turn(other))
+  claim (request.position_in(after, other) < request.position_in(after, one))
+    == request.turn(other).precedes(request.turn(one))
+
+  is_found(request, after, one)
+  is_found(request, after, other)
+}
+
+proof fn parent_comes_first<Id: Key + Copy + Owned>(
+  request: Request<Id>,
+  selection: [Id],
+  at: Int,
+) {
+  require request.is_for(selection), has_known_parent(request, at)
+
+  spec parent = request.parent_after(at)
+  claim if parent < 0 {
+    parent == -1 and level(request, at) == 0
+  } else {
+    parent < request.rows.size
+      and not request.is_dissolved(parent)
+      and request.rows[parent].takes_children
+      and request.depth_after(parent) == level(request, at) - 1
+      and request.turn(parent).precedes(request.turn(at))
+  }
+
+  if request.rows[at].depth > 0 { room_has_a_parent(request.rows, at, request.rows[at].depth) }
+  if request.moving_run(at) is some(run) and request.command is not :outdent(:adopt) {
+    lands_well(request, selection, run)
+  }
+
+  prove request.moving_run(parent) is none or request.moving_run(parent) == request.moving_run(at)
+}
+
+// No row that ends up between a row and its new parent is shallower than that row.
+proof fn nothing_comes_between<Id: Key + Copy + Owned>(
+  request: Request<Id>,
+  selection: [Id],
+  at: Int,
+  other: Int,
+) {
+  require request.is_for(selection), has_known_parent(request, at)
+  require 0 <= other < request.rows.size, not request.is_dissolved(other)
+
+  spec parent = request.parent_after(at)
+
+  require parent < 0 or request.turn(parent).precedes(request.turn(other))
+  require request.turn(other).precedes(request.turn(at))
+
+  claim level(request, other) >= level(request, at)
+
+  parent_comes_first(request, selection, at)
+  prove request.moving_run(parent) is none or request.moving_run(parent) == request.moving_run(at)
+  if request.command is :outdent(:adopt) {
+    order_is_kept(request)
+    prove parent < other < at
+    if request.moving_run(other) is some(run) and request.moving_run(at) is none {
+      prove if run.depth == request.rows[at].depth { parent_of(request.rows, run.start) == parent }
+    }
+  } else {
+    if request.moving_run(at) is some(run) { lands_well(request, selection, run) }
+    if request.moving_run(other) is some(run) { lands_well(request, selection, run) }
+  }
+}
+
+// The run lands between two children of its new parent, which takes children and doesn't move.
+proof fn lands_well<Id: Key + Copy + Owned>(request: Request<Id>, selection: [Id], run: Run) {
+  require request.is_for(selection), request.command is not :outdent(:adopt)
+  require request.runs.has(run), request.refusal(run) is none
+
+  spec rows = request.rows
+  spec parent = request.new_parent(run)
+  spec gap = request.new_gap(run)
+  spec depth = request.new_depth(run) - Int(request.command is :group(_))
+  claim -1 <= parent < gap <= rows.size and request.moving_run(parent) is none
+  claim if parent < 0 {
+    depth == 0
+  } else {
+    rows[parent].depth == depth - 1 and rows[parent].takes_children
+  }
+
+  claim every at in parent + 1..gap { rows[at].depth >= depth }
+  claim gap == rows.size or rows[gap].depth <= depth
+
+  spec above = parent_of(rows, run.start)
+  prove run.is_whole(rows, selection)
+  prove if request.command is not :move_to(_) { not is_carried(rows, selection, parent) }
+  if run.depth > 0 { room_has_a_parent(rows, run.start, run.depth) }
+  if run.depth > 1 { room_has_a_parent(rows, above, run.depth - 1) }
+  if request.command is :move_to(:before(id) | :after(id)) {
+    spec at = position_of(rows, id)
+    if rows[at].depth > 0 { room_has_a_parent(rows, at, rows[at].depth) }
+  }
+}
