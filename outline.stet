@@ -6,6 +6,9 @@
 pub module
 
 import ./editing/parents
+import ./editing/promises {
+  blocked_runs_stay_put, descendants_travel, kinds_are_kept, others_are_left_alone,
+}
 import ./editing/request { Request }
 import ./editing/rewrite
 import ./editing/rules { Plan, Rules }
@@ -13,6 +16,7 @@ import ./editing/runs { find_runs, is_carried }
 import ./editing/shape {
   copies, describes, end_of, has_no_repeats, is_nested, one_copy_each, parent_of, position_of,
 }
+import ./proofs/keeping
 import ./proofs/nesting
 import ./proofs/placing
 
@@ -200,6 +204,17 @@ pub fn Outline.apply(
   claim if succeeds { request.is_result(result.outline.rows) }
   claim if succeeds { request.has_parents(result.outline.rows) }
 
+  claim if succeeds {
+    blocked_runs_stay_put(@rows, result.outline.rows, result.blocked)
+  }
+
+  claim if succeeds { descendants_travel(@rows, result.outline.rows, selection) }
+  claim if succeeds {
+    others_are_left_alone(@rows, result.outline.rows, selection, command is :outdent(:adopt))
+  }
+
+  claim if succeeds { kinds_are_kept(@rows, result.outline.rows) }
+
   // No node is lost or duplicated.
   claim if succeeds {
     every id: Id {
@@ -271,6 +286,7 @@ pub fn Outline.apply(
 
   proof placing.result_is_as_asked(request, moves, rows, added, removed)
   proof nesting.parents_are_right(request, selection, rows)
+  proof keeping.promises_are_kept(request, selection, rows, blocked)
   Outcome { outline: Outline { rows }, blocked, added, removed }
 }
 

@@ -1,0 +1,160 @@
+// Shows that the outline which a request asks for keeps the promises.
+import ../editing/promises {
+  blocked_runs_stay_put, descendants_travel, keeps_depth, keeps_parent, kinds_are_kept,
+  others_are_left_alone,
+}
+import ../editing/request { Request }
+import ../editing/runs { Run, is_carried, is_in_any }
+import ../editing/shape { parent_of, position_of }
+import ../outline { Blocked, Row }
+import ./nesting { is_found, order_is_by_turn }
+
+pub proof fn promises_are_kept<Id: Key + Copy + Owned>(
+  request: Request<Id>,
+  selection: [Id],
+  after: [Row<Id>],
+  blocked: [Blocked<Id>],
+) {
+  require is_done(request, selection, after), request.is_report(blocked, request.runs)
+
+  spec before = request.rows
+  claim blocked_runs_stay_put(before, after, blocked)
+  claim descendants_travel(before, after, selection)
+  claim others_are_left_alone(before, after, selection, request.command is :outdent(:adopt))
+  claim kinds_are_kept(before, after)
+
+  prove every run in request.runs {
+    if request.refusal(run) is not none {
+      every id in run.member_ids(before) {
+        keeps_parent(before, after, id) and keeps_depth(before, after, id)
+      }
+    }
+  } by {
+    blocked_run_stays(request, selection, after, run)
+  }
+
+  prove every at, row in before {
+    parent = parent_of(before, at)
+    if is_carried(before, selection, parent) {
+      position_of(after, row.id) >= 0
+        and (keeps_parent(before, after, row.id) or position_of(after, before[parent].id) < 0)
+    }
+  } by {
+    if is_carried(before, selection, parent_of(before, at)) {
+      descendant_travels(request, selection, after, at)
+    }
+  }
+
+  others_stay(request, selection, after)
+}
+
+spec fn is_done<Id: Key + Copy + Owned>(
+  request: Request<Id>,
+  selection: [Id],
+  after: [Row<Id>],
+) -> Bool {
+  request.is_for(selection) and request.is_result(after) and request.has_parents(after)
+}
+
+// A row that isn't in a moving run keeps its depth, and its parent unless it's adopted.
+proof fn row_stays<Id: Key + Copy + Owned>(
+  request: Request<Id>,
+  selection: [Id],
+  after: [Row<Id>],
+  at: Int,
+) {
+  require is_done(request, selection, after),
+    0 <= at < request.rows.size,
+    request.moving_run(at) is none
+  claim keeps_depth(request.rows, after, request.rows[at].id)
+  claim request.is_in_adoption(at) or keeps_parent(request.rows, after, request.rows[at].id)
+
+  spec parent = parent_of(request.rows, at)
+  is_found(request, after, at)
+  prove request.moving_run(parent) is none
+  if parent >= 0 { is_found(request, after, parent) }
+}
+
+proof fn blocked_run_stays<Id: Key + Copy + Owned>(
+  request: Request<Id>,
+  selection: [Id],
+  after: [Row<Id>],
+  run: Run,
+) {
+  require is_done(request, selection, after),
+    request.runs.has(run),
+    request.refusal(run) is not none
+
+  spec before = request.rows
+  claim every id in run.member_ids(before) {
+    keeps_parent(before, after, id) and keeps_depth(before, after, id)
+  }
+
+  prove every at in run.start..run.end {
+    if before[at].depth == run.depth {
+      keeps_parent(before, after, before[at].id) and keeps_depth(before, after, before[at].id)
+    }
+  } by {
+    prove request.moving_run(at) is none
+    row_stays(request, selection, after, at)
+    prove parent_of(before, at) == parent_of(before, run.start)
+
+    // Whatever holds this run back would also hold back any run that could adopt it.
+    prove not request.is_in_adoption(at)
+  }
+}
+
+proof fn descendant_travels<Id: Key + Copy + Owned>(
+  request: Request<Id>,
+  selection: [Id],
+  after: [Row<Id>],
+  at: Int,
+) {
+  spec before = request.rows
+  spec parent = parent_of(before, at)
+
+  require is_done(request, selection, after), is_carried(before, selection, parent)
+
+  claim position_of(after, before[at].id) >= 0
+  claim keeps_parent(before, after, before[at].id) or position_of(after, before[parent].id) < 0
+
+  prove is_in_any(request.runs, parent)
+  prove request.moving_run(at) == request.moving_run(parent) and not request.is_moving_member(at)
+  prove not request.is_in_adoption(at)
+  is_found(request, after, at)
+  if not request.is_dissolved(parent) { is_found(request, after, parent) }
+}
+
+proof fn others_stay<Id: Key + Copy + Owned>(
+  request: Request<Id>,
+  selection: [Id],
+  after: [Row<Id>],
+) {
+  require is_done(request, selection, after)
+
+  spec before = request.rows
+  claim others_are_left_alone(before, after, selection, request.command is :outdent(:adopt))
+
+  prove every at in 0..before.size {
+    is_carried(before, selection, at) or request.moving_run(at) is none
+  }
+
+  prove every at, row in before {
+    if request.moving_run(at) is none {
+      keeps_depth(before, after, row.id)
+        and (request.is_in_adoption(at) or keeps_parent(before, after, row.id))
+    }
+  } by {
+    row_stays(request, selection, after, at)
+  }
+
+  prove every at in 0..before.size {
+    every earlier in 0..at {
+      if request.moving_run(at) is none and request.moving_run(earlier) is none {
+        request.position_in(after, earlier) < request.position_in(after, at)
+      }
+    }
+  } by {
+    order_is_by_turn(request, after, earlier, at)
+  }
+}
