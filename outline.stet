@@ -5,6 +5,7 @@
 
 pub module
 
+import ./editing/forest { are_rows_of, is_forest }
 import ./editing/parents
 import ./editing/promises {
   blocked_runs_stay_put, descendants_travel, kinds_are_kept, others_are_left_alone,
@@ -162,6 +163,10 @@ pub fn Outline.from_rows(take rows: List<Row<Id>>) -> Outline<Id> fails BadOutli
 // Makes an outline from nodes that name their parents. Siblings keep the order that they have in
 // the list, and a parent may come after its children.
 pub fn Outline.from_nodes(nodes: [Node<Id>]) -> Outline<Id> fails BadOutline<Id> {
+  // Every good list is accepted and nothing else is, and no node is lost or gets another parent.
+  claim succeeds == is_forest(nodes)
+  claim if succeeds { are_rows_of(result.rows, nodes) }
+
   Outline.from_rows(parents.to_rows(nodes))
 }
 

@@ -1,18 +1,78 @@
 // Converts between rows and nodes that name their parents.
 import ../outline { BadOutline, Node, Row }
+import ../proofs/walking { Walk, are_children, are_pushed }
+import ./forest { are_rows_of, are_well_named, has_no_cycle, index_of, parents_take_children }
 import ./links { link_rows }
-import ./shape { is_nested, describes }
+import ./shape { describes, has_no_repeats, is_nested }
 
 // Puts the nodes in reading order. This uses a stack of its own, so any depth is safe.
 pub fn to_rows<Id: Key + Copy + Owned>(nodes: [Node<Id>]) -> List<Row<Id>> fails BadOutline<Id> {
+  claim succeeds == (are_well_named(nodes) and has_no_cycle(nodes))
+  claim if succeeds {
+    are_rows_of(result, nodes)
+      and has_no_repeats(result)
+      and is_nested(result) == parents_take_children(nodes)
+  }
+
+  Families { top_level, children } = find_families(nodes)
+  var rows = List<Row<Id>>(), is_listed = List.filled(nodes.size, false)
+  var pending = List<(Size, Size)>()
+  push_all(edit pending, top_level, 0)
+  spec var walk = Walk { nodes, rows, pending }
+  proof walking.starts_well(walk, top_level)
+  while pending.pop() is some((at, depth)) {
+    invariant identical(walk, Walk { nodes, rows, pending }) and walk.is_sound()
+    invariant is_listed.size == nodes.size and is_listed.count_of(true) == rows.size
+    invariant every other in 0..nodes.size { is_listed[other] == (walk.position(other) >= 0) }
+    decreases nodes.size - rows.size
+
+    proof walking.top_is_new(walk)
+    rows.push(Row { id: nodes[at].id, depth, takes_children: nodes[at].takes_children })
+    is_listed[at] = true
+    push_all(edit pending, children[at], depth + 1)
+    proof walking.steps_well(
+      walk,
+      Walk { nodes, rows, pending },
+      at,
+      rows[rows.size - 1],
+      children[at],
+    )
+    spec walk = Walk { nodes, rows, pending }
+  }
+
+  // Every parent exists, so a node that wasn't reached has ancestors that go round in a circle.
+  proof walking.ends_well(walk)
+  if is_listed.find(false) is some(at) { fail :cycle(nodes[at].id) }
+  rows
+}
+
+// The indexes of the top-level nodes, and of each node's children.
+data Families { top_level: List<Size>, children: List<List<Size>> }
+
+fn find_families<Id: Key + Copy + Owned>(nodes: [Node<Id>]) -> Families fails BadOutline<Id> {
+  claim succeeds == are_well_named(nodes)
+  claim if succeeds {
+    are_families(result.top_level, result.children, nodes, nodes.size)
+  }
+
   var positions = Map<Id, Size>()
   for at, node in nodes {
+    invariant every earlier in 0..at { index_of(nodes, nodes[earlier].id) == earlier }
+    invariant every id: Id {
+      (positions.get(id) else -1) == if index_of(nodes, id) < at { index_of(nodes, id) } else { -1 }
+    }
+
     if positions.has(node.id) { fail :duplicate_id(node.id) }
     positions[node.id] = at
   }
 
   var top_level = List<Size>(), children = List.filled(nodes.size, List<Size>())
   for at, node in nodes {
+    invariant are_families(top_level, children, nodes, at)
+    invariant every earlier in 0..at {
+      if nodes[earlier].parent is some(id) { index_of(nodes, id) >= 0 }
+    }
+
     if node.parent is some(id) {
       parent = positions.get(id) else fail :missing_parent(node.id)
       children[parent].push(at)
@@ -21,18 +81,18 @@ pub fn to_rows<Id: Key + Copy + Owned>(nodes: [Node<Id>]) -> List<Row<Id>> fails
     }
   }
 
-  var rows = List<Row<Id>>(), is_listed = List.filled(nodes.size, false)
-  var pending = List<(Size, Size)>()
-  for at in reverse top_level { pending.push((at, 0)) }
-  while pending.pop() is some((at, depth)) {
-    rows.push(Row { id: nodes[at].id, depth, takes_children: nodes[at].takes_children })
-    is_listed[at] = true
-    for child in reverse children[at] { pending.push((child, depth + 1)) }
-  }
+  Families { top_level, children }
+}
 
-  // Every parent exists, so a node that wasn't reached has ancestors that go round in a circle.
-  if is_listed.find(false) is some(at) { fail :cycle(nodes[at].id) }
-  rows
+// The first of the siblings ends up on top.
+fn push_all(edit pending: List<(Size, Size)>, siblings: [Size], depth: Size) {
+  claim are_pushed(pending, old pending, siblings, depth)
+
+  for index, at in reverse siblings {
+    invariant are_pushed(pending, old pending, siblings[index..], depth)
+
+    pending.push((at, depth))
+  }
 }
 
 pub fn to_nodes<Id: Key + Copy + Owned>(rows: [Row<Id>]) -> List<Node<Id>> {
@@ -45,4 +105,17 @@ pub fn to_nodes<Id: Key + Copy + Owned>(rows: [Row<Id>]) -> List<Node<Id>> {
     parent: links[at].parent.map(parent => rows[parent].id),
     takes_children: rows[at].takes_children,
   })
+}
+
+// The claims above are written in these terms.
+
+spec fn are_families<Id: Key + Copy + Owned>(
+  top_level: [Size],
+  children: [List<Size>],
+  nodes: [Node<Id>],
+  count: Int,
+) -> Bool {
+  are_children(top_level, nodes, -1, count)
+    and children.size == nodes.size
+    and every parent, family in children { are_children(family, nodes, parent, count) }
 }
