@@ -5,6 +5,9 @@
 
 pub module
 
+must not panic
+must terminate
+
 import ./editing/forest { are_rows_of, is_forest }
 import ./editing/parents
 import ./editing/promises {
@@ -15,7 +18,8 @@ import ./editing/rewrite
 import ./editing/rules { Plan, Rules }
 import ./editing/runs { find_runs, is_carried }
 import ./editing/shape {
-  copies, describes, end_of, has_no_repeats, is_nested, one_copy_each, parent_of, position_of,
+  copies, describes, end_of, has_no_repeats, is_nested, nested_is_shallow, one_copy_each, parent_of,
+  position_of,
 }
 import ./proofs/keeping
 import ./proofs/nesting
@@ -30,14 +34,8 @@ pub data Node<Id: Key + Copy + Owned> { id: Id, parent: Id? = none, takes_childr
 
 // The rows are in reading order, from top to bottom.
 pub type Outline<Id: Key + Copy + Owned> { pub readonly rows: List<Row<Id>> }
-  // This is tested whenever an outline is made, so a bug here can't hand a caller a broken one.
-  where every at, row in rows { row.depth <= deepest_allowed(rows, at) }
+  claim is_nested(@rows)
   claim every id: Id { copies(@rows, id) <= 1 }
-
-// A row may be a child of the row above it only if that one takes children.
-fn deepest_allowed<Id: Key + Copy + Owned>(rows: [Row<Id>], at: Size) -> Int {
-  if at == 0 { 0 } else { Int(rows[at - 1].depth) + Int(rows[at - 1].takes_children) }
-}
 
 // What to do with each run of the selection. A node's descendants always go with it.
 pub type Command<Id: Key + Copy + Owned> =
@@ -264,6 +262,7 @@ pub fn Outline.apply(
   }
 
   proof one_copy_each(@rows)
+  proof nested_is_shallow(@rows)
   runs = find_runs(@rows, selection)
   if command is :group(new_ids) { @check_new_ids(new_ids, runs.size) }
   Plan { moves, blocked } = Rules.new(@rows, depth_limit).plan(runs, command)

@@ -20,13 +20,15 @@ pub fn to_rows<Id: Key + Copy + Owned>(nodes: [Node<Id>]) -> List<Row<Id>> fails
   push_all(edit pending, top_level, 0)
   spec var walk = Walk { nodes, rows, pending }
   proof walking.starts_well(walk, top_level)
-  while pending.pop() is some((at, depth)) {
+  for count in 0..nodes.size {
     invariant identical(walk, Walk { nodes, rows, pending }) and walk.is_sound()
-    invariant is_listed.size == nodes.size and is_listed.count_of(true) == rows.size
+    invariant is_listed.size == nodes.size
+      and is_listed.count_of(true) == count
+      and rows.size == count
     invariant every other in 0..nodes.size { is_listed[other] == (walk.position(other) >= 0) }
-    decreases nodes.size - rows.size
 
     proof walking.top_is_new(walk)
+    (at, depth) = pending.pop() else break
     rows.push(Row { id: nodes[at].id, depth, takes_children: nodes[at].takes_children })
     is_listed[at] = true
     push_all(edit pending, children[at], depth + 1)
@@ -41,6 +43,7 @@ pub fn to_rows<Id: Key + Copy + Owned>(nodes: [Node<Id>]) -> List<Row<Id>> fails
   }
 
   // Every parent exists, so a node that wasn't reached has ancestors that go round in a circle.
+  proof walking.top_is_new(walk)
   proof walking.ends_well(walk)
   if is_listed.find(false) is some(at) { fail :cycle(nodes[at].id) }
   rows

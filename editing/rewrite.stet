@@ -2,11 +2,11 @@
 import ../outline { Row }
 import ./request { Turn }
 import ./rules { Move, never_overlap }
-import ./shape { copies, has_no_repeats, id_at, position_of }
+import ./shape { copies, has_no_repeats, id_at, is_shallow, position_of }
 
 // Gives each run its new depth, and leaves every row where it is.
 pub fn shifted<Id: Key + Copy + Owned>(rows: [Row<Id>], moves: [Move]) -> List<Row<Id>> {
-  proved require are_in(moves, rows)
+  proved require are_in(moves, rows) and is_shallow(rows)
   claim are_shifted(result, rows, moves)
   claim result.map(row => row.id) == rows.map(row => row.id)
   claim every id: Id { copies(result, id) == copies(rows, id) }
@@ -34,7 +34,7 @@ pub fn shifted<Id: Key + Copy + Owned>(rows: [Row<Id>], moves: [Move]) -> List<R
 
 // Gives each run its new depth, and carries it to its gap.
 pub fn relocated<Id: Key + Copy + Owned>(rows: [Row<Id>], moves: [Move]) -> List<Row<Id>> {
-  proved require are_in(moves, rows) and has_no_repeats(rows)
+  proved require are_in(moves, rows) and is_shallow(rows) and has_no_repeats(rows)
   claim are_relocated(result, rows, moves)
   claim every id: Id { copies(result, id) == copies(rows, id) }
   claim every limit: Size {
@@ -111,7 +111,7 @@ data Rank { gap: Size, tie: Int }
 
 // Gives each run its new depth, and puts a new row above it, with the next of the ids.
 pub fn grouped<Id: Key + Copy + Owned>(rows: [Row<Id>], moves: [Move], ids: [Id]) -> List<Row<Id>> {
-  proved require are_in(moves, rows) and has_no_repeats(rows)
+  proved require are_in(moves, rows) and is_shallow(rows) and has_no_repeats(rows)
   proved require ids.size == moves.size and every id in ids { position_of(rows, id) < 0 }
   proved require every move in moves { move.depth == move.run.depth + 1 }
   claim are_grouped(result, rows, moves, ids)
@@ -259,7 +259,7 @@ pub spec fn are_dissolved<Id: Key + Copy + Owned>(
 
 // The moves' runs are in the list, in reading order.
 pub spec fn are_in<Id: Key + Copy + Owned>(moves: [Move], rows: [Row<Id>]) -> Bool {
-  never_overlap(moves) and every move in moves { move.run.is_in(rows) }
+  never_overlap(moves) and every move in moves { move.run.is_in(rows) and move.depth <= rows.size }
 }
 
 // The move whose run holds this row.

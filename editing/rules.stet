@@ -4,7 +4,9 @@ import ../outline { BadRequest, Blocked, Command, Place, Reason, Row }
 import ./links { Links, are_links, link_rows }
 import ./request { Request, cannot_adopt }
 import ./runs { Run, are_apart }
-import ./shape { is_nested, parent_of, position_of, room_has_a_parent }
+import ./shape {
+  is_nested, is_shallow, nested_is_shallow, parent_of, position_of, room_has_a_parent,
+}
 
 // The run's members end up at this depth, in the gap above the row that's now at this position.
 // If they're dissolved, it's their children that do.
@@ -23,11 +25,12 @@ pub type Rules<Id: Key + Copy + Owned> {
   pub readonly depth_limit: Size?,
   links: List<Links>,
 }
-  claim is_nested(@rows) and are_links(@links, @rows)
+  claim is_nested(@rows) and is_shallow(@rows) and are_links(@links, @rows)
 
 pub fn Rules.new(rows: [Row<Id>], depth_limit: Size?) -> Rules<Id> {
   proved require is_nested(rows)
 
+  proof nested_is_shallow(rows)
   Rules { rows, links: link_rows(rows), depth_limit }
 }
 

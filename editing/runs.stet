@@ -62,6 +62,9 @@ fn selected_in<Id: Key + Copy + Owned>(rows: [Row<Id>], selection: [Id]) -> Set<
 
 fn run_from<Id: Key + Copy + Owned>(rows: [Row<Id>], selected: Set<Id>, start: Size) -> Run {
   require start < rows.size
+
+  // It's short, so that a caller's build sees that the search ends.
+  claim start < result.end <= rows.size
   claim result.start == start and result.is_in(rows)
   claim every at in start + 1..result.end {
     rows[at].depth > result.depth or selected.has(rows[at].id)

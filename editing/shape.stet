@@ -120,3 +120,15 @@ pub proof fn one_copy_each<Id: Key + Copy + Owned>(rows: [Row<Id>]) {
     prove copies(rows[..later], id) == 0
   }
 }
+
+// No row is deeper than there are rows above it, so adding to a depth can't overflow.
+pub spec fn is_shallow<Id: Key + Copy + Owned>(rows: [Row<Id>]) -> Bool {
+  every at, row in rows { row.depth <= at }
+}
+
+pub proof fn nested_is_shallow<Id: Key + Copy + Owned>(rows: [Row<Id>]) {
+  require is_nested(rows)
+  claim is_shallow(rows)
+
+  prove every at in 0..rows.size { rows[at].depth <= at }
+}

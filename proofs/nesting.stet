@@ -2,10 +2,11 @@
 import ../editing/request { Request }
 import ../editing/runs { Run, is_carried }
 import ../editing/shape {
-  has_no_repeats, has_room, is_nested, parent_of, position_of, room_has_a_parent,
+  has_no_repeats, has_room, is_nested, parent_of, position_of, previous_sibling_of,
+  room_has_a_parent,
 }
 import ../outline { Row }
-import ./placing { order_is_kept }
+import ./placing { are_in_place, order_is_kept }
 
 pub proof fn parents_are_right<Id: Key + Copy + Owned>(
   request: Request<Id>,
@@ -13,8 +14,9 @@ pub proof fn parents_are_right<Id: Key + Copy + Owned>(
   after: [Row<Id>],
 ) {
   require request.is_for(selection), request.is_result(after)
+  require if request.command is :outdent(:adopt) { are_in_place(request, after) }
   claim request.has_parents(after)
-  claim if request.command is not :outdent(:adopt) { is_nested(after) }
+  claim is_nested(after)
 
   prove every at in 0..request.rows.size {
     if has_known_parent(request, at) {
@@ -24,7 +26,11 @@ pub proof fn parents_are_right<Id: Key + Copy + Owned>(
     parent_is_right(request, selection, after, at)
   }
 
-  if request.command is not :outdent(:adopt) {
+  if request.command is :outdent(:adopt) {
+    prove every at, row in after { has_room(after, at, row.depth) } by {
+      adopting_leaves_room(request, selection, after, at)
+    }
+  } else {
     prove every now, row in after { has_room(after, now, row.depth) } by {
       if request.is_placed(row, position_of(request.rows, row.id)) {
         prove request.position_in(after, position_of(request.rows, row.id)) == now
@@ -38,6 +44,30 @@ pub proof fn parents_are_right<Id: Key + Copy + Owned>(
           prove request.moving_run(run.start) == run and fits_in(request, after, run.start)
         }
       }
+    }
+  }
+}
+
+proof fn adopting_leaves_room<Id: Key + Copy + Owned>(
+  request: Request<Id>,
+  selection: [Id],
+  after: [Row<Id>],
+  at: Int,
+) {
+  require request.is_for(selection), request.command is :outdent(:adopt)
+  require are_in_place(request, after), 0 <= at < after.size
+  claim has_room(after, at, after[at].depth)
+
+  spec rows = request.rows
+  prove has_room(rows, at, rows[at].depth) and request.is_placed(after[at], at)
+  if at > 0 and request.moving_run(at - 1) is some(run) and run.end == at {
+    prove run.is_whole(rows, selection) and request.is_placed(after[at - 1], at - 1)
+    prove if request.moving_run(at) is some(next) {
+      next.is_whole(rows, selection) and next.depth < run.depth
+    }
+
+    prove if rows[at - 1].depth == run.depth == rows[at].depth {
+      previous_sibling_of(rows, at) == at - 1
     }
   }
 }

@@ -35,6 +35,7 @@ pub proof fn result_is_as_asked<Id: Key + Copy + Owned>(
   }
 
   claim request.is_result(after)
+  claim if request.command is :outdent(:adopt) { are_in_place(request, after) }
 
   one_copy_each(after)
   prove every at, row in request.rows {
@@ -53,6 +54,11 @@ pub proof fn result_is_as_asked<Id: Key + Copy + Owned>(
     :group(_) => grouping_is_right(request, moves, after, added)
     :dissolve => dissolving_is_right(request, moves, after)
   }
+}
+
+// Each row is at the position that it had.
+pub spec fn are_in_place<Id: Key + Copy + Owned>(request: Request<Id>, after: [Row<Id>]) -> Bool {
+  after.size == request.rows.size and every at, row in after { request.is_placed(row, at) }
 }
 
 spec fn are_ready<Id: Key + Copy + Owned>(request: Request<Id>, moves: [Move]) -> Bool {
@@ -79,7 +85,7 @@ proof fn shifting_is_right<Id: Key + Copy + Owned>(
 ) {
   require are_ready(request, moves), request.command is :indent | :outdent(:adopt)
   require are_shifted(after, request.rows, moves)
-  claim request.are_placed(after) and request.are_in_order(after)
+  claim request.are_placed(after) and request.are_in_order(after) and are_in_place(request, after)
 
   prove every at, row in after {
     position_of(request.rows, row.id) == at and request.is_placed(row, at)
