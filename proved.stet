@@ -1,7 +1,11 @@
 // Laws that compare two calls of the package.
+import ./editing/forest { are_rows_of, has_row, index_of, is_at_depth, is_forest, parent_index }
 import ./editing/runs { Run, are_the_runs, find_runs, is_carried, is_in_any }
-import ./editing/shape { copies, one_copy_each, parent_of }
-import ./outline { Command, Outline, Row }
+import ./editing/shape {
+  copies, describes, has_no_repeats, is_nested, nested_is_shallow, one_copy_each, parent_of,
+  position_of, room_has_a_parent,
+}
+import ./outline { Command, Node, Outline, Row }
 
 // Selecting some of the selected nodes' descendants as well makes no difference to any command, and
 // nor does the selection's order, or a repeat.
@@ -32,6 +36,68 @@ pub proof fn descendants_make_no_difference(
       and find_runs(tree.rows, wider) returns other_runs {
     same_runs(tree.rows, selection, wider, runs, other_runs)
   }
+}
+
+// An outline that's saved as nodes reads back the same.
+pub fn nodes_read_back(tree: Outline<Text>) -> Outline<Text> {
+  claim succeeds and result.rows == tree.rows
+
+  nodes = tree.nodes()
+  proof one_copy_each(tree.rows)
+  proof nodes_make_a_forest(tree.rows, nodes)
+  read = Outline.from_nodes(nodes)
+  proof one_copy_each(read.rows)
+  prove every at in 0..tree.rows.size { read.rows[at] == tree.rows[at] } by {
+    next_row_is_the_same(tree.rows, nodes, read.rows, at)
+  }
+
+  read
+}
+
+spec fn are_nodes_of(nodes: [Node<Text>], rows: [Row<Text>]) -> Bool {
+  is_nested(rows)
+    and has_no_repeats(rows)
+    and nodes.size == rows.size
+    and every at, node in nodes { describes(node, rows, at) }
+}
+
+proof fn nodes_make_a_forest(rows: [Row<Text>], nodes: [Node<Text>]) {
+  require are_nodes_of(nodes, rows)
+  claim is_forest(nodes)
+
+  nested_is_shallow(rows)
+  prove every at, node in nodes { index_of(nodes, node.id) == at }
+  prove every at in 0..nodes.size { parent_index(nodes, at) == parent_of(rows, at) } by {
+    prove parent_of(rows, at) < 0
+      or describes(nodes[parent_of(rows, at)], rows, parent_of(rows, at))
+  }
+
+  prove every at, row in rows {
+    is_at_depth(nodes, at, row.depth)
+      and (parent_of(rows, at) < 0 or nodes[parent_of(rows, at)].takes_children)
+  } by {
+    if row.depth > 0 { room_has_a_parent(rows, at, row.depth) }
+  }
+}
+
+// Each node's parent, and the order of siblings, leave only one choice for the next row.
+proof fn next_row_is_the_same(rows: [Row<Text>], nodes: [Node<Text>], read: [Row<Text>], at: Int) {
+  require are_nodes_of(nodes, rows), are_rows_of(read, nodes), is_nested(read), has_no_repeats(read)
+  require 0 <= at < rows.size, every earlier in 0..at { read[earlier] == rows[earlier] }
+  claim read[at] == rows[at]
+
+  spec here = position_of(read, rows[at].id)
+  spec there = position_of(rows, read[at].id)
+  prove index_of(nodes, read[at].id) >= 0 and there >= 0
+  prove has_row(read, nodes, at) and has_row(read, nodes, there)
+  prove here >= at and there >= at and position_of(read, nodes[there].id) == at
+  prove parent_of(read, here) == parent_of(rows, at)
+  prove parent_of(rows, there) == parent_of(read, at)
+  if rows[at].depth > 0 { room_has_a_parent(rows, at, rows[at].depth) }
+  if read[at].depth > 0 { room_has_a_parent(read, at, read[at].depth) }
+  prove read[at].depth == rows[at].depth
+  prove parent_of(read, at) == parent_of(rows, at)
+  prove there == at
 }
 
 // The runs depend only on which rows are carried.

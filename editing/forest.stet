@@ -29,7 +29,9 @@ pub spec fn parents_take_children<Id: Key + Copy + Owned>(nodes: [Node<Id>]) -> 
 
 // There's one row for each node, under its parent, and siblings are in the list's order.
 pub spec fn are_rows_of<Id: Key + Copy + Owned>(rows: [Row<Id>], nodes: [Node<Id>]) -> Bool {
-  rows.size == nodes.size and every at in 0..nodes.size { has_row(rows, nodes, at) }
+  rows.size == nodes.size
+    and (every at in 0..nodes.size { has_row(rows, nodes, at) })
+    and every row in rows { index_of(nodes, row.id) >= 0 }
 }
 
 pub spec fn has_row<Id: Key + Copy + Owned>(rows: [Row<Id>], nodes: [Node<Id>], at: Int) -> Bool {
