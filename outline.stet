@@ -5,6 +5,7 @@
 
 pub module
 
+// These cover every call of the package, for any outline, selection and command.
 must not panic
 must terminate
 
@@ -197,16 +198,17 @@ pub fn Outline.apply(
   command: Command<Id>,
   depth_limit: Size? = none,
 ) -> Outcome<Id> fails BadRequest<Id> {
-  spec runs_found = find_runs(@rows, selection)
-  spec request = Request { rows: @rows, runs: runs_found, command, depth_limit }
+  spec request = Request { rows: @rows, runs: find_runs(@rows, selection), command, depth_limit }
 
   // A run is reported as blocked exactly when the command's rules refuse it, and with that reason.
   claim if succeeds { request.is_report(result.blocked, request.runs) }
 
-  // Every other run moves, and each node ends up at the depth and in the order that it should.
+  // Every other run moves, and each node ends up at the right depth, in the right order, and under
+  // the right parent.
   claim if succeeds { request.is_result(result.outline.rows) }
   claim if succeeds { request.has_parents(result.outline.rows) }
 
+  // These four hold whatever the rules for each command say.
   claim if succeeds {
     blocked_runs_stay_put(@rows, result.outline.rows, result.blocked)
   }
@@ -266,6 +268,8 @@ pub fn Outline.apply(
   runs = find_runs(@rows, selection)
   if command is :group(new_ids) { @check_new_ids(new_ids, runs.size) }
   Plan { moves, blocked } = Rules.new(@rows, depth_limit).plan(runs, command)
+
+  // If no run is reported, none was refused, so every selected row is in one of the moves.
   prove if blocked.is_empty() {
     every at, row in @rows {
       if selection.has(row.id) { rewrite.move_at(moves, at) is not none }

@@ -1,9 +1,9 @@
 // Laws that compare two calls of the package.
-import ./editing/forest { are_rows_of, has_row, index_of, is_at_depth, is_forest, parent_index }
-import ./editing/runs { Run, are_the_runs, find_runs, is_carried, is_in_any }
+import ./editing/forest { are_rows_of, has_row, index_of, is_at_depth, is_forest }
+import ./editing/runs { Run, are_the_runs, find_runs, is_carried }
 import ./editing/shape {
-  copies, describes, has_no_repeats, is_nested, nested_is_shallow, one_copy_each, parent_of,
-  position_of, room_has_a_parent,
+  describes, has_no_repeats, is_nested, nested_is_shallow, one_copy_each, parent_of, position_of,
+  room_has_a_parent,
 }
 import ./outline { Command, Node, Outline, Row }
 
@@ -27,11 +27,12 @@ pub proof fn descendants_make_no_difference(
   claim not (outcome succeeds and other fails _) and not (other succeeds and outcome fails _)
 
   one_copy_each(tree.rows)
+
+  // Both selections carry the same rows, so they have the same runs.
   prove every at in 0..tree.rows.size {
     is_carried(tree.rows, wider, at) == is_carried(tree.rows, selection, at)
   }
 
-  prove every id in wider { copies(tree.rows, id) > 0 }
   if find_runs(tree.rows, selection) returns runs
       and find_runs(tree.rows, wider) returns other_runs {
     same_runs(tree.rows, selection, wider, runs, other_runs)
@@ -46,7 +47,6 @@ pub fn nodes_read_back(tree: Outline<Text>) -> Outline<Text> {
   proof one_copy_each(tree.rows)
   proof nodes_make_a_forest(tree.rows, nodes)
   read = Outline.from_nodes(nodes)
-  proof one_copy_each(read.rows)
   prove every at in 0..tree.rows.size { read.rows[at] == tree.rows[at] } by {
     next_row_is_the_same(tree.rows, nodes, read.rows, at)
   }
@@ -66,11 +66,6 @@ proof fn nodes_make_a_forest(rows: [Row<Text>], nodes: [Node<Text>]) {
   claim is_forest(nodes)
 
   nested_is_shallow(rows)
-  prove every at, node in nodes { index_of(nodes, node.id) == at }
-  prove every at in 0..nodes.size { parent_index(nodes, at) == parent_of(rows, at) } by {
-    prove parent_of(rows, at) < 0
-      or describes(nodes[parent_of(rows, at)], rows, parent_of(rows, at))
-  }
 
   prove every at, row in rows {
     is_at_depth(nodes, at, row.depth)
@@ -95,9 +90,6 @@ proof fn next_row_is_the_same(rows: [Row<Text>], nodes: [Node<Text>], read: [Row
   prove parent_of(rows, there) == parent_of(read, at)
   if rows[at].depth > 0 { room_has_a_parent(rows, at, rows[at].depth) }
   if read[at].depth > 0 { room_has_a_parent(read, at, read[at].depth) }
-  prove read[at].depth == rows[at].depth
-  prove parent_of(read, at) == parent_of(rows, at)
-  prove there == at
 }
 
 // The runs depend only on which rows are carried.
@@ -106,27 +98,28 @@ proof fn same_runs(rows: [Row<Text>], one: [Text], other: [Text], runs: [Run], o
   require every at in 0..rows.size { is_carried(rows, one, at) == is_carried(rows, other, at) }
   claim runs == other_runs
 
-  prove every run in runs { other_runs.has(run) } by { is_found(rows, one, other, run, other_runs) }
-  prove every run in other_runs { runs.has(run) } by { is_found(rows, other, one, run, runs) }
+  prove every run in runs { other_runs.has(run) } by {
+    run_is_in_both(rows, one, other, run, other_runs)
+  }
 
-  same_members_sorted(runs, other_runs, (a, b) => a.start < b.start)
+  prove every run in other_runs { runs.has(run) }
 }
 
-proof fn is_found(rows: [Row<Text>], one: [Text], other: [Text], run: Run, other_runs: [Run]) {
+proof fn run_is_in_both(
+  rows: [Row<Text>],
+  one: [Text],
+  other: [Text],
+  run: Run,
+  other_runs: [Run],
+) {
   require run.is_whole(rows, one), are_the_runs(other_runs, rows, other)
   require every at in 0..rows.size { is_carried(rows, one, at) == is_carried(rows, other, at) }
   claim other_runs.has(run)
 
   prove is_carried(rows, one, run.start)
-  prove is_in_any(other_runs, run.start)
   prove every found in other_runs {
     if found.start <= run.start < found.end { found == run }
   } by {
-    prove every at in run.start..run.end { is_carried(rows, one, at) }
-    prove every at in found.start..found.end { is_carried(rows, other, at) }
-    prove found.depth == run.depth
-    prove found.start == run.start
-    prove if run.end < found.end { parent_of(rows, run.end) == parent_of(rows, run.start) }
     prove if found.end < run.end { parent_of(rows, found.end) == parent_of(rows, run.start) }
   }
 }

@@ -17,11 +17,11 @@ pub fn link_rows<Id: Key + Copy + Owned>(rows: [Row<Id>]) -> List<Links> {
       ancestor == last_shallower(rows, at, depth + 1) and rows[ancestor].depth == depth
     }
 
-    invariant every done, link in links { link.looks_up_from(rows, done) }
     invariant every done, link in links {
       link.end == if end_of(rows, done) < at { end_of(rows, done) } else { rows.size }
     }
 
+    // The subtrees that end here are the open ones at this depth or deeper.
     prove every done in 0..at { (end_of(rows, done) == at) == open[row.depth..].has(done) } by {
       prove if end_of(rows, done) >= at {
         last_shallower(rows, at, rows[done].depth + 1) == done and open[rows[done].depth] == done

@@ -91,11 +91,7 @@ fn find_families<Id: Key + Copy + Owned>(nodes: [Node<Id>]) -> Families fails Ba
 fn push_all(edit pending: List<(Size, Size)>, siblings: [Size], depth: Size) {
   claim are_pushed(pending, old pending, siblings, depth)
 
-  for index, at in reverse siblings {
-    invariant are_pushed(pending, old pending, siblings[index..], depth)
-
-    pending.push((at, depth))
-  }
+  for at in reverse siblings { pending.push((at, depth)) }
 }
 
 pub fn to_nodes<Id: Key + Copy + Owned>(rows: [Row<Id>]) -> List<Node<Id>> {

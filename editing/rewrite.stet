@@ -2,7 +2,7 @@
 import ../outline { Row }
 import ./request { Turn }
 import ./rules { Move, never_overlap }
-import ./shape { copies, has_no_repeats, id_at, is_shallow, position_of }
+import ./shape { copies, has_no_repeats, is_shallow, position_of }
 
 // Gives each run its new depth, and leaves every row where it is.
 pub fn shifted<Id: Key + Copy + Owned>(rows: [Row<Id>], moves: [Move]) -> List<Row<Id>> {
@@ -15,15 +15,7 @@ pub fn shifted<Id: Key + Copy + Owned>(rows: [Row<Id>], moves: [Move]) -> List<R
   }
 
   var out = copy rows
-  for index, move in moves {
-    invariant out.size == rows.size and every at, row in out {
-      if index < moves.size and at >= moves[index].run.start {
-        identical(row, rows[at])
-      } else {
-        is_shifted(row, rows, moves, at)
-      }
-    }
-
+  for move in moves {
     for at in move.run.start..move.run.end {
       out[at].depth = rows[at].depth - move.run.depth + move.depth
     }
@@ -87,14 +79,10 @@ fn sorted_by_rank<Id: Key + Copy + Owned>(
     ranked.push((ranks[at], row))
   }
 
-  spec unsorted = ranked
   prove every at, pair in ranked { position_of(old rows, pair.1.id) == at }
   ranked.sort_by(pair => (pair.0.gap, pair.0.tie))
-  prove every pair in ranked {
-    at = position_of(old rows, pair.1.id)
-    at >= 0 and pair.0 == ranks[at]
-  }
 
+  // The sort is stable, so rows of one rank are still in their old order.
   prove every later in 0..ranked.size {
     every earlier in 0..later {
       if ranked[earlier].0 == ranked[later].0 {
@@ -130,6 +118,8 @@ pub fn grouped<Id: Key + Copy + Owned>(rows: [Row<Id>], moves: [Move], ids: [Id]
 
     invariant out.size == done + index
       and done == if index == 0 { 0 } else { moves[index - 1].run.start }
+
+    // The old rows so far are in order, and between them are only the groups.
     invariant every row in out { position_of(rows, row.id) < done }
     invariant are_in_old_order(out, rows) and are_old_or_groups(out, rows, moves, index)
     invariant every earlier in 0..index {
@@ -179,10 +169,9 @@ pub fn dissolved<Id: Key + Copy + Owned>(
       copies(out, id) + removed.count_of(id) == copies(rows[..done], id)
     }
 
-    invariant all_honor(out, 0, rows)
-
     out.extend(rows[done..move.run.start])
     for at in move.run.start..move.run.end {
+      // Rows are only ever taken from further down the old list.
       invariant are_in_old_order(out, rows)
       invariant every row in out {
         position_of(rows, row.id) < at and is_lifted(row, rows, moves)
@@ -243,9 +232,10 @@ pub spec fn are_grouped<Id: Key + Copy + Owned>(
     and every index, move in moves {
       at = move.run.start + index
       at + 1 < new_rows.size
+        and move.run.start < rows.size
         and index < ids.size
         and new_rows[at] == Row { id: ids[index], depth: move.run.depth }
-        and new_rows[at + 1].id == id_at(rows, move.run.start)
+        and new_rows[at + 1].id == rows[move.run.start].id
     }
 }
 

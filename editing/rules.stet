@@ -4,9 +4,7 @@ import ../outline { BadRequest, Blocked, Command, Place, Reason, Row }
 import ./links { Links, are_links, link_rows }
 import ./request { Request, cannot_adopt }
 import ./runs { Run, are_apart }
-import ./shape {
-  is_nested, is_shallow, nested_is_shallow, parent_of, position_of, room_has_a_parent,
-}
+import ./shape { is_nested, is_shallow, parent_of, room_has_a_parent }
 
 // The run's members end up at this depth, in the gap above the row that's now at this position.
 // If they're dissolved, it's their children that do.
@@ -30,7 +28,6 @@ pub type Rules<Id: Key + Copy + Owned> {
 pub fn Rules.new(rows: [Row<Id>], depth_limit: Size?) -> Rules<Id> {
   proved require is_nested(rows)
 
-  proof nested_is_shallow(rows)
   Rules { rows, links: link_rows(rows), depth_limit }
 }
 
@@ -49,13 +46,10 @@ pub fn Rules.plan(self, runs: [Run], command: Command<Id>) -> Plan<Id> fails Bad
 
   var moves = List<Move>(), blocked = List<Blocked<Id>>()
   for index, verdict in @judge(runs, command) {
-    invariant moves.size + blocked.size == index
     invariant request.is_report(blocked, runs[..index])
     invariant are_the_moves(moves, request, runs[..index])
-    invariant every move in moves { move.fits(@rows, @depth_limit) }
 
     prove verdict.is_right(request, runs[index])
-    prove runs[..index + 1] == runs[..index] + [runs[index]]
 
     match verdict {
       :allowed(move) => moves.push(move)
@@ -123,6 +117,12 @@ fn Rules.outdent_adopting(self, runs: [Run]) -> List<Verdict> {
     }
 
     proof if run.depth > 0 { room_has_a_parent(@rows, run.start, run.depth) }
+
+    // The set stands for all the later runs that would hold this one back.
+    prove if @links[run.start].parent is some(parent) {
+      parents_of_blocked.has(parent) == request.is_held_back(run)
+    }
+
     verdicts.push(match @links[run.start].parent {
       none => :blocked(run, :at_top_level)
       some(parent) if not @can_adopt_rest(run) => {

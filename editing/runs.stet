@@ -15,17 +15,15 @@ pub fn find_runs<Id: Key + Copy + Owned>(rows: [Row<Id>], selection: [Id]) -> Li
   selected = selected_in(rows, selection)
   var runs = List<Run>(), at: Size = 0
   while at < rows.size {
-    invariant at <= rows.size and are_apart(runs)
     invariant every run in runs { run.end <= at and run.is_whole(rows, selection) }
     invariant every done in 0..at { is_carried(rows, selection, done) == is_in_any(runs, done) }
     decreases rows.size - at
 
-    prove not is_in_any(runs, parent_of(rows, at))
+    // Runs are passed over whole, so no ancestor of this row is selected.
     prove not is_carried(rows, selection, parent_of(rows, at))
 
     if selected.has(rows[at].id) {
       run = run_from(rows, selected, at)
-      prove not is_in_any(runs, previous_sibling_of(rows, at))
       prove run.is_whole(rows, selection)
       prove every inside in at..run.end { is_carried(rows, selection, inside) }
       runs.push(run)

@@ -102,9 +102,6 @@ pub proof fn room_has_a_parent<Id: Key + Copy + Owned>(rows: [Row<Id>], gap: Int
 
   spec parent = last_shallower(rows, gap, depth)
   claim parent >= 0 and rows[parent].depth == depth - 1 and rows[parent].takes_children
-
-  prove has_room(rows, 0, rows[0].depth)
-  prove parent + 1 == gap or has_room(rows, parent + 1, rows[parent + 1].depth)
 }
 
 pub proof fn one_copy_each<Id: Key + Copy + Owned>(rows: [Row<Id>]) {
@@ -116,8 +113,6 @@ pub proof fn one_copy_each<Id: Key + Copy + Owned>(rows: [Row<Id>]) {
   } by {
     spec id = rows[later].id
     prove copies(rows, id) == copies(rows[..later], id) + copies(rows[later..], id)
-    prove copies(rows[later..], id) > 0
-    prove copies(rows[..later], id) == 0
   }
 }
 
@@ -129,6 +124,4 @@ pub spec fn is_shallow<Id: Key + Copy + Owned>(rows: [Row<Id>]) -> Bool {
 pub proof fn nested_is_shallow<Id: Key + Copy + Owned>(rows: [Row<Id>]) {
   require is_nested(rows)
   claim is_shallow(rows)
-
-  prove every at in 0..rows.size { rows[at].depth <= at }
 }

@@ -72,7 +72,6 @@ proof fn row_stays<Id: Key + Copy + Owned>(
   spec parent = parent_of(request.rows, at)
   is_found(request, after, at)
   prove request.moving_run(parent) is none
-  if parent >= 0 { is_found(request, after, parent) }
 }
 
 proof fn blocked_run_stays<Id: Key + Copy + Owned>(
@@ -95,7 +94,6 @@ proof fn blocked_run_stays<Id: Key + Copy + Owned>(
       keeps_parent(before, after, before[at].id) and keeps_depth(before, after, before[at].id)
     }
   } by {
-    prove request.moving_run(at) is none
     row_stays(request, selection, after, at)
     prove parent_of(before, at) == parent_of(before, run.start)
 

@@ -1,12 +1,9 @@
 // Shows that rows at the right depths, in the right order, have the right parents, and so nest.
 import ../editing/request { Request }
 import ../editing/runs { Run, is_carried }
-import ../editing/shape {
-  has_no_repeats, has_room, is_nested, parent_of, position_of, previous_sibling_of,
-  room_has_a_parent,
-}
+import ../editing/shape { has_no_repeats, has_room, is_nested, position_of, room_has_a_parent }
 import ../outline { Row }
-import ./placing { are_in_place, order_is_kept }
+import ./placing { are_in_place }
 
 pub proof fn parents_are_right<Id: Key + Copy + Owned>(
   request: Request<Id>,
@@ -32,22 +29,18 @@ pub proof fn parents_are_right<Id: Key + Copy + Owned>(
     }
   } else {
     prove every now, row in after { has_room(after, now, row.depth) } by {
-      if request.is_placed(row, position_of(request.rows, row.id)) {
-        prove request.position_in(after, position_of(request.rows, row.id)) == now
-        prove fits_in(request, after, position_of(request.rows, row.id))
-      } else {
+      if not request.is_placed(row, position_of(request.rows, row.id)) {
         prove every run in request.runs {
           if request.is_grouped(run) and now == request.group_of(run, after) {
             has_room(after, now, row.depth)
           }
-        } by {
-          prove request.moving_run(run.start) == run and fits_in(request, after, run.start)
         }
       }
     }
   }
 }
 
+// The row after an outdented run is either shallower than the run was, or is adopted by it.
 proof fn adopting_leaves_room<Id: Key + Copy + Owned>(
   request: Request<Id>,
   selection: [Id],
@@ -57,19 +50,6 @@ proof fn adopting_leaves_room<Id: Key + Copy + Owned>(
   require request.is_for(selection), request.command is :outdent(:adopt)
   require are_in_place(request, after), 0 <= at < after.size
   claim has_room(after, at, after[at].depth)
-
-  spec rows = request.rows
-  prove has_room(rows, at, rows[at].depth) and request.is_placed(after[at], at)
-  if at > 0 and request.moving_run(at - 1) is some(run) and run.end == at {
-    prove run.is_whole(rows, selection) and request.is_placed(after[at - 1], at - 1)
-    prove if request.moving_run(at) is some(next) {
-      next.is_whole(rows, selection) and next.depth < run.depth
-    }
-
-    prove if rows[at - 1].depth == run.depth == rows[at].depth {
-      previous_sibling_of(rows, at) == at - 1
-    }
-  }
 }
 
 spec fn has_known_parent<Id: Key + Copy + Owned>(request: Request<Id>, at: Int) -> Bool {
@@ -89,6 +69,7 @@ spec fn level<Id: Key + Copy + Owned>(request: Request<Id>, at: Int) -> Int {
   request.depth_after(at) - Int(request.command is :group(_) and request.is_moving_member(at))
 }
 
+// The parent is above the row and one level up, and nothing between them is shallower than the row.
 proof fn parent_is_right<Id: Key + Copy + Owned>(
   request: Request<Id>,
   selection: [Id],
@@ -121,14 +102,10 @@ proof fn parent_is_right<Id: Key + Copy + Owned>(
       and request.is_grouped(run)
       and request.is_moving_member(at) {
     group_is_parent(request, selection, after, run, at)
-    prove top < request.group_of(run, after) by {
-      is_found(request, after, run.start)
-      parent_comes_first(request, selection, run.start)
-      if parent >= 0 { order_is_by_turn(request, after, parent, run.start) }
-    }
   }
 }
 
+// Only rows of the run itself come between a group and one of its members.
 proof fn group_is_parent<Id: Key + Copy + Owned>(
   request: Request<Id>,
   selection: [Id],
@@ -145,7 +122,6 @@ proof fn group_is_parent<Id: Key + Copy + Owned>(
 
   is_found(request, after, at)
   is_found(request, after, run.start)
-  order_is_by_turn(request, after, run.start, at)
   prove every now in group + 1..request.position_in(after, at) { after[now].depth > run.depth } by {
     spec other = stands_for(request, after, now)
     row_stands_for(request, selection, after, now)
@@ -186,15 +162,9 @@ proof fn row_stands_for<Id: Key + Copy + Owned>(
       and request.moving_run(at) is some(run)
       and run.start == at
   }
-
-  if request.runs.first_where(
-    run => request.is_grouped(run) and now == request.group_of(run, after)
-  ) is some(run) {
-    is_found(request, after, run.start)
-    prove at == run.start and request.moving_run(at) == run
-  }
 }
 
+// A row that isn't dissolved is in the result, at the depth that it should have.
 pub proof fn is_found<Id: Key + Copy + Owned>(request: Request<Id>, after: [Row<Id>], at: Int) {
   require has_no_repeats(request.rows),
     request.is_result(after),
@@ -219,9 +189,6 @@ pub proof fn order_is_by_turn<Id: Key + Copy + Owned>(
     == request.turn(one).precedes(request.turn(other))
   claim (request.position_in(after, other) < request.position_in(after, one))
     == request.turn(other).precedes(request.turn(one))
-
-  is_found(request, after, one)
-  is_found(request, after, other)
 }
 
 proof fn parent_comes_first<Id: Key + Copy + Owned>(
@@ -246,8 +213,6 @@ proof fn parent_comes_first<Id: Key + Copy + Owned>(
   if request.moving_run(at) is some(run) and request.command is not :outdent(:adopt) {
     lands_well(request, selection, run)
   }
-
-  prove request.moving_run(parent) is none or request.moving_run(parent) == request.moving_run(at)
 }
 
 // No row that ends up between a row and its new parent is shallower than that row.
@@ -269,13 +234,7 @@ proof fn nothing_comes_between<Id: Key + Copy + Owned>(
 
   parent_comes_first(request, selection, at)
   prove request.moving_run(parent) is none or request.moving_run(parent) == request.moving_run(at)
-  if request.command is :outdent(:adopt) {
-    order_is_kept(request)
-    prove parent < other < at
-    if request.moving_run(other) is some(run) and request.moving_run(at) is none {
-      prove if run.depth == request.rows[at].depth { parent_of(request.rows, run.start) == parent }
-    }
-  } else {
+  if request.command is not :outdent(:adopt) {
     if request.moving_run(at) is some(run) { lands_well(request, selection, run) }
     if request.moving_run(other) is some(run) { lands_well(request, selection, run) }
   }
@@ -300,13 +259,10 @@ proof fn lands_well<Id: Key + Copy + Owned>(request: Request<Id>, selection: [Id
   claim every at in parent + 1..gap { rows[at].depth >= depth }
   claim gap == rows.size or rows[gap].depth <= depth
 
-  spec above = parent_of(rows, run.start)
   prove run.is_whole(rows, selection)
+
+  // The new parent stays where it is, since a run is as long as it can be and has no selected
+  // ancestor. A place may be under a selected node, but then that node's run is blocked.
   prove if request.command is not :move_to(_) { not is_carried(rows, selection, parent) }
   if run.depth > 0 { room_has_a_parent(rows, run.start, run.depth) }
-  if run.depth > 1 { room_has_a_parent(rows, above, run.depth - 1) }
-  if request.command is :move_to(:before(id) | :after(id)) {
-    spec at = position_of(rows, id)
-    if rows[at].depth > 0 { room_has_a_parent(rows, at, rows[at].depth) }
-  }
 }

@@ -1,8 +1,6 @@
 // Shows that the rewrites, given the rules' moves, make the outline that was asked for.
 import ../editing/request { Request }
-import ../editing/rewrite {
-  are_dissolved, are_grouped, are_relocated, are_shifted, move_at, turn_of,
-}
+import ../editing/rewrite { are_dissolved, are_grouped, are_relocated, are_shifted, turn_of }
 import ../editing/rules { Move, are_the_moves }
 import ../editing/runs { are_apart }
 import ../editing/shape { copies, has_no_repeats, one_copy_each, position_of }
@@ -41,10 +39,7 @@ pub proof fn result_is_as_asked<Id: Key + Copy + Owned>(
   prove every at, row in request.rows {
     request.is_dissolved(at) or position_of(after, row.id) >= 0
   } by {
-    moves_agree(request, moves, at)
     prove copies(request.rows, row.id) > 0
-    prove if not request.is_dissolved(at) { not removed.has(row.id) }
-    prove if not request.is_dissolved(at) { copies(after, row.id) > 0 }
   }
 
   match request.command {
@@ -68,16 +63,6 @@ spec fn are_ready<Id: Key + Copy + Owned>(request: Request<Id>, moves: [Move]) -
     and are_the_moves(moves, request, request.runs)
 }
 
-proof fn moves_agree<Id: Key + Copy + Owned>(request: Request<Id>, moves: [Move], at: Int) {
-  require are_ready(request, moves)
-  claim match move_at(moves, at) {
-    some(move) => request.moving_run(at) == move.run and move.follows(request)
-    none => request.moving_run(at) is none
-  }
-
-  claim turn_of(moves, at) == request.turn(at)
-}
-
 proof fn shifting_is_right<Id: Key + Copy + Owned>(
   request: Request<Id>,
   moves: [Move],
@@ -86,14 +71,6 @@ proof fn shifting_is_right<Id: Key + Copy + Owned>(
   require are_ready(request, moves), request.command is :indent | :outdent(:adopt)
   require are_shifted(after, request.rows, moves)
   claim request.are_placed(after) and request.are_in_order(after) and are_in_place(request, after)
-
-  prove every at, row in after {
-    position_of(request.rows, row.id) == at and request.is_placed(row, at)
-  } by {
-    moves_agree(request, moves, at)
-  }
-
-  order_is_kept(request)
 }
 
 proof fn relocating_is_right<Id: Key + Copy + Owned>(
@@ -109,8 +86,6 @@ proof fn relocating_is_right<Id: Key + Copy + Owned>(
   prove every row in after {
     was = position_of(request.rows, row.id)
     request.is_placed(row, was) and turn_of(moves, was) == request.turn(was)
-  } by {
-    moves_agree(request, moves, position_of(request.rows, row.id))
   }
 }
 
@@ -126,13 +101,6 @@ proof fn grouping_is_right<Id: Key + Copy + Owned>(
   claim request.are_placed(after) and request.are_in_order(after) and request.has_groups(after)
 
   prove every index, move in moves { request.group_of(move.run, after) == move.run.start + index }
-  prove every now, row in after {
-    request.is_placed(row, position_of(request.rows, row.id)) or request.is_group(after, now)
-  } by {
-    moves_agree(request, moves, position_of(request.rows, row.id))
-  }
-
-  order_is_kept(request)
 }
 
 proof fn dissolving_is_right<Id: Key + Copy + Owned>(
@@ -143,19 +111,4 @@ proof fn dissolving_is_right<Id: Key + Copy + Owned>(
   require are_ready(request, moves), request.command is :dissolve
   require are_dissolved(after, request.rows, moves)
   claim request.are_placed(after) and request.are_in_order(after)
-
-  prove every row in after { request.is_placed(row, position_of(request.rows, row.id)) } by {
-    moves_agree(request, moves, position_of(request.rows, row.id))
-  }
-
-  order_is_kept(request)
-}
-
-// These commands leave each run in its own gap.
-pub proof fn order_is_kept<Id: Key + Copy + Owned>(request: Request<Id>) {
-  require are_apart(request.runs)
-  require request.command is :indent | :outdent(:adopt) | :group(_) | :dissolve
-  claim every later in 0..request.rows.size {
-    every earlier in 0..later { request.turn(earlier).precedes(request.turn(later)) }
-  }
 }

@@ -3,10 +3,7 @@ import ../editing/forest {
   are_rows_of, are_well_named, has_no_cycle, has_row, index_of, is_at_depth, parent_index,
   parents_take_children,
 }
-import ../editing/shape {
-  describes, has_no_repeats, has_room, is_nested, last_shallower, parent_of, position_of,
-  room_has_a_parent,
-}
+import ../editing/shape { describes, has_no_repeats, is_nested, last_shallower, position_of }
 import ../outline { Node, Row }
 
 // These are the indexes of the parent's children among the first few nodes, in order.
@@ -139,8 +136,6 @@ pub proof fn steps_well<Id: Key + Copy + Owned>(
 
   keeps_positions(walk, next, at, row, children)
   keeps_good_rows(walk, next, at, row, children)
-  keeps_good_entries(walk, next, at, row, children)
-  prove next.has_ordered_stack()
   prove next.forgets_nothing()
 }
 
@@ -178,12 +173,6 @@ proof fn keeps_positions<Id: Key + Copy + Owned>(
   claim every child in children { walk.position(child) < 0 and child != at }
 
   prove walk.position(at) < 0
-  prove every other, node in walk.nodes {
-    next.position(other) == if other == at { walk.rows.size } else { walk.position(other) }
-  } by {
-    prove walk.position(other) < 0 or next.rows[walk.position(other)].id == node.id
-    prove next.rows[walk.rows.size].id == row.id
-  }
 }
 
 proof fn keeps_good_rows<Id: Key + Copy + Owned>(
@@ -196,47 +185,17 @@ proof fn keeps_good_rows<Id: Key + Copy + Owned>(
   require is_step(walk, next, at, row, children)
   claim next.has_good_rows()
 
-  keeps_positions(walk, next, at, row, children)
   prove every position, old_row in walk.rows {
     has_row(next.rows, walk.nodes, index_of(walk.nodes, old_row.id))
   } by {
     ignores_later_row(walk.rows, row, position, old_row.depth)
     prove has_row(walk.rows, walk.nodes, index_of(walk.nodes, old_row.id))
-    prove describes(walk.nodes[index_of(walk.nodes, old_row.id)], next.rows, position)
   }
 
-  ignores_later_row(walk.rows, row, walk.rows.size, row.depth)
   prove describes(walk.nodes[at], next.rows, walk.rows.size)
   prove every earlier in 0..at {
     if walk.nodes[earlier].parent == walk.nodes[at].parent { walk.position(earlier) >= 0 }
   }
-
-  prove has_row(next.rows, walk.nodes, at)
-}
-
-proof fn keeps_good_entries<Id: Key + Copy + Owned>(
-  walk: Walk<Id>,
-  next: Walk<Id>,
-  at: Size,
-  row: Row<Id>,
-  children: [Size],
-) {
-  require is_step(walk, next, at, row, children)
-  claim next.has_good_entries()
-
-  keeps_positions(walk, next, at, row, children)
-  prove every index in 0..walk.pending.size - 1 {
-    (other, depth) = walk.pending[index]
-    other != at
-      and depth <= row.depth
-      and last_shallower(next.rows, next.rows.size, depth)
-        == last_shallower(walk.rows, walk.rows.size, depth)
-  } by {
-    ignores_later_row(walk.rows, row, walk.rows.size, walk.pending[index].1)
-  }
-
-  prove last_shallower(next.rows, next.rows.size, row.depth + 1) == walk.rows.size
-  prove every child in children { is_at_depth(walk.nodes, child, row.depth + 1) }
 }
 
 proof fn ignores_later_row<Id: Key + Copy + Owned>(
@@ -269,14 +228,7 @@ pub proof fn ends_well<Id: Key + Copy + Owned>(walk: Walk<Id>) {
     is_reached(walk, at, depth)
   }
 
-  if is_complete {
-    prove every at in 0..walk.nodes.size {
-      has_row(walk.rows, walk.nodes, at)
-        and is_at_depth(walk.nodes, at, walk.rows[walk.position(at)].depth)
-    }
-
-    nests_if_parents_take_children(walk)
-  }
+  if is_complete { nests_if_parents_take_children(walk) }
 }
 
 proof fn is_reached<Id: Key + Copy + Owned>(walk: Walk<Id>, at: Int, depth: Int) {
@@ -295,28 +247,4 @@ proof fn nests_if_parents_take_children<Id: Key + Copy + Owned>(walk: Walk<Id>) 
     every at in 0..nodes.size { has_row(rows, nodes, at) }
 
   claim is_nested(rows) == parents_take_children(nodes)
-
-  prove every at in 0..nodes.size {
-    parent_of(rows, walk.position(at)) == walk.position(parent_index(nodes, at))
-  }
-
-  if is_nested(rows) {
-    prove every at in 0..nodes.size {
-      parent_index(nodes, at) < 0 or nodes[parent_index(nodes, at)].takes_children
-    } by {
-      spec position = walk.position(at)
-      if rows[position].depth > 0 { room_has_a_parent(rows, position, rows[position].depth) }
-      prove parent_index(nodes, at) < 0 or has_row(rows, nodes, parent_index(nodes, at))
-    }
-  }
-
-  if parents_take_children(nodes) {
-    prove every position, row in rows { has_room(rows, position, row.depth) } by {
-      spec at = index_of(nodes, row.id)
-      prove walk.position(at) == position
-      prove if position > 0 and row.depth > rows[position - 1].depth {
-        parent_of(rows, position) == position - 1 and has_row(rows, nodes, parent_index(nodes, at))
-      }
-    }
-  }
 }
