@@ -17,6 +17,8 @@ SPEC.md is a short brief. These are the readings that were chosen, for the owner
 4. A run that can't move stays put, and I'm told why. The other runs still move.
 5. No command pushes a node past my depth limit.
 6. What I get back is still an outline, and a node that can't take children never gets any.
+7. The nodes that I didn't select, and that aren't under one that I did, keep their order and their depths. No command changes whether a node takes children.
+8. If I save an outline as nodes with their parents, it reads back the same.
 
 ## Other rules
 - If several reasons apply to a run, it gets the first that README.md lists for the command.
