@@ -91,7 +91,7 @@ fn all_selections(ids: [Text]) -> List<List<Text>> {
 test "every command keeps the rules, on every outline of up to five nodes, under every limit" {
   set_time_limit(120s)
   size = each(0..6)
-  depth_limit = Size.of(each(-1..size))
+  depth_limit = Size.of(each(-1..max(size, 2)))
   for rows in all_outlines(size) {
     tree = Outline.from_rows(rows)
     for selection in all_selections(tree.ids()) {
