@@ -34,6 +34,7 @@ fn main() {
   Console.print("{indents<List<u8>>([1], [2])}")
   Console.print("{indents<u8>(1, 2)}")
   Console.print("{indents<Int?>(none, 2)}")
+  Console.print("{indents(true, false)}")
 }
 END
 
