@@ -152,9 +152,7 @@ pub fn dissolved<Id: Key + Copy + Owned>(
     copies(result, id) + removed.count_of(id) == copies(rows, id)
   }
 
-  claim every id in removed {
-    any move in moves { move.run.has_member(rows, id) }
-  }
+  claim are_members(removed, rows, moves)
 
   prove every at, row in rows { position_of(rows, row.id) == at }
   var out = List<Row<Id>>(), done: Size = 0
@@ -169,6 +167,9 @@ pub fn dissolved<Id: Key + Copy + Owned>(
       copies(out, id) + removed.count_of(id) == copies(rows[..done], id)
     }
 
+    // The prover can work this out for most types of id, but a caller's release needs it for all.
+    invariant are_members(removed, rows, moves)
+
     out.extend(rows[done..move.run.start])
     for at in move.run.start..move.run.end {
       // Rows are only ever taken from further down the old list.
@@ -180,6 +181,9 @@ pub fn dissolved<Id: Key + Copy + Owned>(
       invariant every id: Id {
         copies(out, id) + removed.count_of(id) == copies(rows[..at], id)
       }
+
+      // This is here for the same reason.
+      invariant are_members(removed, rows, moves)
 
       row = rows[at]
       if row.depth == move.run.depth {
@@ -245,6 +249,13 @@ pub spec fn are_dissolved<Id: Key + Copy + Owned>(
   moves: [Move],
 ) -> Bool {
   are_in_old_order(new_rows, rows) and every row in new_rows { is_lifted(row, rows, moves) }
+}
+
+// Each id is that of a member of one of the moves' runs.
+spec fn are_members<Id: Key + Copy + Owned>(ids: [Id], rows: [Row<Id>], moves: [Move]) -> Bool {
+  every id in ids {
+    any move in moves { move.run.has_member(rows, id) }
+  }
 }
 
 // The moves' runs are in the list, in reading order.
