@@ -43,6 +43,11 @@ test "nodes that don't make a tree are refused" {
   expect Outline.from_nodes([node("b", "a"), leaf]) fails :parent_takes_no_children("b")
 }
 
+test "a cycle is blamed on a node that's in it, and not on a good one under it" {
+  nodes = [node("note", "folder"), node("folder", "folder")]
+  expect Outline.from_nodes(nodes) fails :cycle("folder")
+}
+
 data LayerId { page: Int, number: Int }
 
 test "an id may be a record of the caller's own" {
