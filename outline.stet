@@ -9,7 +9,7 @@ pub module
 must not panic
 must terminate
 
-import ./editing/forest { are_rows_of, is_forest }
+import ./editing/forest { are_rows_of, index_of, is_forest, is_own_ancestor }
 import ./editing/parents
 import ./editing/promises {
   blocked_runs_stay_put, descendants_travel, kinds_are_kept, others_are_left_alone,
@@ -103,7 +103,7 @@ pub type BadOutline<Id: Key + Copy + Owned> =
   | duplicate_id(Id)
   | missing_parent(Id)
   | parent_takes_no_children(Id)
-  // Following this node's parents never reaches the top level.
+  // Following this node's parents leads back to it.
   | cycle(Id)
 
 // The messages leave out the id, since an id needn't be printable, or safe to log.
@@ -165,6 +165,7 @@ pub fn Outline.from_nodes(nodes: [Node<Id>]) -> Outline<Id> fails BadOutline<Id>
   // Every good list is accepted and nothing else is, and no node is lost or gets another parent.
   claim succeeds == is_forest(nodes)
   claim if succeeds { are_rows_of(result.rows, nodes) }
+  claim if fails :cycle(id) { is_own_ancestor(nodes, index_of(nodes, id)) }
 
   Outline.from_rows(parents.to_rows(nodes))
 }

@@ -49,6 +49,15 @@ pub spec fn is_at_depth<Id: Key + Copy + Owned>(nodes: [Node<Id>], at: Int, dept
   is_at_depth(nodes, parent_index(nodes, at), depth - 1)
 }
 
+pub spec fn is_own_ancestor<Id: Key + Copy + Owned>(nodes: [Node<Id>], at: Int) -> Bool {
+  at >= 0 and any steps in 1..=nodes.size { ancestor_index(nodes, at, steps) == at }
+}
+
+// Where this many steps from parent to parent lead.
+pub spec fn ancestor_index<Id: Key + Copy + Owned>(nodes: [Node<Id>], at: Int, steps: Int) -> Int {
+  if steps <= 0 { at } else { parent_index(nodes, ancestor_index(nodes, at, steps - 1)) }
+}
+
 pub spec fn parent_index<Id: Key + Copy + Owned>(nodes: [Node<Id>], at: Int) -> Int {
   if nodes.get(at) is some(node) and node.parent is some(id) { index_of(nodes, id) } else { -1 }
 }

@@ -38,10 +38,9 @@ fn faults(nodes: [Node<Int>]) -> List<BadOutline<Int>> {
 
     var ancestor = node.parent
     for _ in nodes {
+      if ancestor == node.id { found.push(:cycle(node.id)) }
       ancestor = nodes.first_where(other => other.id == ancestor)?.parent
     }
-
-    if ancestor is not none { found.push(:cycle(node.id)) }
   }
 
   found
