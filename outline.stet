@@ -141,6 +141,7 @@ pub fn Outline.from_rows(take rows: List<Row<Id>>) -> Outline<Id> fails BadOutli
   // Every good outline is accepted as it stands, and nothing else is.
   claim succeeds == (is_nested(old rows) and has_no_repeats(old rows))
   claim if succeeds { identical(result.rows, old rows) }
+  claim never (fails :cycle(_))
 
   var seen = Set<Id>()
   for at, row in rows {

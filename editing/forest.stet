@@ -53,6 +53,11 @@ pub spec fn is_own_ancestor<Id: Key + Copy + Owned>(nodes: [Node<Id>], at: Int) 
   at >= 0 and any steps in 1..=nodes.size { ancestor_index(nodes, at, steps) == at }
 }
 
+// Following the node's parents never reaches the top level.
+pub spec fn is_cut_off<Id: Key + Copy + Owned>(nodes: [Node<Id>], at: Int) -> Bool {
+  every steps in 0..=nodes.size { ancestor_index(nodes, at, steps) >= 0 }
+}
+
 // Where this many steps from parent to parent lead.
 pub spec fn ancestor_index<Id: Key + Copy + Owned>(nodes: [Node<Id>], at: Int, steps: Int) -> Int {
   if steps <= 0 { at } else { parent_index(nodes, ancestor_index(nodes, at, steps - 1)) }

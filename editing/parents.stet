@@ -1,7 +1,10 @@
 // Converts between rows and nodes that name their parents.
 import ../outline { BadOutline, Node, Row }
 import ../proofs/walking { Walk, are_children, are_pushed }
-import ./forest { are_rows_of, are_well_named, has_no_cycle, index_of, parents_take_children }
+import ./forest {
+  ancestor_index, are_rows_of, are_well_named, has_no_cycle, index_of, is_cut_off, is_own_ancestor,
+  parent_index, parents_take_children,
+}
 import ./links { link_rows }
 import ./shape { describes, has_no_repeats, is_nested }
 
@@ -14,7 +17,9 @@ pub fn to_rows<Id: Key + Copy + Owned>(nodes: [Node<Id>]) -> List<Row<Id>> fails
       and is_nested(result) == parents_take_children(nodes)
   }
 
-  Families { top_level, children } = find_families(nodes)
+  claim if fails :cycle(id) { is_own_ancestor(nodes, index_of(nodes, id)) }
+
+  Families { top_level, children, parents } = find_families(nodes)
   var rows = List<Row<Id>>(), is_listed = List.filled(nodes.size, false)
   var pending = List<(Size, Size)>()
   push_all(edit pending, top_level, 0)
@@ -45,17 +50,48 @@ pub fn to_rows<Id: Key + Copy + Owned>(nodes: [Node<Id>]) -> List<Row<Id>> fails
   // Every parent exists, so a node that wasn't reached has ancestors that go round in a circle.
   proof walking.top_is_new(walk)
   proof walking.ends_well(walk)
-  if is_listed.find(false) is some(at) { fail :cycle(nodes[at].id) }
+  if is_listed.find(false) is some(at) {
+    proof walking.rest_are_cut_off(walk, at)
+    fail :cycle(find_cycle(nodes, parents, at))
+  }
+
   rows
 }
 
-// The indexes of the top-level nodes, and of each node's children.
-data Families { top_level: List<Size>, children: List<List<Size>> }
+// The start may only be under a cycle, so this follows its parents until a node comes round again.
+fn find_cycle<Id: Key + Copy + Owned>(nodes: [Node<Id>], parents: [Size?], start: Size) -> Id {
+  proved require are_well_named(nodes) and are_parents(parents, nodes, nodes.size)
+  proved require start < nodes.size and is_cut_off(nodes, start)
+  claim is_own_ancestor(nodes, index_of(nodes, result))
+
+  var is_passed = List.filled(nodes.size, false), at = start
+  while not is_passed[at] {
+    invariant at < nodes.size and at == ancestor_index(nodes, start, is_passed.count_of(true))
+    invariant every other in 0..nodes.size {
+      if is_passed[other] {
+        any steps in 0..is_passed.count_of(true) { ancestor_index(nodes, start, steps) == other }
+      }
+    }
+
+    decreases nodes.size - is_passed.count_of(true)
+
+    is_passed[at] = true
+    prove ancestor_index(nodes, start, is_passed.count_of(true)) == parent_index(nodes, at)
+    at = parents[at] else panic("no ancestor of the start is at the top level")
+  }
+
+  proof walking.comes_round(nodes, start, is_passed.count_of(true))
+  nodes[at].id
+}
+
+// The indexes of the top-level nodes, and of each node's children and parent.
+data Families { top_level: List<Size>, children: List<List<Size>>, parents: List<Size?> }
 
 fn find_families<Id: Key + Copy + Owned>(nodes: [Node<Id>]) -> Families fails BadOutline<Id> {
   claim succeeds == are_well_named(nodes)
   claim if succeeds {
     are_families(result.top_level, result.children, nodes, nodes.size)
+      and are_parents(result.parents, nodes, nodes.size)
   }
 
   var positions = Map<Id, Size>()
@@ -70,8 +106,9 @@ fn find_families<Id: Key + Copy + Owned>(nodes: [Node<Id>]) -> Families fails Ba
   }
 
   var top_level = List<Size>(), children = List.filled(nodes.size, List<Size>())
+  var parents = List<Size?>()
   for at, node in nodes {
-    invariant are_families(top_level, children, nodes, at)
+    invariant are_families(top_level, children, nodes, at) and are_parents(parents, nodes, at)
     invariant every earlier in 0..at {
       if nodes[earlier].parent is some(id) { index_of(nodes, id) >= 0 }
     }
@@ -79,12 +116,14 @@ fn find_families<Id: Key + Copy + Owned>(nodes: [Node<Id>]) -> Families fails Ba
     if node.parent is some(id) {
       parent = positions.get(id) else fail :missing_parent(node.id)
       children[parent].push(at)
+      parents.push(parent)
     } else {
       top_level.push(at)
+      parents.push(none)
     }
   }
 
-  Families { top_level, children }
+  Families { top_level, children, parents }
 }
 
 // The first of the siblings ends up on top.
@@ -117,4 +156,13 @@ spec fn are_families<Id: Key + Copy + Owned>(
   are_children(top_level, nodes, -1, count)
     and children.size == nodes.size
     and every parent, family in children { are_children(family, nodes, parent, count) }
+}
+
+spec fn are_parents<Id: Key + Copy + Owned>(
+  parents: [Size?],
+  nodes: [Node<Id>],
+  count: Int,
+) -> Bool {
+  parents.size == count
+    and every at, parent in parents { (parent else -1) == parent_index(nodes, at) }
 }

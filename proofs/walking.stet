@@ -1,7 +1,7 @@
 // Shows that the walk in parents.to_rows lists each node once, in reading order.
 import ../editing/forest {
-  are_rows_of, are_well_named, has_no_cycle, has_row, index_of, is_at_depth, parent_index,
-  parents_take_children,
+  ancestor_index, are_rows_of, are_well_named, has_no_cycle, has_row, index_of, is_at_depth,
+  is_cut_off, is_own_ancestor, parent_index, parents_take_children,
 }
 import ../editing/shape { describes, has_no_repeats, is_nested, last_shallower, position_of }
 import ../outline { Node, Row }
@@ -229,6 +229,41 @@ pub proof fn ends_well<Id: Key + Copy + Owned>(walk: Walk<Id>) {
   }
 
   if is_complete { nests_if_parents_take_children(walk) }
+}
+
+// If a node has no row at the end, then nor has any of its ancestors.
+pub proof fn rest_are_cut_off<Id: Key + Copy + Owned>(walk: Walk<Id>, at: Int) {
+  require walk.is_sound(), walk.pending.is_empty(), 0 <= at < walk.nodes.size, walk.position(at) < 0
+  claim is_cut_off(walk.nodes, at)
+
+  prove every steps in 0..=walk.nodes.size {
+    ancestor = ancestor_index(walk.nodes, at, steps)
+    0 <= ancestor < walk.nodes.size and walk.position(ancestor) < 0
+  }
+}
+
+// A node that's met twice on the way up is its own ancestor.
+pub proof fn comes_round<Id: Key + Copy + Owned>(nodes: [Node<Id>], start: Int, count: Int) {
+  spec at = ancestor_index(nodes, start, count)
+
+  require at >= 0, count <= nodes.size
+  require any steps in 0..count { ancestor_index(nodes, start, steps) == at }
+
+  claim is_own_ancestor(nodes, at)
+
+  prove every steps in 0..count {
+    if ancestor_index(nodes, start, steps) == at { is_own_ancestor(nodes, at) }
+  } by {
+    steps_add_up(nodes, start, steps, count - steps)
+  }
+}
+
+proof fn steps_add_up<Id: Key + Copy + Owned>(nodes: [Node<Id>], at: Int, first: Int, more: Int) {
+  require first >= 0, more >= 0
+  claim ancestor_index(nodes, ancestor_index(nodes, at, first), more)
+    == ancestor_index(nodes, at, first + more)
+
+  if more > 0 { steps_add_up(nodes, at, first, more - 1) }
 }
 
 proof fn is_reached<Id: Key + Copy + Owned>(walk: Walk<Id>, at: Int, depth: Int) {

@@ -1,10 +1,11 @@
 // Runs every command on outlines of a million nodes, which only ends in time if no command is
 // quadratic, and only fits on the stack if none recurses.
-import outline { Command, Outline, Row }
+import outline { Command, Node, Outline, Row }
 
 const size = 1_000_000
 
 data WrongSize { name: Text }
+data MissedCycle {}
 
 fn try_commands(shape: Str, depth_at: fn(Size) -> Size) {
   rows = List.filled_by(size, at => Row<Int> { id: at, depth: depth_at(at) })
@@ -33,7 +34,18 @@ fn try_commands(shape: Str, depth_at: fn(Size) -> Size) {
   }
 }
 
+// Each node is under the next, and the last is under itself.
+fn try_cycle() {
+  nodes = List.filled_by(size, at => Node<Int> { id: at, parent: min(at + 1, size - 1) })
+  _ = Outline.from_nodes(nodes) catch fault {
+    if fault == :cycle(size - 1) { return }
+  }
+
+  fail MissedCycle {}
+}
+
 fn main() {
+  try_cycle()
   try_commands("wide", at => min(at, 1))
   try_commands("deep", at => at)
   try_commands("bushy", at => at % 5)
