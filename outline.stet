@@ -179,7 +179,12 @@ pub fn Outline.nodes(self) -> List<Node<Id>> {
 }
 
 // Returns every node's id, in reading order.
-pub fn Outline.ids(self) -> List<Id> { @rows.map(row => row.id) }
+pub fn Outline.ids(self) -> List<Id> {
+  // The claim that indenting keeps the reading order is only as good as this one.
+  claim result.size == @rows.size and every at, id in result { id == @rows[at].id }
+
+  @rows.map(row => row.id)
+}
 
 // Reduces a selection to its topmost members, and returns each run of adjacent siblings among them,
 // in reading order. The selection's own order and repeats don't matter.
