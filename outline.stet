@@ -9,7 +9,8 @@ pub module
 must not panic
 must terminate
 
-import ./editing/forest { are_rows_of, index_of, is_forest, is_own_ancestor }
+import ./editing/faults { faults_carry_over, nodes_have_fault, rows_have_fault }
+import ./editing/forest { are_rows_of, is_forest }
 import ./editing/parents
 import ./editing/promises {
   blocked_runs_stay_put, descendants_travel, kinds_are_kept, others_are_left_alone,
@@ -141,7 +142,7 @@ pub fn Outline.from_rows(take rows: List<Row<Id>>) -> Outline<Id> fails BadOutli
   // Every good outline is accepted as it stands, and nothing else is.
   claim succeeds == (is_nested(old rows) and has_no_repeats(old rows))
   claim if succeeds { identical(result.rows, old rows) }
-  claim never (fails :cycle(_))
+  claim if fails fault { rows_have_fault(old rows, fault) }
 
   var seen = Set<Id>()
   for at, row in rows {
@@ -166,9 +167,11 @@ pub fn Outline.from_nodes(nodes: [Node<Id>]) -> Outline<Id> fails BadOutline<Id>
   // Every good list is accepted and nothing else is, and no node is lost or gets another parent.
   claim succeeds == is_forest(nodes)
   claim if succeeds { are_rows_of(result.rows, nodes) }
-  claim if fails :cycle(id) { is_own_ancestor(nodes, index_of(nodes, id)) }
+  claim if fails fault { nodes_have_fault(nodes, fault) }
 
-  Outline.from_rows(parents.to_rows(nodes))
+  rows = parents.to_rows(nodes)
+  proof faults_carry_over(rows, nodes)
+  Outline.from_rows(rows)
 }
 
 // Returns every node with its parent, in reading order.

@@ -1,12 +1,13 @@
 // Converts between rows and nodes that name their parents.
 import ../outline { BadOutline, Node, Row }
 import ../proofs/walking { Walk, are_children, are_pushed }
+import ./faults { nodes_have_fault }
 import ./forest {
   ancestor_index, are_rows_of, are_well_named, has_no_cycle, index_of, is_cut_off, is_own_ancestor,
   parent_index, parents_take_children,
 }
 import ./links { link_rows }
-import ./shape { describes, has_no_repeats, is_nested }
+import ./shape { describes, has_no_repeats, is_nested, skips_no_level }
 
 // Puts the nodes in reading order. This uses a stack of its own, so any depth is safe.
 pub fn to_rows<Id: Key + Copy + Owned>(nodes: [Node<Id>]) -> List<Row<Id>> fails BadOutline<Id> {
@@ -14,10 +15,11 @@ pub fn to_rows<Id: Key + Copy + Owned>(nodes: [Node<Id>]) -> List<Row<Id>> fails
   claim if succeeds {
     are_rows_of(result, nodes)
       and has_no_repeats(result)
+      and skips_no_level(result)
       and is_nested(result) == parents_take_children(nodes)
   }
 
-  claim if fails :cycle(id) { is_own_ancestor(nodes, index_of(nodes, id)) }
+  claim if fails fault { nodes_have_fault(nodes, fault) }
 
   Families { top_level, children, parents } = find_families(nodes)
   var rows = List<Row<Id>>(), is_listed = List.filled(nodes.size, false)
@@ -89,6 +91,7 @@ data Families { top_level: List<Size>, children: List<List<Size>>, parents: List
 
 fn find_families<Id: Key + Copy + Owned>(nodes: [Node<Id>]) -> Families fails BadOutline<Id> {
   claim succeeds == are_well_named(nodes)
+  claim if fails fault { nodes_have_fault(nodes, fault) }
   claim if succeeds {
     are_families(result.top_level, result.children, nodes, nodes.size)
       and are_parents(result.parents, nodes, nodes.size)

@@ -19,6 +19,12 @@ pub spec fn is_nested<Id: Key + Copy + Owned>(rows: [Row<Id>]) -> Bool {
   every at in 0..rows.size { has_room(rows, at, rows[at].depth) }
 }
 
+pub spec fn skips_no_level<Id: Key + Copy + Owned>(rows: [Row<Id>]) -> Bool {
+  every at, row in rows {
+    row.depth <= if at == 0 { 0 } else { rows[at - 1].depth + 1 }
+  }
+}
+
 // A row of this depth could come next, after the rows above the gap.
 pub spec fn has_room<Id: Key + Copy + Owned>(rows: [Row<Id>], gap: Int, depth: Int) -> Bool {
   if gap <= 0 or gap > rows.size { return gap == 0 and depth == 0 }

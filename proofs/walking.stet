@@ -3,7 +3,9 @@ import ../editing/forest {
   ancestor_index, are_rows_of, are_well_named, has_no_cycle, has_row, index_of, is_at_depth,
   is_cut_off, is_own_ancestor, parent_index, parents_take_children,
 }
-import ../editing/shape { describes, has_no_repeats, is_nested, last_shallower, position_of }
+import ../editing/shape {
+  describes, has_no_repeats, is_nested, last_shallower, position_of, skips_no_level,
+}
 import ../outline { Node, Row }
 
 // These are the indexes of the parent's children among the first few nodes, in order.
@@ -217,6 +219,7 @@ pub proof fn ends_well<Id: Key + Copy + Owned>(walk: Walk<Id>) {
   claim if is_complete and walk.rows.size == walk.nodes.size {
     are_rows_of(walk.rows, walk.nodes)
       and has_no_repeats(walk.rows)
+      and skips_no_level(walk.rows)
       and is_nested(walk.rows) == parents_take_children(walk.nodes)
   }
 

@@ -1,0 +1,59 @@
+// What each failure says is wrong, for the claims that it tells the truth. This is never run.
+import ../outline { BadOutline, Node, Row }
+import ./forest { are_rows_of, are_well_named, has_row, index_of, is_own_ancestor, parent_index }
+import ./shape { copies, has_no_repeats, parent_of, skips_no_level, takes_children_at }
+
+pub spec fn rows_have_fault<Id: Key + Copy + Owned>(
+  rows: [Row<Id>],
+  fault: BadOutline<Id>,
+) -> Bool {
+  match fault {
+    :duplicate_id(id) => copies(rows, id) > 1
+    :missing_parent(id) => any at, row in rows {
+      row.id == id and row.depth > (rows.get(parent_of(rows, at))?.depth else -1) + 1
+    }
+    :parent_takes_no_children(id) => any at, row in rows {
+      row.id == id and not takes_children_at(rows, parent_of(rows, at))
+    }
+    :cycle(_) => false
+  }
+}
+
+pub spec fn nodes_have_fault<Id: Key + Copy + Owned>(
+  nodes: [Node<Id>],
+  fault: BadOutline<Id>,
+) -> Bool {
+  match fault {
+    :duplicate_id(id) => any at, node in nodes { node.id == id and index_of(nodes, id) < at }
+    :missing_parent(id) => any node in nodes {
+      node.id == id and node.parent is some(parent) and index_of(nodes, parent) < 0
+    }
+    :parent_takes_no_children(id) => nodes.get(parent_index(nodes, index_of(nodes, id)))
+        is some(parent)
+      and not parent.takes_children
+    :cycle(id) => is_own_ancestor(nodes, index_of(nodes, id))
+  }
+}
+
+// Once the nodes are in reading order, any fault in their rows is one that the nodes have.
+pub proof fn faults_carry_over<Id: Key + Copy + Owned>(rows: [Row<Id>], nodes: [Node<Id>]) {
+  require are_well_named(nodes), are_rows_of(rows, nodes)
+  require has_no_repeats(rows), skips_no_level(rows)
+  claim every fault: BadOutline<Id> {
+    if rows_have_fault(rows, fault) { nodes_have_fault(nodes, fault) }
+  }
+
+  prove every id: Id { copies(rows, id) <= 1 }
+  prove every at, row in rows {
+    row.depth <= (rows.get(parent_of(rows, at))?.depth else -1) + 1
+  } by {
+    prove rows[parent_of(rows, at) + 1].depth >= row.depth
+  }
+
+  prove every at, row in rows {
+    takes_children_at(rows, parent_of(rows, at))
+      or nodes_have_fault(nodes, :parent_takes_no_children(row.id))
+  } by {
+    prove has_row(rows, nodes, index_of(nodes, row.id))
+  }
+}
