@@ -9,7 +9,10 @@ pub module
 must not panic
 must terminate
 
-import ./editing/faults { faults_carry_over, nodes_have_fault, rows_have_fault }
+import ./editing/faults {
+  faults_carry_over, new_ids_have_fault, nodes_have_fault, place_has_fault, rows_have_fault,
+  selection_has_fault,
+}
 import ./editing/forest { are_rows_of, is_forest }
 import ./editing/parents
 import ./editing/promises {
@@ -193,6 +196,7 @@ pub fn Outline.ids(self) -> List<Id> {
 // in reading order. The selection's own order and repeats don't matter.
 pub fn Outline.runs(self, selection: [Id]) -> List<List<Id>> fails BadRequest<Id> {
   claim fails == any id in selection { copies(@rows, id) == 0 }
+  claim if fails fault { selection_has_fault(selection, @rows, fault) }
   claim if succeeds {
     result == find_runs(@rows, selection).map(run => run.member_ids(@rows))
   }
@@ -256,6 +260,15 @@ pub fn Outline.apply(
       else => false
     })
 
+  // What a failure says is true.
+  claim if fails fault {
+    selection_has_fault(selection, @rows, fault) or match command {
+      :move_to(place) => place_has_fault(place, @rows, fault)
+      :group(new_ids) => new_ids_have_fault(new_ids, @rows, find_runs(@rows, selection).size, fault)
+      else => false
+    }
+  }
+
   // No node is pushed past the depth limit.
   claim if succeeds and depth_limit is some(limit) {
     every row in result.outline.rows { row.honors(limit, @rows) }
@@ -310,6 +323,7 @@ pub fn Outline.apply(
 
 fn Outline.check_new_ids(self, new_ids: [Id], needed: Size) fails BadRequest<Id> {
   claim succeeds == (needed <= new_ids.size and are_new(new_ids, @rows))
+  claim if fails fault { new_ids_have_fault(new_ids, @rows, needed, fault) }
 
   if new_ids.size < needed { fail :too_few_ids(needed) }
   var fresh = Set<Id>()

@@ -1,5 +1,5 @@
 // What each failure says is wrong, for the claims that it tells the truth. This is never run.
-import ../outline { BadOutline, Node, Row }
+import ../outline { BadOutline, BadRequest, Node, Place, Row }
 import ./forest { are_rows_of, are_well_named, has_row, index_of, is_own_ancestor, parent_index }
 import ./shape { copies, has_no_repeats, parent_of, skips_no_level, takes_children_at }
 
@@ -32,6 +32,39 @@ pub spec fn nodes_have_fault<Id: Key + Copy + Owned>(
         is some(parent)
       and not parent.takes_children
     :cycle(id) => is_own_ancestor(nodes, index_of(nodes, id))
+  }
+}
+
+pub spec fn selection_has_fault<Id: Key + Copy + Owned>(
+  selection: [Id],
+  rows: [Row<Id>],
+  fault: BadRequest<Id>,
+) -> Bool {
+  fault is :unknown_node(id) and selection.has(id) and copies(rows, id) == 0
+}
+
+pub spec fn place_has_fault<Id: Key + Copy + Owned>(
+  place: Place<Id>,
+  rows: [Row<Id>],
+  fault: BadRequest<Id>,
+) -> Bool {
+  match place {
+    :before(id) | :after(id) | :first_in(id) | :last_in(id) =>
+      fault == :unknown_node(id) and copies(rows, id) == 0
+    :top | :bottom => false
+  }
+}
+
+pub spec fn new_ids_have_fault<Id: Key + Copy + Owned>(
+  ids: [Id],
+  rows: [Row<Id>],
+  run_count: Int,
+  fault: BadRequest<Id>,
+) -> Bool {
+  match fault {
+    :id_in_use(id) => ids.has(id) and copies(rows, id) + ids.count_of(id) > 1
+    :too_few_ids(needed) => needed == run_count and ids.size < needed
+    :unknown_node(_) => false
   }
 }
 

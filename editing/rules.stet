@@ -1,6 +1,7 @@
 // Decides where each run goes, or why it can't. Every run is judged against the outline as it was
 // before the command, and nothing here changes it.
 import ../outline { BadRequest, Blocked, Command, Place, Reason, Row }
+import ./faults { place_has_fault }
 import ./links { Links, are_links, link_rows }
 import ./request { Request, cannot_adopt }
 import ./runs { Run, are_apart }
@@ -34,6 +35,10 @@ pub fn Rules.new(rows: [Row<Id>], depth_limit: Size?) -> Rules<Id> {
 pub fn Rules.plan(self, runs: [Run], command: Command<Id>) -> Plan<Id> fails BadRequest<Id> {
   proved require are_apart(runs) and every run in runs { run.is_in(@rows) }
   claim fails == (command is :move_to(place) and not place.is_in(@rows))
+  claim if fails fault {
+    command is :move_to(place) and place_has_fault(place, @rows, fault)
+  }
+
   spec request = @request(runs, command)
   claim if succeeds {
     request.is_report(result.blocked, runs) and are_the_moves(result.moves, request, runs)
@@ -63,6 +68,10 @@ pub fn Rules.plan(self, runs: [Run], command: Command<Id>) -> Plan<Id> fails Bad
 fn Rules.judge(self, runs: [Run], command: Command<Id>) -> List<Verdict> fails BadRequest<Id> {
   proved require are_apart(runs) and every run in runs { run.is_in(@rows) }
   claim fails == (command is :move_to(place) and not place.is_in(@rows))
+  claim if fails fault {
+    command is :move_to(place) and place_has_fault(place, @rows, fault)
+  }
+
   claim if succeeds { are_right(result, @request(runs, command)) }
 
   match command {
@@ -165,6 +174,7 @@ fn Rules.move_down(self, run: Run) -> Verdict {
 
 fn Rules.target(self, place: Place<Id>) -> Target fails BadRequest<Id> {
   claim succeeds == place.is_in(@rows)
+  claim if fails fault { place_has_fault(place, @rows, fault) }
   claim if succeeds { result.is_at(place, @rows) }
 
   match place {

@@ -1,5 +1,6 @@
 // Reduces a selection to its runs.
 import ../outline { BadRequest, Row }
+import ./faults { selection_has_fault }
 import ./shape { copies, parent_of, previous_sibling_of }
 
 // Adjacent selected siblings at this depth, none of which has a selected ancestor. They and all
@@ -10,6 +11,7 @@ pub data Run { start: Size, end: Size, depth: Size }
 pub fn find_runs<Id: Key + Copy + Owned>(rows: [Row<Id>], selection: [Id]) -> List<Run>
     fails BadRequest<Id> {
   claim fails == any id in selection { copies(rows, id) == 0 }
+  claim if fails fault { selection_has_fault(selection, rows, fault) }
   claim if succeeds { are_the_runs(result, rows, selection) }
 
   selected = selected_in(rows, selection)
@@ -42,6 +44,7 @@ pub fn find_runs<Id: Key + Copy + Owned>(rows: [Row<Id>], selection: [Id]) -> Li
 fn selected_in<Id: Key + Copy + Owned>(rows: [Row<Id>], selection: [Id]) -> Set<Id>
     fails BadRequest<Id> {
   claim fails == any id in selection { copies(rows, id) == 0 }
+  claim if fails fault { selection_has_fault(selection, rows, fault) }
   claim if succeeds {
     every id: Id { result.has(id) == selection.has(id) }
   }
