@@ -23,8 +23,8 @@ import ./editing/rewrite
 import ./editing/rules { Plan, Rules }
 import ./editing/runs { find_runs, is_carried }
 import ./editing/shape {
-  copies, describes, end_of, has_no_repeats, is_nested, nested_is_shallow, one_copy_each, parent_of,
-  position_of,
+  are_in_reading_order, copies, describes, end_of, has_no_repeats, is_nested, nested_is_shallow,
+  one_copy_each, parent_of, position_of,
 }
 import ./proofs/keeping
 import ./proofs/nesting
@@ -98,8 +98,8 @@ pub data Blocked<Id: Key + Copy + Owned> { run: List<Id>, reason: Reason }
 pub data Outcome<Id: Key + Copy + Owned> {
   outline: Outline<Id>,
   blocked: List<Blocked<Id>>,  // These are in the reading order of the old outline.
-  added: List<Id>,             // The ids that group used.
-  removed: List<Id>,           // The nodes that dissolve removed.
+  added: List<Id>,             // The ids that group used, in reading order.
+  removed: List<Id>,           // The nodes that dissolve removed, in the order that they had.
 }
 
 // Why some nodes don't make an outline. Each case names a node that's wrong.
@@ -250,6 +250,15 @@ pub fn Outline.apply(
   claim if succeeds {
     every id in result.added { command is :group(new_ids) and new_ids.has(id) }
   }
+
+  // The groups take the first of the ids, from top to bottom. What's removed is listed that way
+  // too.
+  claim if succeeds and command is :group(new_ids) {
+    result.added.size <= new_ids.size and result.added == new_ids[..result.added.size]
+  }
+
+  claim if succeeds { are_in_reading_order(result.added, result.outline.rows) }
+  claim if succeeds { are_in_reading_order(result.removed, @rows) }
 
   // It fails only for an id that isn't in the outline, or for new ids that won't do.
   claim fails

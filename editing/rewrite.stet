@@ -2,7 +2,7 @@
 import ../outline { Row }
 import ./request { Turn }
 import ./rules { Move, never_overlap }
-import ./shape { copies, has_no_repeats, is_shallow, position_of }
+import ./shape { are_in_reading_order, copies, has_no_repeats, is_shallow, position_of }
 
 // Gives each run its new depth, and leaves every row where it is.
 pub fn shifted<Id: Key + Copy + Owned>(rows: [Row<Id>], moves: [Move]) -> List<Row<Id>> {
@@ -153,6 +153,7 @@ pub fn dissolved<Id: Key + Copy + Owned>(
   }
 
   claim are_members(removed, rows, moves)
+  claim are_in_reading_order(removed, rows)
 
   prove every at, row in rows { position_of(rows, row.id) == at }
   var out = List<Row<Id>>(), done: Size = 0
@@ -169,6 +170,8 @@ pub fn dissolved<Id: Key + Copy + Owned>(
 
     // The prover can work this out for most types of id, but a caller's release needs it for all.
     invariant are_members(removed, rows, moves)
+    invariant are_in_reading_order(removed, rows)
+    invariant every id in removed { position_of(rows, id) < done }
 
     out.extend(rows[done..move.run.start])
     for at in move.run.start..move.run.end {
@@ -184,6 +187,8 @@ pub fn dissolved<Id: Key + Copy + Owned>(
 
       // This is here for the same reason.
       invariant are_members(removed, rows, moves)
+      invariant are_in_reading_order(removed, rows)
+      invariant every id in removed { position_of(rows, id) < at }
 
       row = rows[at]
       if row.depth == move.run.depth {
@@ -231,13 +236,13 @@ pub spec fn are_grouped<Id: Key + Copy + Owned>(
   moves: [Move],
   ids: [Id],
 ) -> Bool {
-  are_in_old_order(new_rows, rows)
+  ids.size == moves.size
+    and are_in_old_order(new_rows, rows)
     and are_old_or_groups(new_rows, rows, moves, moves.size)
     and every index, move in moves {
       at = move.run.start + index
       at + 1 < new_rows.size
         and move.run.start < rows.size
-        and index < ids.size
         and new_rows[at] == Row { id: ids[index], depth: move.run.depth }
         and new_rows[at + 1].id == rows[move.run.start].id
     }

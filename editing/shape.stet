@@ -89,6 +89,14 @@ pub spec fn position_of<Id: Key + Copy + Owned>(rows: [Row<Id>], id: Id) -> Int 
   rows.find_where(row => row.id == id) else -1
 }
 
+// Each of the ids has a row, and they're listed from top to bottom.
+pub spec fn are_in_reading_order<Id: Key + Copy + Owned>(ids: [Id], rows: [Row<Id>]) -> Bool {
+  every later, id in ids {
+    position_of(rows, id) >= 0
+      and every earlier in 0..later { position_of(rows, ids[earlier]) < position_of(rows, id) }
+  }
+}
+
 // The id at this position, or none for the top level.
 pub spec fn id_at<Id: Key + Copy + Owned>(rows: [Row<Id>], at: Int) -> Id? {
   if 0 <= at < rows.size { rows[at].id } else { none }

@@ -3,7 +3,7 @@ import ../editing/request { Request }
 import ../editing/rewrite { are_dissolved, are_grouped, are_relocated, are_shifted, turn_of }
 import ../editing/rules { Move, are_the_moves }
 import ../editing/runs { are_apart }
-import ../editing/shape { copies, has_no_repeats, one_copy_each, position_of }
+import ../editing/shape { are_in_reading_order, copies, has_no_repeats, one_copy_each, position_of }
 import ../outline { Row }
 
 pub proof fn result_is_as_asked<Id: Key + Copy + Owned>(
@@ -33,6 +33,7 @@ pub proof fn result_is_as_asked<Id: Key + Copy + Owned>(
   }
 
   claim request.is_result(after)
+  claim if request.command is :group(_) { are_in_reading_order(added, after) }
   claim if request.command is :outdent(:adopt) { are_in_place(request, after) }
 
   one_copy_each(after)
@@ -99,8 +100,10 @@ proof fn grouping_is_right<Id: Key + Copy + Owned>(
   require are_grouped(after, request.rows, moves, added), has_no_repeats(after)
   require every id in added { position_of(request.rows, id) < 0 }
   claim request.are_placed(after) and request.are_in_order(after) and request.has_groups(after)
+  claim are_in_reading_order(added, after)
 
   prove every index, move in moves { request.group_of(move.run, after) == move.run.start + index }
+  prove every index, id in added { position_of(after, id) == moves[index].run.start + index }
 }
 
 proof fn dissolving_is_right<Id: Key + Copy + Owned>(
