@@ -16,7 +16,8 @@ import ./editing/faults {
 import ./editing/forest { are_rows_of, is_forest }
 import ./editing/parents
 import ./editing/promises {
-  blocked_runs_stay_put, descendants_travel, kinds_are_kept, others_are_left_alone,
+  blocked_runs_stay_put, descendants_travel, kinds_are_kept, later_siblings_are_adopted,
+  others_are_left_alone,
 }
 import ./editing/request { Request }
 import ./editing/rewrite
@@ -26,6 +27,7 @@ import ./editing/shape {
   are_in_reading_order, copies, describes, end_of, has_no_repeats, is_nested, nested_is_shallow,
   one_copy_each, parent_of, position_of,
 }
+import ./proofs/adopting
 import ./proofs/keeping
 import ./proofs/nesting
 import ./proofs/placing
@@ -222,7 +224,7 @@ pub fn Outline.apply(
   claim if succeeds { request.is_result(result.outline.rows) }
   claim if succeeds { request.has_parents(result.outline.rows) }
 
-  // These four hold whatever the rules for each command say.
+  // These five hold whatever the rules for each command say.
   claim if succeeds {
     blocked_runs_stay_put(@rows, result.outline.rows, result.blocked)
   }
@@ -230,6 +232,10 @@ pub fn Outline.apply(
   claim if succeeds { descendants_travel(@rows, result.outline.rows, selection) }
   claim if succeeds {
     others_are_left_alone(@rows, result.outline.rows, selection, command is :outdent(:adopt))
+  }
+
+  claim if succeeds and command is :outdent(:adopt) {
+    later_siblings_are_adopted(@rows, result.outline.rows, selection)
   }
 
   claim if succeeds { kinds_are_kept(@rows, result.outline.rows) }
@@ -327,6 +333,7 @@ pub fn Outline.apply(
   proof placing.result_is_as_asked(request, moves, rows, added, removed)
   proof nesting.parents_are_right(request, selection, rows)
   proof keeping.promises_are_kept(request, selection, rows, blocked)
+  proof if command is :outdent(:adopt) { adopting.adoptions_are_right(request, selection, rows) }
   Outcome { outline: Outline { rows }, blocked, added, removed }
 }
 

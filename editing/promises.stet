@@ -52,6 +52,63 @@ pub spec fn others_are_left_alone<Id: Key + Copy + Owned>(
   }
 }
 
+// After an outdent that adopts, a run that moved is beside its old parent, and its last node has
+// the siblings that followed it. No other node that's left behind gets a new parent. The reading
+// order is kept, so a position means the same node before and after.
+pub spec fn later_siblings_are_adopted<Id: Key + Copy + Owned>(
+  before: [Row<Id>],
+  after: [Row<Id>],
+  selection: [Id],
+) -> Bool {
+  every at in 0..before.size { has_parent_after_adoption(before, after, selection, at) }
+}
+
+pub spec fn has_parent_after_adoption<Id: Key + Copy + Owned>(
+  before: [Row<Id>],
+  after: [Row<Id>],
+  selection: [Id],
+  at: Int,
+) -> Bool {
+  parent = parent_of(before, at)
+  if is_carried(before, selection, at) {
+    is_outdented = has_risen(before, after, at) and not is_carried(before, selection, parent)
+    parent_of(after, at) == if is_outdented { parent_of(after, parent) } else { parent }
+  } else {
+    sibling = last_selected_child(before, selection, parent, at)
+    parent_of(after, at) == if has_risen(before, after, sibling) { sibling } else { parent }
+  }
+}
+
+pub spec fn has_risen<Id: Key + Copy + Owned>(
+  before: [Row<Id>],
+  after: [Row<Id>],
+  at: Int,
+) -> Bool {
+  before.get(at) is some(was) and after.get(at) is some(now) and now.depth < was.depth
+}
+
+// The last of the parent's selected children above the gap, or -1 if there's none.
+pub spec fn last_selected_child<Id: Key + Copy + Owned>(
+  rows: [Row<Id>],
+  selection: [Id],
+  parent: Int,
+  gap: Int,
+) -> Int {
+  claim result == -1
+    or (0 <= result < gap <= rows.size
+      and parent_of(rows, result) == parent
+      and selection.has(rows[result].id))
+  claim if gap <= rows.size {
+    every at in result + 1..gap {
+      not (parent_of(rows, at) == parent and selection.has(rows[at].id))
+    }
+  }
+
+  if gap <= 0 or gap > rows.size { return -1 }
+  if parent_of(rows, gap - 1) == parent and selection.has(rows[gap - 1].id) { return gap - 1 }
+  last_selected_child(rows, selection, parent, gap - 1)
+}
+
 // A node takes children if and only if it did before.
 pub spec fn kinds_are_kept<Id: Key + Copy + Owned>(before: [Row<Id>], after: [Row<Id>]) -> Bool {
   every was in before {

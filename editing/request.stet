@@ -132,7 +132,7 @@ pub spec fn Request.group_of(self, run: Run, after: [Row<Id>]) -> Int {
   @position_in(after, run.start) - 1
 }
 
-// Each row has the parent that it should. That isn't spelled out for those in an adoption.
+// Each row has the parent that it should. For those in an adoption, see promises.stet.
 pub spec fn Request.has_parents(self, after: [Row<Id>]) -> Bool {
   every at in 0..@rows.size {
     @is_dissolved(at) or @is_in_adoption(at) or @has_parent(after, at)
