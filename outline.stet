@@ -16,8 +16,8 @@ import ./editing/faults {
 import ./editing/forest { are_rows_of, is_forest }
 import ./editing/parents
 import ./editing/promises {
-  blocked_runs_stay_put, descendants_travel, kinds_are_kept, later_siblings_are_adopted,
-  others_are_left_alone,
+  blocked_runs_keep_their_order, blocked_runs_stay_put, descendants_travel, kinds_are_kept,
+  later_siblings_are_adopted, others_are_left_alone,
 }
 import ./editing/request { Request }
 import ./editing/rewrite
@@ -224,9 +224,13 @@ pub fn Outline.apply(
   claim if succeeds { request.is_result(result.outline.rows) }
   claim if succeeds { request.has_parents(result.outline.rows) }
 
-  // These five hold whatever the rules for each command say.
+  // These six hold whatever the rules for each command say.
   claim if succeeds {
     blocked_runs_stay_put(@rows, result.outline.rows, result.blocked)
+  }
+
+  claim if succeeds {
+    blocked_runs_keep_their_order(@rows, result.outline.rows, selection, result.blocked)
   }
 
   claim if succeeds { descendants_travel(@rows, result.outline.rows, selection) }

@@ -17,6 +17,34 @@ pub spec fn blocked_runs_stay_put<Id: Key + Copy + Owned>(
   }
 }
 
+// A blocked node never changes places with another, or with one that the selection doesn't carry.
+pub spec fn blocked_runs_keep_their_order<Id: Key + Copy + Owned>(
+  before: [Row<Id>],
+  after: [Row<Id>],
+  selection: [Id],
+  blocked: [Blocked<Id>],
+) -> Bool {
+  every at, row in before {
+    every earlier in 0..at {
+      if is_still(before, selection, blocked, earlier)
+          and is_still(before, selection, blocked, at) {
+        position_of(after, before[earlier].id) < position_of(after, row.id)
+      }
+    }
+  }
+}
+
+// The row wasn't asked to move, or is reported as blocked.
+pub spec fn is_still<Id: Key + Copy + Owned>(
+  rows: [Row<Id>],
+  selection: [Id],
+  blocked: [Blocked<Id>],
+  at: Int,
+) -> Bool {
+  row = rows.get(at) else return false
+  not is_carried(rows, selection, at) or any report in blocked { report.run.has(row.id) }
+}
+
 // A node with a selected ancestor stays under its parent, unless that parent is gone.
 pub spec fn descendants_travel<Id: Key + Copy + Owned>(
   before: [Row<Id>],

@@ -1,7 +1,7 @@
 // Shows that the outline which a request asks for keeps the promises.
 import ../editing/promises {
-  blocked_runs_stay_put, descendants_travel, keeps_depth, keeps_parent, kinds_are_kept,
-  others_are_left_alone,
+  blocked_runs_keep_their_order, blocked_runs_stay_put, descendants_travel, is_still, keeps_depth,
+  keeps_parent, kinds_are_kept, others_are_left_alone,
 }
 import ../editing/request { Request }
 import ../editing/runs { Run, is_carried, is_in_any }
@@ -19,6 +19,7 @@ pub proof fn promises_are_kept<Id: Key + Copy + Owned>(
 
   spec before = request.rows
   claim blocked_runs_stay_put(before, after, blocked)
+  claim blocked_runs_keep_their_order(before, after, selection, blocked)
   claim descendants_travel(before, after, selection)
   claim others_are_left_alone(before, after, selection, request.command is :outdent(:adopt))
   claim kinds_are_kept(before, after)
@@ -46,6 +47,7 @@ pub proof fn promises_are_kept<Id: Key + Copy + Owned>(
   }
 
   others_stay(request, selection, after)
+  still_rows_keep_their_order(request, selection, after, blocked)
 }
 
 spec fn is_done<Id: Key + Copy + Owned>(
@@ -146,7 +148,38 @@ proof fn others_stay<Id: Key + Copy + Owned>(
     row_stays(request, selection, after, at)
   }
 
-  prove every at in 0..before.size {
+  unmoved_rows_keep_their_order(request, selection, after)
+}
+
+proof fn still_rows_keep_their_order<Id: Key + Copy + Owned>(
+  request: Request<Id>,
+  selection: [Id],
+  after: [Row<Id>],
+  blocked: [Blocked<Id>],
+) {
+  require is_done(request, selection, after), request.is_report(blocked, request.runs)
+
+  spec before = request.rows
+  claim blocked_runs_keep_their_order(before, after, selection, blocked)
+
+  prove every at, row in before {
+    if is_still(before, selection, blocked, at) { request.moving_run(at) is none }
+  } by {
+    prove every run in request.runs {
+      if run.member_ids(before).has(row.id) { run.start <= at < run.end }
+    }
+  }
+
+  unmoved_rows_keep_their_order(request, selection, after)
+}
+
+proof fn unmoved_rows_keep_their_order<Id: Key + Copy + Owned>(
+  request: Request<Id>,
+  selection: [Id],
+  after: [Row<Id>],
+) {
+  require is_done(request, selection, after)
+  claim every at in 0..request.rows.size {
     every earlier in 0..at {
       if request.moving_run(at) is none and request.moving_run(earlier) is none {
         request.position_in(after, earlier) < request.position_in(after, at)
