@@ -76,7 +76,6 @@ pub proof fn faults_carry_over<Id: Key + Copy + Owned>(rows: [Row<Id>], nodes: [
     if rows_have_fault(rows, fault) { nodes_have_fault(nodes, fault) }
   }
 
-  prove every id: Id { copies(rows, id) <= 1 }
   prove every at, row in rows {
     row.depth <= (rows.get(parent_of(rows, at))?.depth else -1) + 1
   } by {
@@ -86,7 +85,5 @@ pub proof fn faults_carry_over<Id: Key + Copy + Owned>(rows: [Row<Id>], nodes: [
   prove every at, row in rows {
     takes_children_at(rows, parent_of(rows, at))
       or nodes_have_fault(nodes, :parent_takes_no_children(row.id))
-  } by {
-    prove has_row(rows, nodes, index_of(nodes, row.id))
   }
 }

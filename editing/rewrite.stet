@@ -119,8 +119,10 @@ pub fn grouped<Id: Key + Copy + Owned>(rows: [Row<Id>], moves: [Move], ids: [Id]
     invariant out.size == done + index
       and done == if index == 0 { 0 } else { moves[index - 1].run.start }
 
-    // The old rows so far are in order, and between them are only the groups.
+    // No row comes from further down than this.
     invariant every row in out { position_of(rows, row.id) < done }
+
+    // The old rows so far are in order, and between them are only the groups.
     invariant are_in_old_order(out, rows) and are_old_or_groups(out, rows, moves, index)
     invariant every earlier in 0..index {
       at = moves[earlier].run.start + earlier
@@ -155,10 +157,13 @@ pub fn dissolved<Id: Key + Copy + Owned>(
   claim are_members(removed, rows, moves)
   claim are_in_reading_order(removed, rows)
 
+  // No id is repeated, so an id tells where its row was.
   prove every at, row in rows { position_of(rows, row.id) == at }
   var out = List<Row<Id>>(), done: Size = 0
   for index, move in moves {
     invariant done == if index == 0 { 0 } else { moves[index - 1].run.end }
+
+    // The rows that are kept stay in order.
     invariant are_in_old_order(out, rows)
     invariant every row in out {
       position_of(rows, row.id) < done and is_lifted(row, rows, moves)
@@ -170,8 +175,8 @@ pub fn dissolved<Id: Key + Copy + Owned>(
 
     // The prover can work this out for most types of id, but a caller's release needs it for all.
     invariant are_members(removed, rows, moves)
-    invariant are_in_reading_order(removed, rows)
-    invariant every id in removed { position_of(rows, id) < done }
+      and are_in_reading_order(removed, rows)
+      and every id in removed { position_of(rows, id) < done }
 
     out.extend(rows[done..move.run.start])
     for at in move.run.start..move.run.end {
@@ -187,8 +192,8 @@ pub fn dissolved<Id: Key + Copy + Owned>(
 
       // This is here for the same reason.
       invariant are_members(removed, rows, moves)
-      invariant are_in_reading_order(removed, rows)
-      invariant every id in removed { position_of(rows, id) < at }
+        and are_in_reading_order(removed, rows)
+        and every id in removed { position_of(rows, id) < at }
 
       row = rows[at]
       if row.depth == move.run.depth {

@@ -51,20 +51,15 @@ proof fn carried_row_has_parent<Id: Key + Copy + Owned>(
   prove is_in_any(request.runs, at)
   if rows[at].depth > 0 { room_has_a_parent(rows, at, rows[at].depth) }
   if is_carried(rows, selection, parent) {
-    prove is_in_any(request.runs, parent)
     prove every other in parent..at { request.moving_run(other) == request.moving_run(at) }
     prove every other in parent + 1..at { after[other].depth >= after[at].depth }
-    prove parent_of(after, at) == parent
   } else if has_risen(rows, after, at) {
-    prove after[parent].depth == after[at].depth
+    // The row is now level with its old parent, and nothing between them is shallower.
     prove every other in parent..at { after[other].depth >= after[at].depth }
-    prove parent_of(after, at) == parent_of(after, parent)
   } else {
     prove every other in parent + 1..at { after[other].depth >= rows[at].depth } by {
       if rows[other].depth == rows[at].depth { holds_back(request, selection, after, other, at) }
     }
-
-    prove parent_of(after, at) == parent
   }
 }
 

@@ -194,7 +194,6 @@ proof fn keeps_good_rows<Id: Key + Copy + Owned>(
     prove has_row(walk.rows, walk.nodes, index_of(walk.nodes, old_row.id))
   }
 
-  prove describes(walk.nodes[at], next.rows, walk.rows.size)
   prove every earlier in 0..at {
     if walk.nodes[earlier].parent == walk.nodes[at].parent { walk.position(earlier) >= 0 }
   }
