@@ -1,6 +1,6 @@
 // What each failure says is wrong, for the claims that it tells the truth. This is never run.
 import ../outline { BadOutline, BadRequest, Node, Place, Row }
-import ./forest { are_rows_of, are_well_named, has_row, index_of, is_own_ancestor, parent_index }
+import ./forest { are_rows_of, are_well_named, index_of, is_own_ancestor, parent_index }
 import ./shape { copies, has_no_repeats, parent_of, skips_no_level, takes_children_at }
 
 pub spec fn rows_have_fault<Id: Key + Copy + Owned>(

@@ -67,18 +67,19 @@ fn find_cycle<Id: Key + Copy + Owned>(nodes: [Node<Id>], parents: [Size?], start
   claim is_own_ancestor(nodes, index_of(nodes, result))
 
   var is_passed = List.filled(nodes.size, false), at = start
-  while not is_passed[at] {
-    invariant at < nodes.size and at == ancestor_index(nodes, start, is_passed.count_of(true))
+  for count in 0..nodes.size {
+    // The nodes that have been passed are those on the way up from the start.
+    invariant is_passed.count_of(true) == count
+    invariant at < nodes.size and at == ancestor_index(nodes, start, count)
     invariant every other in 0..nodes.size {
       if is_passed[other] {
-        any steps in 0..is_passed.count_of(true) { ancestor_index(nodes, start, steps) == other }
+        any steps in 0..count { ancestor_index(nodes, start, steps) == other }
       }
     }
 
-    decreases nodes.size - is_passed.count_of(true)
-
+    if is_passed[at] { break }
     is_passed[at] = true
-    prove ancestor_index(nodes, start, is_passed.count_of(true)) == parent_index(nodes, at)
+    prove ancestor_index(nodes, start, count + 1) == parent_index(nodes, at)
     at = parents[at] else panic("no ancestor of the start is at the top level")
   }
 
