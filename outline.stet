@@ -306,6 +306,9 @@ pub fn Outline.apply(
   }
 
   proof one_copy_each(@rows)
+
+  // This is why adding to a depth can't overflow.
+  proof nested_is_shallow(@rows)
   runs = find_runs(@rows, selection)
   if command is :group(new_ids) { @check_new_ids(new_ids, runs.size) }
   Plan { moves, blocked } = Rules.new(@rows, depth_limit).plan(runs, command)
