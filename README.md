@@ -43,7 +43,7 @@ An outline holds only structure. Its nodes are your own ids, of any type that ca
 | `runs(selection)` | Gives the runs that a command would act on. |
 | `apply(selection, command, depth_limit)` | Gives the new `outline`, the `blocked` runs, and the ids that were `added` or `removed`. The limit is optional. |
 
-Reading fails with `BadOutline` for a repeated id, a missing parent, a cycle, or a child of a node that can't take children.
+Reading fails with `BadOutline` for a repeated id, a missing parent, a cycle, or a child of a node that can't take children. It names the node to mend, which for a cycle is one that's in it.
 
 ## Commands
 In these examples, `a(b c)` is a node with two children, and the selected nodes are capitals.
@@ -68,17 +68,17 @@ In these examples, `a(b c)` is a node with two children, and the selected nodes 
 
 `apply` fails with `BadRequest` if a selected node or a place isn't in the outline, if there are fewer new ids than runs, or if a new id is already in use.
 
-Each call reads the whole outline, and none recurses. On a million nodes, a command takes about 0.05 to 0.2 s.
+Each call reads the whole outline, and none recurses. On a million nodes, a command takes about 0.1 to 0.3 s with Int ids, and up to 0.8 s with ids of 36 characters.
 
 ## What's proved
 These hold for every outline, selection, command and depth limit. The code is the same for every type of id, and the proofs are checked for Text and Int, or for Text alone where that's said.
 
 **What a command never does**
 - No node is lost or duplicated: the new outline has the old ids, plus those in `added`, less those in `removed`, each exactly once. Only dissolve removes nodes, and only selected ones. Only group adds any, and only with ids that you gave.
-- Each node of a blocked run keeps its parent and its depth.
+- Each node of a blocked run keeps its parent and its depth. It never changes places with another blocked node, or with one that wasn't asked to move.
 - A node with a selected ancestor stays under its parent, unless that parent was dissolved.
 - Selecting such a node as well makes no difference to the outcome, and nor do the selection's order and repeats (for Text).
-- Nodes that aren't selected, and have no selected ancestor, keep their depths and their order. They keep their parents too, under every command but `:outdent(:adopt)`.
+- Nodes that aren't selected, and have no selected ancestor, keep their depths and their order. They keep their parents too, except that under `:outdent(:adopt)` a node goes to the nearest selected sibling before it, if that one moved.
 - Indenting never changes the reading order, and nor does `:outdent(:adopt)`. Indenting takes a node down by one level at most.
 - Every node ends up within the depth limit, or no deeper than it was.
 - The result is properly nested. Every node keeps its `takes_children`, and one that can't take children has none.
@@ -86,18 +86,21 @@ These hold for every outline, selection, command and depth limit. The code is th
 **What a command does**
 - The runs are exactly the selection's topmost nodes, with adjacent siblings kept together.
 - `blocked` has exactly the runs that the table above refuses, in reading order, each with the first reason that applies.
-- Every other run moves. Each node ends up at the depth and in the order that the command calls for, which leaves only one possible outline, apart from the ids of new groups.
-- `apply` fails exactly when a selected node or the place isn't in the outline, or a group's ids are too few, repeated or already in use.
+- Every other run moves. Each node ends up at the depth and in the order that the command calls for, which leaves only one possible outline.
+- The groups take your ids in order, from top to bottom. `added` and `removed` are in reading order.
+- `apply` fails exactly when a selected node or the place isn't in the outline, or a group's ids are too few, repeated or already in use. The failure is one that applies, and has an id that's at fault, or the number of ids needed.
 
 Which runs are blocked, and where the others go, is proved against [editing/request.stet](editing/request.stet), which restates the table, so the proof would share a mistake in that file. The first list doesn't depend on its rules.
 
 **Reading and writing**
-- `from_rows` and `from_nodes` accept every list that makes an outline, and no other.
+- `from_rows` and `from_nodes` accept every list that makes an outline, and no other. A failure names a node that has that fault.
 - `from_rows` keeps the rows as they are. `from_nodes` keeps every node, its parent, its `takes_children` and the order of siblings.
-- `nodes()` gives every node with its parent, and `from_nodes` reads that back as the same outline (for Text).
+- `ids()` gives the reading order. `nodes()` gives every node with its parent, and `from_nodes` reads that back as the same outline (for Text).
 
-**No call panics or loops forever,** short of running out of memory. Your own release proves the part about panics again for each type of id that you use, which takes about half a minute the first time. [slow/other-ids.sh](slow/other-ids.sh) tries that with six more types, so run it after you change a proof.
+**No call panics or loops forever,** short of running out of memory. Your own release proves the part about panics again for each type of id that you use, which takes about half a minute the first time. That it finds those proofs for every type is only tested: [slow/other-ids.sh](slow/other-ids.sh) tries 17 more types, so run it after you change or prune a proof.
 
-**Only tested:** which failure you get and which id it names, which of your ids each group gets, the order of `added` and `removed`, and speed. Every command is compared with a plain model on every outline of up to five nodes, with every selection and depth limit, and on larger generated outlines. `from_rows` and `from_nodes` are compared with a plain reading of every list of up to four items, good or bad. A script runs each command on a million nodes.
+**Not proved:** speed, the wording of messages, and which fault is reported when there are several.
+
+**Tests.** Every command is compared with a plain model on every outline of up to five nodes, with every selection and depth limit, and on larger generated outlines. `from_rows` and `from_nodes` are compared with a plain reading of every list of up to four items, good or bad. A script runs each command on a million nodes.
 
 The claims are in [outline.stet](outline.stet) and [proved.stet](proved.stet), the terms that they use are in editing/, and the longer arguments are in proofs/.

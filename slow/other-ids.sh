@@ -2,7 +2,7 @@
 # Adds the package to a new program, and releases that with an id of each kind that can be a key
 # (`stet doc 2.9`), but for safe strings and foreign types. A caller's release proves for its own
 # types that the package can't panic, so a proof that only works for Text and Int would stop it. Run
-# this from the project's top after changing a proof. It takes about a quarter of an hour.
+# this from the project's top after changing a proof. It can take a quarter of an hour.
 set -eu
 package=$PWD
 program=$(mktemp -d)
