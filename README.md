@@ -97,7 +97,7 @@ Which runs are blocked, and where the others go, is proved against [editing/requ
 - `from_rows` keeps the rows as they are. `from_nodes` keeps every node, its parent, its `takes_children` and the order of siblings.
 - `ids()` gives the reading order. `nodes()` gives every node with its parent, and `from_nodes` reads that back as the same outline (for Text).
 
-**No call panics or loops forever,** short of running out of memory. Your own release proves the part about panics again for each type of id that you use, which takes about half a minute the first time. That it finds those proofs for every type is only tested: [slow/other-ids.sh](slow/other-ids.sh) tries 17 more types, so run it after you change or prune a proof.
+**No call panics or loops forever,** short of running out of memory, or out of stack in comparing ids of a recursive type that are nested very deeply. Your own release proves the part about panics again for each type of id that you use, which takes about half a minute the first time. That it finds those proofs for every type is only tested: [slow/other-ids.sh](slow/other-ids.sh) tries 17 more types, so run it after you change or prune a proof.
 
 **Not proved:** speed, the wording of messages, and which fault is reported when there are several.
 
