@@ -104,6 +104,19 @@ pub data Outcome<Id: Key + Copy + Owned> {
   removed: List<Id>,           // The nodes that dissolve removed, in the order that they had.
 }
 
+// Where a node is: under this parent, just after this sibling. A top-level node has no parent, and
+// a first child has no previous sibling.
+pub data Spot<Id: Key + Copy + Owned> { parent: Id? = none, previous: Id? = none }
+
+// One change to an outline. Its spots are as the outline stands when the edit's turn comes.
+pub type Edit<Id: Key + Copy + Owned> =
+  // The new node has no children.
+  | insert(id: Id, takes_children: Bool, to: Spot<Id>)
+  // The node's descendants go with it.
+  | move(id: Id, from: Spot<Id>, to: Spot<Id>)
+  // The node mustn't have any children left.
+  | remove(id: Id, takes_children: Bool, from: Spot<Id>)
+
 // Why some nodes don't make an outline. Each case names a node that's wrong.
 pub type BadOutline<Id: Key + Copy + Owned> =
   | duplicate_id(Id)
@@ -341,6 +354,15 @@ pub fn Outline.apply(
   proof keeping.promises_are_kept(request, selection, rows, blocked)
   proof if command is :outdent(:adopt) { adopting.adoptions_are_right(request, selection, rows) }
   Outcome { outline: Outline { rows }, blocked, added, removed }
+}
+
+// Returns the edits that undo these ones.
+pub fn reverse_edits<Id: Key + Copy + Owned>(edits: [Edit<Id>]) -> List<Edit<Id>> {
+  List.filled_by(edits.size, at => match edits[edits.size - 1 - at] {
+    :insert(id, takes_children, to) => Edit<Id>.remove(id, takes_children, to)
+    :move(id, from, to) => :move(id, to, from)
+    :remove(id, takes_children, from) => :insert(id, takes_children, from)
+  })
 }
 
 fn Outline.check_new_ids(self, new_ids: [Id], needed: Size) fails BadRequest<Id> {

@@ -1,6 +1,6 @@
 // A short way to write an outline in a test. In "a(b. c) d", a has the children b and c, and the
 // dot says that b can't take children. Each id is one character.
-import outline { Command, Outline, Row }
+import outline { Command, Edit, Outline, Row, Spot }
 
 pub fn parse(text: Str) -> Outline<Text> {
   var rows = List<Row<Text>>(), depth = 0
@@ -41,6 +41,23 @@ pub fn after(tree: Str, selection: Str, command: Command<Text>, depth_limit: Siz
   var text = show(outcome.outline)
   for blocked in outcome.blocked { text.add(" | {blocked.run.join("")}: {blocked.reason.name}") }
   text
+}
+
+// A spot is its parent and then its previous sibling, with a dash for none, as in "a-".
+pub fn spot(text: Str) -> Spot<Text> {
+  names = ids(text).map(id => if id == "-" { none } else { some(id) })
+  Spot { parent: names[0], previous: names[1] }
+}
+
+// Reads edits such as "insert x -a; move b -x x-; remove c. -x".
+pub fn parse_edits(text: Str) -> List<Edit<Text>> {
+  if text.is_empty() { return [] }
+  text.split(';').map(line => match line.words().list() {
+    ["insert", node, to] => Edit<Text>.insert(node.trim_suffix("."), not node.has('.'), spot(to))
+    ["move", id, from, to] => :move(id, spot(from), spot(to))
+    ["remove", node, from] => :remove(node.trim_suffix("."), not node.has('.'), spot(from))
+    else => panic("a test's edits are well formed")
+  })
 }
 
 test "the notation reads back as it was written" {
