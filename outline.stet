@@ -14,11 +14,13 @@ import ./editing/faults {
   selection_has_fault,
 }
 import ./editing/forest { are_rows_of, is_forest }
+import ./editing/numbering { Numbering, name_rows }
 import ./editing/parents
 import ./editing/promises {
   blocked_runs_keep_their_order, blocked_runs_stay_put, descendants_travel, kinds_are_kept,
   later_siblings_are_adopted, others_are_left_alone,
 }
+import ./editing/replaying { find_too_deep, replayed }
 import ./editing/request { Request }
 import ./editing/rewrite
 import ./editing/rules { Plan, Rules }
@@ -154,6 +156,38 @@ BadRequest<Id: Key + Copy + Owned> is Shown {
     }
   }
 }
+
+// Why a list of edits was refused. None of them is carried out.
+pub type BadReplay<Id: Key + Copy + Owned> =
+  // This is the first edit that doesn't fit, counting from 0.
+  | does_not_fit(position: Size, reason: Misfit)
+  // Every edit fits, but this is the first node in reading order that they push past the limit.
+  | too_deep(Id)
+
+BadReplay<Id: Key + Copy + Owned> is Shown {
+  fn text(self) -> LogLine {
+    match self {
+      :does_not_fit(position, reason) => "edit {position} doesn't fit: {reason}"
+      :too_deep(_) => "the edits would push a node past the depth limit"
+    }
+  }
+}
+
+// Why an edit doesn't fit. It gets the first of these that applies.
+pub type Misfit =
+  // The node to move or remove isn't there, or one that's named in a spot isn't.
+  | unknown_node
+  // The node to insert is already there.
+  | id_in_use
+  // The node isn't at the spot that it leaves, or the node to remove differs in whether it takes
+  // children, or the new spot's sibling is the node itself or isn't a child of that spot's parent.
+  | out_of_date
+  // The new parent is the node, or one of its descendants.
+  | inside_itself
+  // The new parent can't have children.
+  | takes_no_children
+  // The node to remove still has some.
+  | has_children
 
 // Makes an outline from its rows, in reading order.
 pub fn Outline.from_rows(take rows: List<Row<Id>>) -> Outline<Id> fails BadOutline<Id> {
@@ -354,6 +388,25 @@ pub fn Outline.apply(
   proof keeping.promises_are_kept(request, selection, rows, blocked)
   proof if command is :outdent(:adopt) { adopting.adoptions_are_right(request, selection, rows) }
   Outcome { outline: Outline { rows }, blocked, added, removed }
+}
+
+// Carries out the edits in order, and returns the new outline. No node may end up deeper than
+// depth_limit, unless it was at least that deep already.
+pub fn Outline.replay(self, edits: [Edit<Id>], depth_limit: Size? = none) -> Outline<Id>
+    fails BadReplay<Id> {
+  var numbering = Numbering<Id>.new()
+  before = numbering.number_rows(@rows)
+  numbered_edits = numbering.number_edits(edits)
+  ids = numbering.ids
+  after = replayed(before, numbered_edits, ids.size) catch bad {
+    fail :does_not_fit(bad.position, bad.reason)
+  }
+
+  if depth_limit is some(limit) and find_too_deep(before, after, ids.size, limit) is some(at) {
+    fail :too_deep(ids[after[at].id])
+  }
+
+  Outline { rows: name_rows(after, ids) }
 }
 
 // Returns the edits that undo these ones.
