@@ -1,6 +1,6 @@
 // A slow, plain outline, written from the spec's words. It keeps a list of children for each node
 // and edits one run at a time, so it shares no method with the package, and calls none of its code.
-import outline { Blocked, Command, LaterSiblings, Place, Reason, Row }
+import outline { BadReplay, Blocked, Command, Edit, LaterSiblings, Misfit, Place, Reason, Row, Spot }
 
 const top = ""      // Stands for the parent of the top-level nodes.
 const marker = "^"  // Holds a place among some siblings while runs move to it.
@@ -193,4 +193,80 @@ fn Model.put(edit self, run: [Text], parent: Str, index: Int) -> Reason? {
 fn Model.is_too_deep(self, run: [Text], depth: Int) -> Bool {
   limit = @depth_limit else return false
   run.any(id => depth > @depth(id) and depth + @height(id) > limit)
+}
+
+fn Model.has(self, id: Str) -> Bool { @children.has(id) }
+
+pub fn Model.spot(self, id: Str) -> Spot<Text> {
+  parent = @parent(id)
+  Spot { parent: if parent == top { none } else { parent }, previous: @sibling(id, -1) }
+}
+
+pub fn Model.replay(edit self, edits: [Edit<Text>]) fails BadReplay<Text> {
+  before = copy self
+  for position, change in edits {
+    if @misfits(change).first() is some(reason) { fail :does_not_fit(position, reason) }
+    @perform(change)
+  }
+
+  limit = @depth_limit else return
+  for row in @rows() {
+    if row.depth > limit and (not before.has(row.id) or row.depth > before.depth(row.id)) {
+      fail :too_deep(row.id)
+    }
+  }
+}
+
+// Returns the reasons why the edit doesn't fit, in the ticket's order.
+pub fn Model.misfits(self, change: Edit<Text>) -> List<Misfit> {
+  (node, from, to) = parts(change)
+  var named = [from?.parent, from?.previous, to?.parent, to?.previous].filter_map(id => id)
+  if change is not :insert(..) { named.push(node) }
+  if named.any(id => not @has(id)) { return [:unknown_node] }
+
+  var found = List<Misfit>()
+  if change is :insert(..) and @has(node) { found.push(:id_in_use) }
+  if from is some(spot) and spot != @spot(node) { found.push(:out_of_date) }
+  if change is :remove(_, takes_children, _) {
+    if takes_children == @takes_no_children.has(node) { found.push(:out_of_date) }
+    if not @children[node].is_empty() { found.push(:has_children) }
+  }
+
+  if to is some(spot) {
+    parent = spot.parent else top
+    if spot.previous is some(sibling) and (sibling == node or not @children[parent].has(sibling)) {
+      found.push(:out_of_date)
+    }
+
+    if @is_within(parent, [node]) { found.push(:inside_itself) }
+    if @takes_no_children.has(parent) { found.push(:takes_no_children) }
+  }
+
+  found
+}
+
+// Returns the edit's node, the spot that it leaves and the one that it reaches.
+pub fn parts(change: Edit<Text>) -> (Text, Spot<Text>?, Spot<Text>?) {
+  match change {
+    :insert(id, _, to) => (id, none, to)
+    :move(id, from, to) => (id, from, to)
+    :remove(id, _, from) => (id, from, none)
+  }
+}
+
+pub fn Model.perform(edit self, change: Edit<Text>) {
+  (node, from, to) = parts(change)
+  if from is some(spot) { @children[spot.parent else top].retain(child => child != node) }
+  if to is some(spot) {
+    index = if spot.previous is some(sibling) { @index(sibling) + 1 } else { 0 }
+    @children[spot.parent else top].insert(index, node)
+  }
+
+  if change is :insert(_, takes_children, _) {
+    @children[node] = []
+    if not takes_children { @takes_no_children.add(node) }
+  } else if change is :remove(..) {
+    _ = @children.swap_remove(node)
+    _ = @takes_no_children.swap_remove(node)
+  }
 }

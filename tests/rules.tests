@@ -67,7 +67,7 @@ fn deepest_next(rows: [Row<Text>]) -> Size {
   last.depth + Int(last.takes_children)
 }
 
-fn all_outlines(size: Size) -> List<List<Row<Text>>> {
+pub fn all_outlines(size: Size) -> List<List<Row<Text>>> {
   if size == 0 { return [[]] }
   var outlines = List<List<Row<Text>>>()
   for rows in all_outlines(size - 1) {
@@ -141,7 +141,7 @@ test "the rules hold through a series of commands on a larger outline" (seed: u3
 }
 
 // Long lists of siblings, many of which can't take children, are where runs hold each other back.
-fn crowded_outline(edit rng: random.Rng) -> Outline<Text> {
+pub fn crowded_outline(edit rng: random.Rng) -> Outline<Text> {
   var rows: List<Row<Text>> = [Row { id: "0", depth: 0 }]
   for number in 1..=8 + rng.below(12) {
     step = rng.choice([-1, 0, 0, 0, 0, 0, 0, 1]) else panic("there are steps")
