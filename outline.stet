@@ -9,12 +9,13 @@ pub module
 must not panic
 must terminate
 
+import ./editing/changes { find_edits }
 import ./editing/faults {
   faults_carry_over, new_ids_have_fault, nodes_have_fault, place_has_fault, rows_have_fault,
   selection_has_fault,
 }
 import ./editing/forest { are_rows_of, is_forest }
-import ./editing/numbering { Numbering, name_rows }
+import ./editing/numbering { Numbering, name_edits, name_rows }
 import ./editing/parents
 import ./editing/promises {
   blocked_runs_keep_their_order, blocked_runs_stay_put, descendants_travel, kinds_are_kept,
@@ -388,6 +389,24 @@ pub fn Outline.apply(
   proof keeping.promises_are_kept(request, selection, rows, blocked)
   proof if command is :outdent(:adopt) { adopting.adoptions_are_right(request, selection, rows) }
   Outcome { outline: Outline { rows }, blocked, added, removed }
+}
+
+// Does what apply does, and also returns the edits that take this outline to the new one. Inserts
+// and moves come first, in the new reading order, and removes follow, in the old one.
+pub fn Outline.apply_with_edits(
+  self,
+  selection: [Id],
+  command: Command<Id>,
+  depth_limit: Size? = none,
+) -> (Outcome<Id>, List<Edit<Id>>) fails BadRequest<Id> {
+  outcome = @apply(selection, command, depth_limit)
+  moves = Rules.new(@rows, depth_limit).plan(find_runs(@rows, selection), command).moves
+
+  var numbering = Numbering<Id>.new()
+  before = numbering.number_rows(@rows)
+  after = numbering.number_rows(outcome.outline.rows)
+  edits = name_edits(find_edits(before, after, moves, numbering.ids.size), numbering.ids)
+  (outcome, edits)
 }
 
 // Carries out the edits in order, and returns the new outline. No node may end up deeper than

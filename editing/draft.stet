@@ -31,17 +31,20 @@ pub fn find_spots(rows: [Row<Size>]) -> List<Spot<Size>> {
   })
 }
 
+pub fn Draft.has(self, node: Size) -> Bool { @slots[node].is_present }
+pub fn Draft.spot(self, node: Size) -> Spot<Size> { @slots[node].spot }
+
 // Returns the first reason why the edit doesn't fit, or none if it does.
 pub fn Draft.misfit(self, change: Edit<Size>) -> Misfit? {
   match change {
     :insert(node, _, to) => {
       if not @knows(to) { return :unknown_node }
-      if @slots[node].is_present { return :id_in_use }
+      if @has(node) { return :id_in_use }
       @arrival_misfit(node, to)
     }
     :move(node, from, to) => {
-      if not (@slots[node].is_present and @knows(from) and @knows(to)) { return :unknown_node }
-      if @slots[node].spot != from { return :out_of_date }
+      if not (@has(node) and @knows(from) and @knows(to)) { return :unknown_node }
+      if @spot(node) != from { return :out_of_date }
       @arrival_misfit(node, to)
     }
     :remove(node, takes_children, from) => {
@@ -54,13 +57,12 @@ pub fn Draft.misfit(self, change: Edit<Size>) -> Misfit? {
 }
 
 fn Draft.knows(self, spot: Spot<Size>) -> Bool {
-  if spot.parent is some(node) and not @slots[node].is_present { return false }
-  if spot.previous is some(node) { @slots[node].is_present } else { true }
+  if spot.parent is some(node) and not @has(node) { return false }
+  if spot.previous is some(node) { @has(node) } else { true }
 }
 
 fn Draft.arrival_misfit(self, node: Size, to: Spot<Size>) -> Misfit? {
-  if to.previous is some(sibling)
-      and (sibling == node or @slots[sibling].spot.parent != to.parent) {
+  if to.previous is some(sibling) and (sibling == node or @spot(sibling).parent != to.parent) {
     return :out_of_date
   }
 
@@ -77,7 +79,7 @@ fn Draft.is_within(self, start: Size, node: Size) -> Bool {
   var at = start
   for _ in 0..@slots.size {
     if at == node { return true }
-    at = @slots[at].spot.parent else break
+    at = @spot(at).parent else break
   }
 
   false

@@ -47,3 +47,19 @@ fn Numbering.number(edit self, id: Id) -> Size {
 pub fn name_rows<Id: Key + Copy + Owned>(rows: [Row<Size>], ids: [Id]) -> List<Row<Id>> {
   rows.map(row => Row { id: ids[row.id], depth: row.depth, takes_children: row.takes_children })
 }
+
+pub fn name_edits<Id: Key + Copy + Owned>(edits: [Edit<Size>], ids: [Id]) -> List<Edit<Id>> {
+  edits.map(change => match change {
+    :insert(node, takes_children, to) =>
+      Edit<Id>.insert(ids[node], takes_children, name_spot(to, ids))
+    :move(node, from, to) => :move(ids[node], name_spot(from, ids), name_spot(to, ids))
+    :remove(node, takes_children, from) => :remove(ids[node], takes_children, name_spot(from, ids))
+  })
+}
+
+fn name_spot<Id: Key + Copy + Owned>(spot: Spot<Size>, ids: [Id]) -> Spot<Id> {
+  var named = Spot<Id> {}
+  if spot.parent is some(node) { named.parent = ids[node] }
+  if spot.previous is some(node) { named.previous = ids[node] }
+  named
+}

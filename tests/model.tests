@@ -1,6 +1,8 @@
 // A slow, plain outline, written from the spec's words. It keeps a list of children for each node
 // and edits one run at a time, so it shares no method with the package, and calls none of its code.
-import outline { BadReplay, Blocked, Command, Edit, LaterSiblings, Misfit, Place, Reason, Row, Spot }
+import outline {
+  BadReplay, Blocked, Command, Edit, LaterSiblings, Misfit, Place, Reason, Row, Spot,
+}
 
 const top = ""      // Stands for the parent of the top-level nodes.
 const marker = "^"  // Holds a place among some siblings while runs move to it.
@@ -256,7 +258,10 @@ pub fn parts(change: Edit<Text>) -> (Text, Spot<Text>?, Spot<Text>?) {
 
 pub fn Model.perform(edit self, change: Edit<Text>) {
   (node, from, to) = parts(change)
-  if from is some(spot) { @children[spot.parent else top].retain(child => child != node) }
+  if from is some(spot) {
+    @children[spot.parent else top].retain(child => child != node)
+  }
+
   if to is some(spot) {
     index = if spot.previous is some(sibling) { @index(sibling) + 1 } else { 0 }
     @children[spot.parent else top].insert(index, node)
@@ -269,4 +274,38 @@ pub fn Model.perform(edit self, change: Edit<Text>) {
     _ = @children.swap_remove(node)
     _ = @takes_no_children.swap_remove(node)
   }
+}
+
+// Returns the edits that a command makes.
+pub fn Model.edits(self, selection: [Text], command: Command<Text>) -> List<Edit<Text>> {
+  var done = copy self
+  done.apply(selection, command)
+
+  var moving = List<Text>()
+  for run in @runs(selection) {
+    if done.blocked.any(blocked => blocked.run == run) { continue }
+    moving.extend(if command is :dissolve { run.flat_map(id => @children[id]) } else { run })
+    if command is :outdent(:adopt) { moving.extend(@children[@parent(run[0])][@index(run[0])..]) }
+  }
+
+  var current = copy self, edits = List<Edit<Text>>()
+  for row in done.rows() {
+    to = done.spot(row.id)
+    if done.added.has(row.id) {
+      edits.push(:insert(row.id, true, to))
+    } else if moving.has(row.id) and current.spot(row.id) != to {
+      edits.push(:move(row.id, current.spot(row.id), to))
+    } else {
+      continue
+    }
+
+    current.perform(edits[edits.size - 1])
+  }
+
+  for id in done.removed {
+    edits.push(:remove(id, true, current.spot(id)))
+    current.perform(edits[edits.size - 1])
+  }
+
+  edits
 }

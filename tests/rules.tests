@@ -1,9 +1,9 @@
 // Tries every command on every small outline, and on larger generated ones. Each outcome has to
 // match the model's, and to keep the rules in NOTES.md, which are checked without the model's
 // edits.
-import outline { Command, Outcome, Outline, Place, Reason, Row }
+import outline { Command, Outcome, Outline, Place, Reason, Row, reverse_edits }
 import random
-import ./model { Model }
+import ./model { Model, parts }
 
 fn places(ids: [Text]) -> List<Place<Text>> {
   var all: List<Place<Text>> = [:top, :bottom]
@@ -30,6 +30,18 @@ fn check(tree: Outline<Text>, selection: [Text], command: Command<Text>, depth_l
   expect outcome.blocked == model.blocked
   expect outcome.added == model.added and outcome.removed == model.removed
   check_no_harm(tree, selection, command, depth_limit, outcome)
+}
+
+fn check_edits(tree: Outline<Text>, selection: [Text], command: Command<Text>, depth_limit: Size?) {
+  (outcome, edits) = tree.apply_with_edits(selection, command, depth_limit)
+  expect outcome == tree.apply(selection, command, depth_limit)
+  expect edits == Model.new(tree.rows, depth_limit).edits(selection, command)
+
+  expect tree.replay(edits, depth_limit) == outcome.outline
+  expect outcome.outline.replay(reverse_edits(edits)) == tree
+  edited = Set.of(edits.map(change => parts(change).0))
+  expect edited.size == edits.size
+  expect outcome.blocked.all(blocked => not blocked.run.any(id => edited.has(id)))
 }
 
 fn check_no_harm(
@@ -111,6 +123,19 @@ test "an outdent that adopts keeps the rules, on every outline of six nodes" {
   }
 }
 
+// A limit only decides which runs are blocked, and the larger outlines below are given limits.
+test "every command's edits keep the rules, on every outline of up to five nodes" {
+  set_time_limit(120s)
+  for rows in all_outlines(each(0..6)) {
+    tree = Outline.from_rows(rows)
+    for selection in all_selections(tree.ids()) {
+      for command in commands(places(tree.ids()), ["w", "x", "y", "z"]) {
+        check_edits(tree, selection, command, none)
+      }
+    }
+  }
+}
+
 // A generated test's own lists are short and lean toward extremes, so the outline comes from a
 // seed.
 test "the rules hold through a series of commands on a larger outline" (seed: u32) {
@@ -128,6 +153,7 @@ test "the rules hold through a series of commands on a larger outline" (seed: u3
     new_ids = List.filled_by(selection.size, index => "group {step}.{index}")
     command = rng.choice(commands([place], new_ids)) else panic("there are commands")
     check(tree, selection, command, depth_limit)
+    check_edits(tree, selection, command, depth_limit)
     outcome = tree.apply(selection, command, depth_limit)
 
     // Adding descendants and repeats to the selection, in any order, makes no difference.
@@ -162,6 +188,7 @@ test "every command keeps the rules on crowded outlines, where every reason come
     depth_limit = Size.of(rng.below(5) - 1)
     for command in commands([place], selection.map(id => "group {id}")) {
       check(tree, selection, command, depth_limit)
+      check_edits(tree, selection, command, depth_limit)
       for blocked in tree.apply(selection, command, depth_limit).blocked {
         times.increment(blocked.reason)
       }

@@ -1,6 +1,6 @@
 import json { Json }
 import outline { Edit, Spot, reverse_edits }
-import ./notation { parse_edits }
+import ./notation { parse, parse_edits, show }
 
 test "reversed edits come last first, and each is its own opposite" {
   edits = parse_edits("insert x -a; move b -x x-; remove c. -x")
@@ -9,6 +9,19 @@ test "reversed edits come last first, and each is its own opposite" {
 
 test "reversing twice gives the same edits" (edits: List<Edit<Text>>) {
   expect reverse_edits(reverse_edits(edits)) == edits
+}
+
+test "undoing a dissolve brings the node back" {
+  (outcome, edits) = parse("a b(c d) e").apply_with_edits(["b"], :dissolve)
+  expect show(outcome.outline.replay(reverse_edits(edits))) == "a b(c d) e"
+}
+
+test "an undo keeps a note that was added since, or is refused if the note is in its way" {
+  (_, edits) = parse("a b c").apply_with_edits(["b"], :group(["x"]))
+  undo = reverse_edits(edits)
+  expect show(parse("a x(b) c n").replay(undo)) == "a b c n"
+  expect parse("a x(b n) c").replay(undo) fails :does_not_fit(1, :has_children)
+  expect parse("a x(n b) c").replay(undo) fails :does_not_fit(0, :out_of_date)
 }
 
 data History is Json { edits: List<Edit<Text>> }
