@@ -11,8 +11,8 @@ must terminate
 
 import ./editing/changes { find_edits }
 import ./editing/faults {
-  faults_carry_over, new_ids_have_fault, nodes_have_fault, place_has_fault, rows_have_fault,
-  selection_has_fault,
+  faults_carry_over, is_first_too_deep, new_ids_have_fault, nodes_have_fault, place_has_fault,
+  rows_have_fault, selection_has_fault,
 }
 import ./editing/forest { are_rows_of, is_forest }
 import ./editing/numbering { Numbering, name_edits, name_rows }
@@ -21,7 +21,7 @@ import ./editing/promises {
   blocked_runs_keep_their_order, blocked_runs_stay_put, descendants_travel, kinds_are_kept,
   later_siblings_are_adopted, others_are_left_alone,
 }
-import ./editing/replaying { find_too_deep, replayed }
+import ./editing/replaying { replayed }
 import ./editing/request { Request }
 import ./editing/rewrite
 import ./editing/rules { Plan, Rules }
@@ -30,8 +30,10 @@ import ./editing/shape {
   are_in_reading_order, copies, describes, end_of, has_no_repeats, is_nested, nested_is_shallow,
   one_copy_each, parent_of, position_of,
 }
+import ./editing/stage { is_first_misfit, stage_after }
 import ./proofs/adopting
 import ./proofs/keeping
+import ./proofs/naming
 import ./proofs/nesting
 import ./proofs/placing
 
@@ -405,6 +407,8 @@ pub fn Outline.apply_with_edits(
   var numbering = Numbering<Id>.new()
   before = numbering.number_rows(@rows)
   after = numbering.number_rows(outcome.outline.rows)
+  proof naming.shape_is_kept(before, @rows, numbering.ids)
+  proof naming.shape_is_kept(after, outcome.outline.rows, numbering.ids)
   edits = name_edits(find_edits(before, after, moves, numbering.ids.size), numbering.ids)
   (outcome, edits)
 }
@@ -413,19 +417,75 @@ pub fn Outline.apply_with_edits(
 // depth_limit, unless it was at least that deep already.
 pub fn Outline.replay(self, edits: [Edit<Id>], depth_limit: Size? = none) -> Outline<Id>
     fails BadReplay<Id> {
+  spec last = stage_after(@rows, edits)
+
+  // If every edit fits, the result has just the nodes that they leave, each at its spot.
+  claim if succeeds { last.is_reached() and last.is_shown_by(result.rows) }
+
+  // No node is pushed past the depth limit.
+  claim if succeeds and depth_limit is some(limit) {
+    every row in result.rows { row.honors(limit, @rows) }
+  }
+
+  // What a refusal says is true.
+  claim if fails :does_not_fit(position, reason) { is_first_misfit(@rows, edits, position, reason) }
+  claim if fails :too_deep(id) {
+    last.is_reached() and depth_limit is some(limit) and any unlimited: Outline<Id> {
+      last.is_shown_by(unlimited.rows) and is_first_too_deep(id, unlimited.rows, limit, @rows)
+    }
+  }
+
+  outline = @edited(edits)
+  if depth_limit is some(limit) { @check_depths(outline, limit) }
+  outline
+}
+
+fn Outline.edited(self, edits: [Edit<Id>]) -> Outline<Id> fails BadReplay<Id> {
+  spec last = stage_after(@rows, edits)
+  claim if succeeds { last.is_reached() and last.is_shown_by(result.rows) }
+  claim if fails fault {
+    fault is :does_not_fit(position, reason) and is_first_misfit(@rows, edits, position, reason)
+  }
+
   var numbering = Numbering<Id>.new()
   before = numbering.number_rows(@rows)
   numbered_edits = numbering.number_edits(edits)
   ids = numbering.ids
+  proof one_copy_each(@rows)
+  proof naming.shape_is_kept(before, @rows, ids)
   after = replayed(before, numbered_edits, ids.size) catch bad {
+    proof naming.misfit_is_kept(before, numbered_edits, @rows, edits, ids, bad.position, bad.reason)
     fail :does_not_fit(bad.position, bad.reason)
   }
 
-  if depth_limit is some(limit) and find_too_deep(before, after, ids.size, limit) is some(at) {
-    fail :too_deep(ids[after[at].id])
+  rows = name_rows(after, ids)
+  proof naming.shape_is_kept(after, rows, ids)
+  proof naming.no_second_copy(rows)
+  proof naming.result_is_kept(before, numbered_edits, after, @rows, edits, rows, ids)
+  Outline { rows }
+}
+
+fn Outline.check_depths(self, edited: Outline<Id>, limit: Size) fails BadReplay<Id> {
+  claim succeeds == every row in edited.rows { row.honors(limit, @rows) }
+  claim if fails fault {
+    fault is :too_deep(id) and is_first_too_deep(id, edited.rows, limit, @rows)
   }
 
-  Outline { rows: name_rows(after, ids) }
+  proof one_copy_each(@rows)
+  var past_limit = Map<Id, Size>()
+  for at, row in @rows {
+    invariant every id: Id {
+      was = position_of(@rows, id)
+      past_limit.get(id)
+        == if 0 <= was < at and @rows[was].depth > limit { some(@rows[was].depth) } else { none }
+    }
+
+    if row.depth > limit { past_limit[row.id] = row.depth }
+  }
+
+  if edited.rows.first_where(row => row.depth > (past_limit.get(row.id) else limit)) is some(row) {
+    fail :too_deep(row.id)
+  }
 }
 
 // Returns the edits that undo these ones.

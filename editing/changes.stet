@@ -1,7 +1,9 @@
 // Works out a command's edits, from the rows before and after it, whose ids have been numbered.
 import ../outline { Edit, Row }
 import ./draft { Draft, find_spots }
+import ./numbering { edit_is_below, rows_are_below }
 import ./rules { Move }
+import ./shape { is_nested }
 
 // Each edit is carried out on a draft, which tells what spot the next one's node leaves. None has
 // to be checked first, so the time doesn't depend on the outline's depth.
@@ -11,6 +13,11 @@ pub fn find_edits(
   moves: [Move],
   count: Size,
 ) -> List<Edit<Size>> {
+  proved require is_nested(before) and rows_are_below(before, count)
+  proved require is_nested(after) and rows_are_below(after, count)
+  proved require every move in moves { move.run.end <= before.size }
+  claim every change in result { edit_is_below(change, count) }
+
   is_member = mark_members(before, moves, count)
   var draft = Draft.new(before, count), edits = List<Edit<Size>>()
   var is_kept = List.filled(count, false)
@@ -42,6 +49,9 @@ pub fn find_edits(
 
 // Says for each number whether that node is a member of a run that moved.
 fn mark_members(rows: [Row<Size>], moves: [Move], count: Size) -> List<Bool> {
+  proved require rows_are_below(rows, count) and every move in moves { move.run.end <= rows.size }
+  claim result.size == count
+
   var is_member = List.filled(count, false)
   for move in moves {
     for at in move.run.start..move.run.end {

@@ -68,6 +68,21 @@ pub spec fn new_ids_have_fault<Id: Key + Copy + Owned>(
   }
 }
 
+// Of the rows that are past the limit, and are new or deeper than they were, this id's is the
+// first.
+pub spec fn is_first_too_deep<Id: Key + Copy + Owned>(
+  id: Id,
+  rows: [Row<Id>],
+  limit: Int,
+  old_rows: [Row<Id>],
+) -> Bool {
+  any at, row in rows {
+    row.id == id
+      and not row.honors(limit, old_rows)
+      and every above in 0..at { rows[above].honors(limit, old_rows) }
+  }
+}
+
 // Once the nodes are in reading order, any fault in their rows is one that the nodes have.
 pub proof fn faults_carry_over<Id: Key + Copy + Owned>(rows: [Row<Id>], nodes: [Node<Id>]) {
   require are_well_named(nodes), are_rows_of(rows, nodes)
