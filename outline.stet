@@ -30,8 +30,9 @@ import ./editing/shape {
   are_in_reading_order, copies, describes, end_of, has_no_repeats, is_nested, nested_is_shallow,
   one_copy_each, parent_of, position_of,
 }
-import ./editing/stage { is_first_misfit, stage_after }
+import ./editing/stage { are_reversed, is_first_misfit, stage_after }
 import ./proofs/adopting
+import ./proofs/fitting
 import ./proofs/keeping
 import ./proofs/naming
 import ./proofs/nesting
@@ -428,7 +429,10 @@ pub fn Outline.replay(self, edits: [Edit<Id>], depth_limit: Size? = none) -> Out
   }
 
   // What a refusal says is true.
-  claim if fails :does_not_fit(position, reason) { is_first_misfit(@rows, edits, position, reason) }
+  claim if fails :does_not_fit(position, reason) {
+    not last.is_reached() and is_first_misfit(@rows, edits, position, reason)
+  }
+
   claim if fails :too_deep(id) {
     last.is_reached() and depth_limit is some(limit) and any unlimited: Outline<Id> {
       last.is_shown_by(unlimited.rows) and is_first_too_deep(id, unlimited.rows, limit, @rows)
@@ -444,7 +448,9 @@ fn Outline.edited(self, edits: [Edit<Id>]) -> Outline<Id> fails BadReplay<Id> {
   spec last = stage_after(@rows, edits)
   claim if succeeds { last.is_reached() and last.is_shown_by(result.rows) }
   claim if fails fault {
-    fault is :does_not_fit(position, reason) and is_first_misfit(@rows, edits, position, reason)
+    not last.is_reached()
+      and fault is :does_not_fit(position, reason)
+      and is_first_misfit(@rows, edits, position, reason)
   }
 
   var numbering = Numbering<Id>.new()
@@ -455,6 +461,7 @@ fn Outline.edited(self, edits: [Edit<Id>]) -> Outline<Id> fails BadReplay<Id> {
   proof naming.shape_is_kept(before, @rows, ids)
   after = replayed(before, numbered_edits, ids.size) catch bad {
     proof naming.misfit_is_kept(before, numbered_edits, @rows, edits, ids, bad.position, bad.reason)
+    proof if last.is_reached() { fitting.earlier_is_reached(@rows, edits, bad.position + 1) }
     fail :does_not_fit(bad.position, bad.reason)
   }
 
@@ -490,6 +497,8 @@ fn Outline.check_depths(self, edited: Outline<Id>, limit: Size) fails BadReplay<
 
 // Returns the edits that undo these ones.
 pub fn reverse_edits<Id: Key + Copy + Owned>(edits: [Edit<Id>]) -> List<Edit<Id>> {
+  claim are_reversed(result, edits)
+
   List.filled_by(edits.size, at => match edits[edits.size - 1 - at] {
     :insert(id, takes_children, to) => Edit<Id>.remove(id, takes_children, to)
     :move(id, from, to) => :move(id, to, from)

@@ -5,7 +5,9 @@ import ./editing/shape {
   describes, has_no_repeats, is_nested, nested_is_shallow, one_copy_each, parent_of, position_of,
   room_has_a_parent,
 }
-import ./outline { Command, Node, Outline, Row }
+import ./editing/stage { stage_after }
+import ./outline { Command, Edit, Node, Outline, Row, reverse_edits }
+import ./proofs/undoing
 
 // Selecting some of the selected nodes' descendants as well makes no difference to any command, and
 // nor does the selection's order, or a repeat.
@@ -52,6 +54,22 @@ pub fn nodes_read_back(tree: Outline<Text>) -> Outline<Text> {
   }
 
   read
+}
+
+// After any replay that succeeds, the reversed edits fit, and give back the outline that it began
+// with.
+pub fn reversed_edits_undo(tree: Outline<Text>, edits: [Edit<Text>], depth_limit: Size?) -> Bool {
+  claim succeeds and result
+
+  edited = tree.replay(edits, depth_limit) catch _ { return true }
+  undo = reverse_edits(edits)
+  proof one_copy_each(tree.rows)
+  proof one_copy_each(edited.rows)
+  proof undoing.goes_back(tree.rows, edits, edited.rows, undo, edits.size)
+  restored = edited.replay(undo)
+  proof one_copy_each(restored.rows)
+  proof undoing.only_one_outline(stage_after(edited.rows, undo), restored.rows, tree.rows)
+  restored.rows == tree.rows
 }
 
 spec fn are_nodes_of(nodes: [Node<Text>], rows: [Row<Text>]) -> Bool {

@@ -160,3 +160,17 @@ pub spec fn spot_reached<Id: Key + Copy + Owned>(change: Edit<Id>) -> Spot<Id>? 
     :remove(..) => none
   }
 }
+
+// The undoing edits are the opposites of the others, last first.
+pub spec fn are_reversed<Id: Key + Copy + Owned>(undo: [Edit<Id>], edits: [Edit<Id>]) -> Bool {
+  undo.size == edits.size
+    and every at, change in undo { change == opposite(edits[edits.size - 1 - at]) }
+}
+
+pub spec fn opposite<Id: Key + Copy + Owned>(change: Edit<Id>) -> Edit<Id> {
+  match change {
+    :insert(id, takes_children, spot) => :remove(id, takes_children, spot)
+    :move(id, from, to) => :move(id, to, from)
+    :remove(id, takes_children, spot) => :insert(id, takes_children, spot)
+  }
+}

@@ -1,7 +1,7 @@
 // Shows that edits which fit leave an outline: following parents or previous siblings never leads
 // round in a circle, and no two nodes share a spot.
 import ../editing/shape { position_of, room_has_a_parent }
-import ../editing/stage { Stage, Steps, node_of, spot_reached }
+import ../editing/stage { Stage, Steps, node_of, spot_reached, stage_after }
 import ../outline { Edit, Row, Spot }
 
 // A number that's greater for a node than for its parent.
@@ -284,4 +284,17 @@ pub proof fn move_is_two_edits<Id: Key + Copy + Owned>(
   require stage.has(node)
 
   claim every id: Id { moved.placement(id) == put_back.placement(id) }
+}
+
+// If every edit fits, then so do the first few.
+pub proof fn earlier_is_reached<Id: Key + Copy + Owned>(
+  rows: [Row<Id>],
+  edits: [Edit<Id>],
+  count: Int,
+) {
+  require 0 <= count <= edits.size, stage_after(rows, edits).is_reached()
+  claim stage_after(rows, edits[..count]).is_reached()
+  decreases edits.size
+
+  if count < edits.size { earlier_is_reached(rows, edits[..edits.size - 1], count) }
 }
