@@ -1,9 +1,12 @@
 // Works out a command's edits, from the rows before and after it, whose ids have been numbered.
 import ../outline { Edit, Row }
+import ../proofs/progress { Progress }
 import ./draft { Draft, find_spots }
 import ./numbering { edit_is_below, rows_are_below }
+import ./promises { edits_take_turns, keeps_parent, kinds_are_kept }
 import ./rules { Move }
-import ./shape { is_nested }
+import ./shape { has_no_repeats, is_nested, parent_of, position_of }
+import ./stage { node_of, stage_after }
 
 // Each edit is carried out on a draft, which tells what spot the next one's node leaves. None has
 // to be checked first, so the time doesn't depend on the outline's depth.
@@ -18,30 +21,79 @@ pub fn find_edits(
   proved require every move in moves { move.run.end <= before.size }
   claim every change in result { edit_is_below(change, count) }
 
+  // This is a condition and not a requirement, so that no guard depends on it.
+  spec is_fair = is_rearranged(before, after, moves)
+  claim if is_fair { are_the_edits(result, before, after, moves) }
+
   is_member = mark_members(before, moves, count)
   var draft = Draft.new(before, count), edits = List<Edit<Size>>()
   var is_kept = List.filled(count, false)
+  proof if is_fair {
+    progress.starts_well(Progress { before, after, moves, edits, placed: 0, passed: 0 })
+  }
+
   for at, to in find_spots(after) {
+    spec now = Progress { before, after, moves, edits, placed: at, passed: 0 }
+
+    invariant draft.count() == count
+      and draft.is_right()
+      and draft.stage == stage_after(before, edits)
+    invariant every change in edits { edit_is_below(change, count) }
+    invariant is_kept.size == count
+      and every node in 0..count { is_kept[node] == (0 <= position_of(after, node) < at) }
+    invariant if is_fair { now.is_sound() }
+
     row = after[at]
+    proof if is_fair { progress.waits_for_turn(now, row.id) }
     is_kept[row.id] = true
     var change = Edit<Size>.insert(row.id, row.takes_children, to)
     if draft.has(row.id) {
       // Besides the runs' members, only adopted siblings and the children of dissolved nodes get
       // a new parent. Any other node reaches its spot as those around it move.
       from = draft.spot(row.id)
-      if from == to or (from.parent == to.parent and not is_member[row.id]) { continue }
+      if from == to or (from.parent == to.parent and not is_member[row.id]) {
+        proof if is_fair { progress.skips_well(now) }
+        continue
+      }
+
       change = :move(row.id, from, to)
     }
 
+    proof if is_fair { progress.places_well(now, change) }
     draft.perform(change)
     edits.push(change)
   }
 
-  for row in before {
-    if is_kept[row.id] { continue }
+  for at, row in before {
+    spec now = Progress { before, after, moves, edits, placed: after.size, passed: at }
+
+    invariant draft.count() == count
+      and draft.is_right()
+      and draft.stage == stage_after(before, edits)
+    invariant every change in edits { edit_is_below(change, count) }
+    invariant if is_fair { now.is_sound() }
+
+    if is_kept[row.id] {
+      proof if is_fair { progress.keeps_well(now) }
+      continue
+    }
+
     change = Edit<Size>.remove(row.id, row.takes_children, draft.spot(row.id))
+    proof if is_fair { progress.waits_for_turn(now, row.id) }
+    proof if is_fair { progress.removes_well(now, change) }
     draft.perform(change)
     edits.push(change)
+  }
+
+  proof if is_fair {
+    progress.ends_well(Progress {
+      before,
+      after,
+      moves,
+      edits,
+      placed: after.size,
+      passed: before.size,
+    })
   }
 
   edits
@@ -51,6 +103,9 @@ pub fn find_edits(
 fn mark_members(rows: [Row<Size>], moves: [Move], count: Size) -> List<Bool> {
   proved require rows_are_below(rows, count) and every move in moves { move.run.end <= rows.size }
   claim result.size == count
+  claim if has_no_repeats(rows) {
+    every at, row in rows { result[row.id] == is_moved_member(rows, moves, at) }
+  }
 
   var is_member = List.filled(count, false)
   for move in moves {
@@ -60,4 +115,68 @@ fn mark_members(rows: [Row<Size>], moves: [Move], count: Size) -> List<Bool> {
   }
 
   is_member
+}
+
+// The claims above are written in these terms.
+
+// The edits fit, and lead to the new rows. Each node has one at most, and none that stays has any.
+pub spec fn are_the_edits<Id: Key + Copy + Owned>(
+  edits: [Edit<Id>],
+  before: [Row<Id>],
+  after: [Row<Id>],
+  moves: [Move],
+) -> Bool {
+  stage_after(before, edits).is_reached()
+    and stage_after(before, edits).is_shown_by(after)
+    and edits_take_turns(before, after, edits)
+    and every change in edits { not stays(before, after, moves, node_of(change)) }
+}
+
+// This is all that the edits need of a command. Siblings that stay keep their order, and a node
+// isn't removed along with its parent.
+pub spec fn is_rearranged<Id: Key + Copy + Owned>(
+  before: [Row<Id>],
+  after: [Row<Id>],
+  moves: [Move],
+) -> Bool {
+  is_nested(before)
+    and has_no_repeats(before)
+    and is_nested(after)
+    and has_no_repeats(after)
+    and kinds_are_kept(before, after)
+    and (every at, row in before {
+      position_of(after, row.id) >= 0
+        or parent_of(before, at) < 0
+        or position_of(after, before[parent_of(before, at)].id) >= 0
+    })
+    and every at, row in before {
+      every earlier in 0..at {
+        if parent_of(before, earlier) == parent_of(before, at)
+            and stays(before, after, moves, before[earlier].id)
+            and stays(before, after, moves, row.id) {
+          position_of(after, before[earlier].id) < position_of(after, row.id)
+        }
+      }
+    }
+}
+
+// The node keeps its parent, and isn't a member of a run that moved.
+pub spec fn stays<Id: Key + Copy + Owned>(
+  before: [Row<Id>],
+  after: [Row<Id>],
+  moves: [Move],
+  id: Id,
+) -> Bool {
+  keeps_parent(before, after, id) and not is_moved_member(before, moves, position_of(before, id))
+}
+
+pub spec fn is_moved_member<Id: Key + Copy + Owned>(
+  rows: [Row<Id>],
+  moves: [Move],
+  at: Int,
+) -> Bool {
+  row = rows.get(at) else return false
+  any move in moves {
+    move.run.start <= at < move.run.end and row.depth == move.run.depth
+  }
 }

@@ -1,8 +1,9 @@
 // What a command must never do to an outline. These compare the rows before and after, and don't
 // look at the commands' rules, so a mistake in a rule can't hide here too.
-import ../outline { Blocked, Row }
+import ../outline { Blocked, Edit, Row }
 import ./runs { is_carried }
 import ./shape { id_at, parent_of, position_of }
+import ./stage { node_of }
 
 // Each node of a blocked run has the parent and the depth that it had.
 pub spec fn blocked_runs_stay_put<Id: Key + Copy + Owned>(
@@ -166,4 +167,36 @@ pub spec fn keeps_depth<Id: Key + Copy + Owned>(
   was = position_of(before, id)
   now = position_of(after, id)
   was >= 0 and now >= 0 and after[now].depth == before[was].depth
+}
+
+// No node has two edits. Those that remain come first, in the new reading order, and those that
+// are gone follow, in the old one.
+pub spec fn edits_take_turns<Id: Key + Copy + Owned>(
+  before: [Row<Id>],
+  after: [Row<Id>],
+  edits: [Edit<Id>],
+) -> Bool {
+  every later in 0..edits.size {
+    every earlier in 0..later {
+      edit_turn(before, after, node_of(edits[earlier]))
+        < edit_turn(before, after, node_of(edits[later]))
+    }
+  }
+}
+
+pub spec fn edit_turn<Id: Key + Copy + Owned>(before: [Row<Id>], after: [Row<Id>], id: Id) -> Int {
+  if position_of(after, id) >= 0 {
+    position_of(after, id)
+  } else {
+    after.size + position_of(before, id)
+  }
+}
+
+pub spec fn blocked_runs_have_no_edits<Id: Key + Copy + Owned>(
+  blocked: [Blocked<Id>],
+  edits: [Edit<Id>],
+) -> Bool {
+  every report in blocked {
+    every change in edits { not report.run.has(node_of(change)) }
+  }
 }
