@@ -9,7 +9,7 @@ pub module
 must not panic
 must terminate
 
-import ./editing/changes { find_edits }
+import ./editing/changes { are_the_edits, find_edits, is_rearranged }
 import ./editing/faults {
   faults_carry_over, is_first_too_deep, new_ids_have_fault, nodes_have_fault, place_has_fault,
   rows_have_fault, selection_has_fault,
@@ -18,25 +18,27 @@ import ./editing/forest { are_rows_of, is_forest }
 import ./editing/numbering { Numbering, name_edits, name_rows }
 import ./editing/parents
 import ./editing/promises {
-  blocked_runs_keep_their_order, blocked_runs_stay_put, descendants_travel, kinds_are_kept,
-  later_siblings_are_adopted, others_are_left_alone,
+  blocked_runs_have_no_edits, blocked_runs_keep_their_order, blocked_runs_stay_put,
+  descendants_travel, edits_take_turns, keeps_parent, kinds_are_kept, later_siblings_are_adopted,
+  others_are_left_alone,
 }
 import ./editing/replaying { replayed }
 import ./editing/request { Request }
 import ./editing/rewrite
-import ./editing/rules { Plan, Rules }
+import ./editing/rules { Move, Plan, Rules }
 import ./editing/runs { find_runs, is_carried }
 import ./editing/shape {
   are_in_reading_order, copies, describes, end_of, has_no_repeats, is_nested, nested_is_shallow,
   one_copy_each, parent_of, position_of,
 }
-import ./editing/stage { are_reversed, is_first_misfit, stage_after }
+import ./editing/stage { are_reversed, is_first_misfit, node_of, stage_after }
 import ./proofs/adopting
 import ./proofs/fitting
 import ./proofs/keeping
-import ./proofs/naming
+import ./proofs/naming { Renaming }
 import ./proofs/nesting
 import ./proofs/placing
+import ./proofs/rearranging
 
 // One node, as a line of the outline. A top-level node has depth 0, and any other is a child of the
 // nearest row above it that's one level shallower.
@@ -402,16 +404,67 @@ pub fn Outline.apply_with_edits(
   command: Command<Id>,
   depth_limit: Size? = none,
 ) -> (Outcome<Id>, List<Edit<Id>>) fails BadRequest<Id> {
+  spec request = Request { rows: @rows, runs: find_runs(@rows, selection), command, depth_limit }
+
+  // Asking for the edits makes no difference to the answer.
+  claim if @apply(selection, command, depth_limit) returns outcome {
+    succeeds and identical(result.0, outcome)
+  }
+
+  claim if @apply(selection, command, depth_limit) fails fault { fails same and same == fault }
+
+  // Every edit fits, and they lead to the new outline.
+  claim if succeeds {
+    last = stage_after(@rows, result.1)
+    last.is_reached() and last.is_shown_by(result.0.outline.rows)
+  }
+
+  // No node has two edits, and a blocked run has none.
+  claim if succeeds { edits_take_turns(@rows, result.0.outline.rows, result.1) }
+  claim if succeeds { blocked_runs_have_no_edits(result.0.blocked, result.1) }
+
+  // A node that keeps its parent has no edit, unless it's a member of a run that moved.
+  claim if succeeds {
+    every change in result.1 {
+      request.is_moving_member(position_of(@rows, node_of(change)))
+        or not keeps_parent(@rows, result.0.outline.rows, node_of(change))
+    }
+  }
+
   outcome = @apply(selection, command, depth_limit)
+
+  // The rules are asked again, so that apply does no work for callers who don't want edits.
   moves = Rules.new(@rows, depth_limit).plan(find_runs(@rows, selection), command).moves
+  proof one_copy_each(@rows)
+  proof rearranging.command_rearranges(request, selection, moves, outcome.outline.rows)
+  proof rearranging.blocked_nodes_stay(
+    request, selection, moves, outcome.outline.rows, outcome.blocked,
+  )
+  edits = @edits_to(outcome.outline, moves)
+  (outcome, edits)
+}
+
+fn Outline.edits_to(self, outline: Outline<Id>, moves: [Move]) -> List<Edit<Id>> {
+  proved require every move in moves { move.run.end <= @rows.size }
+
+  spec is_fair = is_rearranged(@rows, outline.rows, moves)
+  claim if is_fair { are_the_edits(result, @rows, outline.rows, moves) }
 
   var numbering = Numbering<Id>.new()
   before = numbering.number_rows(@rows)
-  after = numbering.number_rows(outcome.outline.rows)
-  proof naming.shape_is_kept(before, @rows, numbering.ids)
-  proof naming.shape_is_kept(after, outcome.outline.rows, numbering.ids)
-  edits = name_edits(find_edits(before, after, moves, numbering.ids.size), numbering.ids)
-  (outcome, edits)
+  after = numbering.number_rows(outline.rows)
+  ids = numbering.ids
+  proof naming.shape_is_kept(before, @rows, ids)
+  proof naming.shape_is_kept(after, outline.rows, ids)
+  numbered_edits = find_edits(before, after, moves, ids.size)
+  edits = name_edits(numbered_edits, ids)
+  prove if is_fair { are_the_edits(edits, @rows, outline.rows, moves) } by {
+    spec names = Renaming { before, after, named_before: @rows, named_after: outline.rows, ids }
+    naming.rearranging_is_kept(names, moves)
+    naming.edits_are_kept(names, moves, numbered_edits, edits)
+  }
+
+  edits
 }
 
 // Carries out the edits in order, and returns the new outline. No node may end up deeper than

@@ -56,6 +56,28 @@ pub fn nodes_read_back(tree: Outline<Text>) -> Outline<Text> {
   read
 }
 
+// Replaying a command's edits on the old outline, under the same limit, gives exactly the new one.
+pub fn edits_replay_command(
+  tree: Outline<Text>,
+  selection: [Text],
+  command: Command<Text>,
+  depth_limit: Size?,
+) -> Bool {
+  claim succeeds and result
+
+  (outcome, edits) = tree.apply_with_edits(selection, command, depth_limit) catch _ { return true }
+  spec last = stage_after(tree.rows, edits)
+  prove every other: Outline<Text> {
+    if last.is_shown_by(other.rows) { other.rows == outcome.outline.rows }
+  } by {
+    one_copy_each(other.rows)
+    one_copy_each(outcome.outline.rows)
+    undoing.only_one_outline(last, other.rows, outcome.outline.rows)
+  }
+
+  tree.replay(edits, depth_limit).rows == outcome.outline.rows
+}
+
 // After any replay that succeeds, the reversed edits fit, and give back the outline that it began
 // with.
 pub fn reversed_edits_undo(tree: Outline<Text>, edits: [Edit<Text>], depth_limit: Size?) -> Bool {

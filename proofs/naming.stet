@@ -1,14 +1,18 @@
 // Shows that what's true of some rows and edits by number is true of them by id.
+import ../editing/changes { are_the_edits, is_rearranged, stays }
 import ../editing/numbering {
   is_numbering, are_named_edits, are_named_rows, is_name, is_name_or_none, is_named_edit,
   is_named_spot,
 }
-import ../editing/shape { copies, has_no_repeats, is_nested, last_shallower, position_of }
+import ../editing/promises { edit_turn, kinds_are_kept }
+import ../editing/rules { Move }
+import ../editing/shape {
+  copies, has_no_repeats, is_nested, last_shallower, parent_of, position_of,
+}
 import ../editing/stage {
   Placement, Stage, Steps, is_first_misfit, node_of, spot_of, spot_reached, stage_after,
 }
 import ../outline { Edit, Misfit, Row }
-import ./fitting
 
 // A stage by number, and the same stage by id.
 pub spec data Twins<Id: Key + Copy + Owned> {
@@ -240,4 +244,80 @@ proof fn ancestors_agree<Id: Key + Copy + Owned>(twins: Twins<Id>, start: Size, 
   decreases steps
 
   if steps > 0 { ancestors_agree(twins, start, steps - 1) }
+}
+
+// The old rows and the new ones, by number and by id.
+pub spec data Renaming<Id: Key + Copy + Owned> {
+  before: List<Row<Size>>,
+  after: List<Row<Size>>,
+  named_before: List<Row<Id>>,
+  named_after: List<Row<Id>>,
+  ids: List<Id>,
+}
+
+pub spec fn Renaming.is_faithful(self) -> Bool {
+  is_numbering(@ids)
+    and are_named_rows(@before, @named_before, @ids)
+    and are_named_rows(@after, @named_after, @ids)
+}
+
+pub proof fn rearranging_is_kept<Id: Key + Copy + Owned>(names: Renaming<Id>, moves: [Move]) {
+  require names.is_faithful(), is_rearranged(names.named_before, names.named_after, moves)
+  claim is_rearranged(names.before, names.after, moves)
+
+  shape_is_kept(names.before, names.named_before, names.ids)
+  shape_is_kept(names.after, names.named_after, names.ids)
+  prove kinds_are_kept(names.before, names.after)
+  prove every at, row in names.before {
+    id = names.named_before[at].id
+    parent_of(names.before, at) == parent_of(names.named_before, at)
+      and position_of(names.after, row.id) == position_of(names.named_after, id)
+      and stays(names.before, names.after, moves, row.id)
+        == stays(names.named_before, names.named_after, moves, id)
+  } by {
+    depths_agree(names.before, names.named_before, names.ids, at, row.depth)
+    nodes_agree(names, moves, row.id)
+  }
+}
+
+pub proof fn edits_are_kept<Id: Key + Copy + Owned>(
+  names: Renaming<Id>,
+  moves: [Move],
+  edits: [Edit<Size>],
+  named: [Edit<Id>],
+) {
+  require names.is_faithful(), are_named_edits(edits, named, names.ids)
+  require are_the_edits(edits, names.before, names.after, moves)
+  claim are_the_edits(named, names.named_before, names.named_after, moves)
+
+  result_is_kept(
+    names.before, edits, names.after, names.named_before, named, names.named_after, names.ids,
+  )
+  prove every at, change in named {
+    node = node_of(edits[at])
+    edit_turn(names.named_before, names.named_after, node_of(change))
+        == edit_turn(names.before, names.after, node)
+      and not stays(names.named_before, names.named_after, moves, node_of(change))
+  } by {
+    prove is_name(node_of(edits[at]), node_of(change), names.ids)
+    nodes_agree(names, moves, node_of(edits[at]))
+  }
+}
+
+proof fn nodes_agree<Id: Key + Copy + Owned>(names: Renaming<Id>, moves: [Move], node: Size) {
+  require names.is_faithful(), node < names.ids.size
+
+  spec id = names.ids[node]
+  claim position_of(names.before, node) == position_of(names.named_before, id)
+  claim position_of(names.after, node) == position_of(names.named_after, id)
+  claim stays(names.before, names.after, moves, node)
+    == stays(names.named_before, names.named_after, moves, id)
+
+  spec was = position_of(names.before, node)
+  spec now = position_of(names.after, node)
+  prove was == position_of(names.named_before, id) and now == position_of(names.named_after, id)
+  if was >= 0 and now >= 0 {
+    depths_agree(names.before, names.named_before, names.ids, was, names.before[was].depth)
+    depths_agree(names.after, names.named_after, names.ids, now, names.after[now].depth)
+  }
 }
