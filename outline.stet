@@ -406,13 +406,6 @@ pub fn Outline.apply_with_edits(
 ) -> (Outcome<Id>, List<Edit<Id>>) fails BadRequest<Id> {
   spec request = Request { rows: @rows, runs: find_runs(@rows, selection), command, depth_limit }
 
-  // Asking for the edits makes no difference to the answer.
-  claim if @apply(selection, command, depth_limit) returns outcome {
-    succeeds and identical(result.0, outcome)
-  }
-
-  claim if @apply(selection, command, depth_limit) fails fault { fails same and same == fault }
-
   // Every edit fits, and they lead to the new outline.
   claim if succeeds {
     last = stage_after(@rows, result.1)

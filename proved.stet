@@ -56,6 +56,22 @@ pub fn nodes_read_back(tree: Outline<Text>) -> Outline<Text> {
   read
 }
 
+// Asking for the edits makes no difference to the answer. This isn't a claim on apply_with_edits,
+// since every caller's release would then have to prove it again.
+pub proof fn edits_make_no_difference(
+  tree: Outline<Text>,
+  selection: [Text],
+  command: Command<Text>,
+  depth_limit: Size?,
+) {
+  spec outcome = tree.apply(selection, command, depth_limit)
+  spec with_edits = tree.apply_with_edits(selection, command, depth_limit)
+  claim if outcome succeeds and with_edits succeeds { identical(with_edits.0, outcome) }
+  claim not (outcome succeeds and with_edits fails _)
+    and not (with_edits succeeds and outcome fails _)
+  claim if outcome fails fault and with_edits fails other { other == fault }
+}
+
 // Replaying a command's edits on the old outline, under the same limit, gives exactly the new one.
 pub fn edits_replay_command(
   tree: Outline<Text>,
