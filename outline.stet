@@ -19,8 +19,8 @@ import ./editing/numbering { Numbering, name_edits, name_rows }
 import ./editing/parents
 import ./editing/promises {
   blocked_runs_have_no_edits, blocked_runs_keep_their_order, blocked_runs_stay_put,
-  descendants_travel, edits_take_turns, keeps_parent, kinds_are_kept, later_siblings_are_adopted,
-  others_are_left_alone,
+  descendants_travel, edits_take_turns, kinds_are_kept, later_siblings_are_adopted,
+  others_are_left_alone, others_have_no_edits,
 }
 import ./editing/replaying { replayed }
 import ./editing/request { Request }
@@ -31,7 +31,7 @@ import ./editing/shape {
   are_in_reading_order, copies, describes, end_of, has_no_repeats, is_nested, nested_is_shallow,
   one_copy_each, parent_of, position_of,
 }
-import ./editing/stage { are_reversed, is_first_misfit, node_of, stage_after }
+import ./editing/stage { are_reversed, is_first_misfit, stage_after }
 import ./proofs/adopting
 import ./proofs/fitting
 import ./proofs/keeping
@@ -404,8 +404,6 @@ pub fn Outline.apply_with_edits(
   command: Command<Id>,
   depth_limit: Size? = none,
 ) -> (Outcome<Id>, List<Edit<Id>>) fails BadRequest<Id> {
-  spec request = Request { rows: @rows, runs: find_runs(@rows, selection), command, depth_limit }
-
   // Every edit fits, and they lead to the new outline.
   claim if succeeds {
     last = stage_after(@rows, result.1)
@@ -416,24 +414,25 @@ pub fn Outline.apply_with_edits(
   claim if succeeds { edits_take_turns(@rows, result.0.outline.rows, result.1) }
   claim if succeeds { blocked_runs_have_no_edits(result.0.blocked, result.1) }
 
-  // A node that keeps its parent has no edit, unless it's a member of a run that moved.
+  // A node that keeps its parent has no edit, unless it's one of the selection's topmost.
   claim if succeeds {
-    every change in result.1 {
-      request.is_moving_member(position_of(@rows, node_of(change)))
-        or not keeps_parent(@rows, result.0.outline.rows, node_of(change))
-    }
+    others_have_no_edits(@rows, result.0.outline.rows, selection, result.1)
   }
 
   outcome = @apply(selection, command, depth_limit)
 
   // The rules are asked again, so that apply does no work for callers who don't want edits.
-  moves = Rules.new(@rows, depth_limit).plan(find_runs(@rows, selection), command).moves
+  runs = find_runs(@rows, selection)
+  moves = Rules.new(@rows, depth_limit).plan(runs, command).moves
+  edits = @edits_to(outcome.outline, moves)
+
+  // These come last, since a caller's release proves again every step that comes before a guard.
+  spec request = Request { rows: @rows, runs, command, depth_limit }
   proof one_copy_each(@rows)
   proof rearranging.command_rearranges(request, selection, moves, outcome.outline.rows)
   proof rearranging.blocked_nodes_stay(
     request, selection, moves, outcome.outline.rows, outcome.blocked,
   )
-  edits = @edits_to(outcome.outline, moves)
   (outcome, edits)
 }
 

@@ -200,3 +200,20 @@ pub spec fn blocked_runs_have_no_edits<Id: Key + Copy + Owned>(
     every change in edits { not report.run.has(node_of(change)) }
   }
 }
+
+// Each edit's node is one of the selection's topmost, or is new, is gone or has a new parent.
+pub spec fn others_have_no_edits<Id: Key + Copy + Owned>(
+  before: [Row<Id>],
+  after: [Row<Id>],
+  selection: [Id],
+  edits: [Edit<Id>],
+) -> Bool {
+  every change in edits {
+    is_topmost(before, selection, position_of(before, node_of(change)))
+      or not keeps_parent(before, after, node_of(change))
+  }
+}
+
+pub spec fn is_topmost<Id: Key + Copy + Owned>(rows: [Row<Id>], selection: [Id], at: Int) -> Bool {
+  is_carried(rows, selection, at) and not is_carried(rows, selection, parent_of(rows, at))
+}

@@ -1,9 +1,8 @@
 // Shows that a command leaves what find_edits needs, and that a blocked run gets no edits.
 import ../editing/changes { is_moved_member, is_rearranged, stays }
-import ../editing/promises { blocked_runs_stay_put, kinds_are_kept }
+import ../editing/promises { blocked_runs_stay_put, is_topmost, kinds_are_kept }
 import ../editing/request { Request }
 import ../editing/rules { Move, are_the_moves }
-import ../editing/runs { is_carried }
 import ../editing/shape { is_nested, parent_of, position_of }
 import ../outline { Blocked, Row }
 import ./nesting { order_is_by_turn }
@@ -21,17 +20,16 @@ pub proof fn command_rearranges<Id: Key + Copy + Owned>(
 
   claim is_rearranged(before, after, moves)
   claim every at in 0..before.size {
-    is_moved_member(before, moves, at) == request.is_moving_member(at)
+    if is_moved_member(before, moves, at) { is_topmost(before, selection, at) }
   }
 
   members_agree(request, selection, moves)
   prove every at, row in before { position_of(before, row.id) == at }
   prove every at in 0..before.size {
-    not (request.is_dissolved(at) and request.is_dissolved(parent_of(before, at)))
+    if request.is_moving_member(at) { is_topmost(before, selection, at) }
   } by {
-    if request.moving_run(at) is some(run) and request.is_dissolved(at) {
+    if request.moving_run(at) is some(run) {
       prove parent_of(before, at) == parent_of(before, run.start)
-      prove not is_carried(before, selection, parent_of(before, at))
     }
   }
 

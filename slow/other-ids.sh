@@ -17,7 +17,7 @@ if grep -E 'panic|unproved|terminate' added.txt; then exit 1; fi
 
 cat > src/main.stet <<'END'
 import idmap
-import local/outline { Node, Outline }
+import local/outline { Node, Outline, reverse_edits }
 
 data Layer { page: Int, name: Text }
 type Item = folder(u32) | shape(Text)
@@ -30,7 +30,13 @@ fn indents<Id: Key + Copy + Owned>(first: Id, second: Id) -> Bool {
   tree = Outline<Id>.from_nodes([Node { id: first }, Node { id: second }]) catch _ { return false }
   outcome = tree.apply([second], :indent) catch _ { return false }
   runs = outcome.outline.runs([first, second]) catch _ { return false }
-  outcome.outline.nodes()[1].parent is not none and runs.size == 1
+  (_, edits) = tree.apply_with_edits([second], :indent) catch _ { return false }
+  replayed = tree.replay(edits, depth_limit: 1) catch _ { return false }
+  undone = replayed.replay(reverse_edits(edits)) catch _ { return false }
+  outcome.outline.nodes()[1].parent is not none
+    and runs.size == 1
+    and replayed.rows == outcome.outline.rows
+    and undone.rows == tree.rows
 }
 
 fn main() {
