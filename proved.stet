@@ -87,7 +87,6 @@ pub fn edits_replay_command(
     if last.is_shown_by(other.rows) { other.rows == outcome.outline.rows }
   } by {
     one_copy_each(other.rows)
-    one_copy_each(outcome.outline.rows)
     undoing.only_one_outline(last, other.rows, outcome.outline.rows)
   }
 
@@ -102,10 +101,8 @@ pub fn reversed_edits_undo(tree: Outline<Text>, edits: [Edit<Text>], depth_limit
   edited = tree.replay(edits, depth_limit) catch _ { return true }
   undo = reverse_edits(edits)
   proof one_copy_each(tree.rows)
-  proof one_copy_each(edited.rows)
   proof undoing.goes_back(tree.rows, edits, edited.rows, undo, edits.size)
   restored = edited.replay(undo)
-  proof one_copy_each(restored.rows)
   proof undoing.only_one_outline(stage_after(edited.rows, undo), restored.rows, tree.rows)
   restored.rows == tree.rows
 }

@@ -38,7 +38,6 @@ pub fn find_edits(
     invariant draft.count() == count
       and draft.is_right()
       and draft.stage == stage_after(before, edits)
-    invariant every change in edits { edit_is_below(change, count) }
     invariant is_kept.size == count
       and every node in 0..count { is_kept[node] == (0 <= position_of(after, node) < at) }
     invariant if is_fair { now.is_sound() }
@@ -70,7 +69,6 @@ pub fn find_edits(
     invariant draft.count() == count
       and draft.is_right()
       and draft.stage == stage_after(before, edits)
-    invariant every change in edits { edit_is_below(change, count) }
     invariant if is_fair { now.is_sound() }
 
     if is_kept[row.id] {

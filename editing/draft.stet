@@ -266,7 +266,6 @@ pub fn Draft.rows(self) -> List<Row<Size>> {
   var rows = List<Row<Size>>(), pending = List<(Size, Size)>()
   if @first is some(node) { pending.push((node, 0)) }
   spec var walk = Listing { stage: @stage, rows, pending }
-  proof listing.starts_well(walk, @first)
   for count in 0..@slots.size {
     invariant identical(walk, Listing { stage: @stage, rows, pending }) and walk.is_sound()
     invariant rows.size == count and rows_are_below(rows, @slots.size)

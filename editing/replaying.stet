@@ -23,7 +23,6 @@ pub fn replayed(rows: [Row<Size>], edits: [Edit<Size>], count: Size) -> List<Row
 
   var draft = Draft.new(rows, count)
   for position, change in edits {
-    invariant draft.count() == count and draft.is_right() and draft.stage.is_reached()
     invariant draft.stage == stage_after(rows, edits[..position])
 
     if draft.misfit(change) is some(reason) { fail BadEdit { position, reason } }

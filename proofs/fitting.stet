@@ -103,16 +103,12 @@ proof fn starts_sound<Id: Key + Copy + Owned>(rows: [Row<Id>]) {
   }
 
   prove has_good_parents(stage)
-  prove has_good_siblings(stage)
   prove every id: Id {
     every other: Id { are_in_order(stage, other, id) }
   } by {
     if are_siblings(stage, other, id) {
       spec at = position_of(rows, id)
-      spec earlier = position_of(rows, other)
       if rows[at].depth > 0 { room_has_a_parent(rows, at, rows[at].depth) }
-      if rows[earlier].depth > 0 { room_has_a_parent(rows, earlier, rows[earlier].depth) }
-      prove rows[at].depth == rows[earlier].depth
     }
   }
 }
@@ -167,10 +163,6 @@ proof fn keeps_order<Id: Key + Copy + Owned>(
     if stage.previous(id) is some(previous) {
       prove are_in_order(stage, previous, sibling) and are_in_order(stage, sibling, previous)
     }
-
-    if stage.previous(node) is some(previous) {
-      prove are_in_order(stage, previous, sibling) and are_in_order(stage, sibling, previous)
-    }
   }
 }
 
@@ -198,8 +190,6 @@ pub proof fn ancestor_is_above<Id: Key + Copy + Owned>(stage: Stage<Id>, start: 
 pub proof fn spots_differ<Id: Key + Copy + Owned>(stage: Stage<Id>, one: Id, other: Id) {
   require is_sound(stage), are_siblings(stage, one, other), one != other
   claim stage.previous(one) != stage.previous(other)
-
-  prove are_in_order(stage, one, other) and are_in_order(stage, other, one)
 }
 
 // If a node has children, one of them is the first.
@@ -244,7 +234,6 @@ pub proof fn climb_is_over<Id: Key + Copy + Owned>(
 
   prove every steps: Steps { stage.ancestor(start, steps.count) != some(node) } by {
     if steps.count > count { levels_fall(stage, start, count, steps.count) }
-    prove stage.ancestor(start, 0) == some(start)
   }
 }
 

@@ -1,7 +1,7 @@
 // Shows that the walk in Draft.rows lists each node once, at its spot.
 import ../editing/numbering { rows_are_below }
 import ../editing/shape { has_no_repeats, has_room, id_at, is_nested, last_shallower, position_of }
-import ../editing/stage { Placement, Stage, placement_in, spot_of }
+import ../editing/stage { Placement, Stage, spot_of }
 import ../outline { Row, Spot }
 import ./fitting { is_sound, level, rank }
 
@@ -55,7 +55,7 @@ spec fn Listing.is_led_to(self, node: Size) -> Bool {
 }
 
 // The walk gets to a node from its previous sibling, or else from its parent.
-pub spec fn leader(stage: Stage<Size>, node: Size) -> Size? {
+spec fn leader(stage: Stage<Size>, node: Size) -> Size? {
   stage.previous(node) else stage.parent(node)
 }
 
@@ -75,17 +75,6 @@ spec fn spot_at(rows: [Row<Size>], gap: Int, depth: Int) -> Spot<Size> {
     parent: id_at(rows, last_shallower(rows, gap, depth)),
     previous: if above >= 0 and rows[above].depth == depth { id_at(rows, above) } else { none },
   }
-}
-
-pub proof fn starts_well(walk: Listing, first: Size?) {
-  require walk.rows.is_empty()
-  require every node: Size {
-    (first == some(node)) == (walk.stage.has(node) and leader(walk.stage, node) is none)
-  }
-
-  require walk.pending.size == Int(first is not none)
-  require if first is some(node) { walk.pending[0].0 == node and walk.pending[0].1 == 0 }
-  claim walk.is_sound()
 }
 
 pub proof fn top_is_present(walk: Listing) {
@@ -128,10 +117,8 @@ pub proof fn steps_well(
   require is_step(walk, next, row, sibling, child)
   claim next.is_sound()
 
-  keeps_positions(walk, next, row, sibling, child)
   keeps_good_rows(walk, next, row, sibling, child)
   keeps_good_entries(walk, next, row, sibling, child)
-  prove next.has_ordered_stack()
   prove every node: Size {
     if next.stage.has(node) and not next.is_listed(node) and next.is_led_to(node) {
       any entry in next.pending { entry.0 == node }
@@ -168,9 +155,6 @@ proof fn keeps_good_rows(
 
   prove every at, listed in next.rows {
     spot_of(next.rows, at) == spot_at(walk.rows, at, listed.depth)
-  } by {
-    ignores_later_row(walk.rows, row, at, listed.depth)
-    ignores_later_row(walk.rows, row, at, listed.depth + 1)
   }
 }
 

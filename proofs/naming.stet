@@ -1,17 +1,12 @@
 // Shows that what's true of some rows and edits by number is true of them by id.
 import ../editing/changes { are_the_edits, is_rearranged, stays }
 import ../editing/numbering {
-  is_numbering, are_named_edits, are_named_rows, is_name, is_name_or_none, is_named_edit,
-  is_named_spot,
+  is_numbering, are_named_edits, are_named_rows, is_name_or_none, is_named_edit, is_named_spot,
 }
-import ../editing/promises { edit_turn, kinds_are_kept }
+import ../editing/promises { edit_turn }
 import ../editing/rules { Move }
-import ../editing/shape {
-  copies, has_no_repeats, is_nested, last_shallower, parent_of, position_of,
-}
-import ../editing/stage {
-  Placement, Stage, Steps, is_first_misfit, node_of, spot_of, spot_reached, stage_after,
-}
+import ../editing/shape { copies, has_no_repeats, is_nested, parent_of, position_of }
+import ../editing/stage { Stage, Steps, is_first_misfit, node_of, spot_reached, stage_after }
 import ../outline { Edit, Misfit, Row }
 
 // A stage by number, and the same stage by id.
@@ -89,10 +84,6 @@ proof fn placements_carry_over<Id: Key + Copy + Owned>(one: Twins<Id>, other: Tw
   }
 
   claim every id: Id { one.named.placement(id) == other.named.placement(id) }
-
-  prove every node, id in one.ids { one.named.placement(id) == other.named.placement(id) } by {
-    prove one.agree_on(node, id) and other.agree_on(node, id)
-  }
 }
 
 pub proof fn misfit_is_kept<Id: Key + Copy + Owned>(
@@ -136,7 +127,6 @@ proof fn stages_agree<Id: Key + Copy + Owned>(
 
   if edits.is_empty() {
     starts_agree(rows, named_rows, ids)
-    shape_is_kept(rows, named_rows, ids)
   } else {
     spec last = edits.size - 1
     spec earlier = Twins {
@@ -148,7 +138,6 @@ proof fn stages_agree<Id: Key + Copy + Owned>(
     stages_agree(rows, edits[..last], named_rows, named_edits[..last], ids)
     misfits_agree(earlier, edits[last], named_edits[last])
     effects_agree(earlier, edits[last], named_edits[last])
-    prove identical(twins, earlier.after(edits[last], named_edits[last]))
   }
 }
 
@@ -158,23 +147,6 @@ proof fn starts_agree<Id: Key + Copy + Owned>(rows: [Row<Size>], named: [Row<Id>
   require is_numbering(ids), are_named_rows(rows, named, ids)
 
   claim twins.agree()
-
-  prove every node, id in ids { position_of(rows, node) == position_of(named, id) }
-  prove every at, row in rows { is_named_spot(spot_of(rows, at), spot_of(named, at), ids) } by {
-    depths_agree(rows, named, ids, at, row.depth)
-    depths_agree(rows, named, ids, at, row.depth + 1)
-  }
-}
-
-proof fn depths_agree<Id: Key + Copy + Owned>(
-  rows: [Row<Size>],
-  named: [Row<Id>],
-  ids: [Id],
-  gap: Int,
-  depth: Int,
-) {
-  require are_named_rows(rows, named, ids)
-  claim last_shallower(rows, gap, depth) == last_shallower(named, gap, depth)
 }
 
 proof fn effects_agree<Id: Key + Copy + Owned>(
@@ -187,7 +159,6 @@ proof fn effects_agree<Id: Key + Copy + Owned>(
 
   prove every node, id in twins.ids { twins.after(change, named).agree_on(node, id) } by {
     prove twins.agree_on(node, id)
-    cases change
   }
 }
 
@@ -208,17 +179,6 @@ proof fn misfits_agree<Id: Key + Copy + Owned>(
 proof fn children_agree<Id: Key + Copy + Owned>(twins: Twins<Id>, node: Size) {
   require twins.agree(), node < twins.ids.size
   claim twins.numbered.has_children(node) == twins.named.has_children(twins.ids[node])
-
-  prove every child, id in twins.ids {
-    (twins.numbered.parent(child) == some(node))
-      == (twins.named.parent(id) == some(twins.ids[node]))
-  }
-
-  prove every child: Size {
-    if twins.numbered.parent(child) == some(node) {
-      twins.named.parent(twins.ids[child]) == some(twins.ids[node])
-    }
-  }
 }
 
 proof fn withins_agree<Id: Key + Copy + Owned>(twins: Twins<Id>, start: Size, node: Size) {
@@ -266,8 +226,6 @@ pub proof fn rearranging_is_kept<Id: Key + Copy + Owned>(names: Renaming<Id>, mo
   claim is_rearranged(names.before, names.after, moves)
 
   shape_is_kept(names.before, names.named_before, names.ids)
-  shape_is_kept(names.after, names.named_after, names.ids)
-  prove kinds_are_kept(names.before, names.after)
   prove every at, row in names.before {
     id = names.named_before[at].id
     parent_of(names.before, at) == parent_of(names.named_before, at)
@@ -275,7 +233,6 @@ pub proof fn rearranging_is_kept<Id: Key + Copy + Owned>(names: Renaming<Id>, mo
       and stays(names.before, names.after, moves, row.id)
         == stays(names.named_before, names.named_after, moves, id)
   } by {
-    depths_agree(names.before, names.named_before, names.ids, at, row.depth)
     nodes_agree(names, moves, row.id)
   }
 }
@@ -299,7 +256,6 @@ pub proof fn edits_are_kept<Id: Key + Copy + Owned>(
         == edit_turn(names.before, names.after, node)
       and not stays(names.named_before, names.named_after, moves, node_of(change))
   } by {
-    prove is_name(node_of(edits[at]), node_of(change), names.ids)
     nodes_agree(names, moves, node_of(edits[at]))
   }
 }
@@ -312,12 +268,4 @@ proof fn nodes_agree<Id: Key + Copy + Owned>(names: Renaming<Id>, moves: [Move],
   claim position_of(names.after, node) == position_of(names.named_after, id)
   claim stays(names.before, names.after, moves, node)
     == stays(names.named_before, names.named_after, moves, id)
-
-  spec was = position_of(names.before, node)
-  spec now = position_of(names.after, node)
-  prove was == position_of(names.named_before, id) and now == position_of(names.named_after, id)
-  if was >= 0 and now >= 0 {
-    depths_agree(names.before, names.named_before, names.ids, was, names.before[was].depth)
-    depths_agree(names.after, names.named_after, names.ids, now, names.after[now].depth)
-  }
 }

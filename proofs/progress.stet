@@ -113,7 +113,6 @@ pub proof fn skips_well(now: Progress) {
     prove now.are_ordered(stage, one, other)
     if not now.is_settled(node) {
       settles_in_order(now, one)
-      settles_in_order(now, other)
       prove are_in_order(stage, other, node)
     }
   }
@@ -134,9 +133,7 @@ pub proof fn places_well(now: Progress, change: Edit<Size>) {
   prove every one: Size {
     every other: Size { next.are_ordered(stage, one, other) }
   } by {
-    prove now.are_ordered(now.stage(), one, other)
     settles_in_order(now, one)
-    settles_in_order(now, other)
   }
 
   prove next.has_good_edits()
@@ -227,8 +224,6 @@ pub proof fn keeps_well(now: Progress) {
   require now.is_sound(), now.placed == now.after.size, now.passed < now.before.size
   require position_of(now.after, now.before[now.passed].id) >= 0
   claim Progress { ..now, passed: now.passed + 1 }.is_sound()
-
-  prove Progress { ..now, passed: now.passed + 1 }.has_good_nodes(now.stage())
 }
 
 // The next of the old rows is gone, and all its children have moved.

@@ -24,7 +24,6 @@ pub proof fn command_rearranges<Id: Key + Copy + Owned>(
   }
 
   members_agree(request, selection, moves)
-  prove every at, row in before { position_of(before, row.id) == at }
   prove every at in 0..before.size {
     if request.is_moving_member(at) { is_topmost(before, selection, at) }
   } by {
@@ -70,11 +69,6 @@ proof fn siblings_move_together<Id: Key + Copy + Owned>(
   require parent_of(request.rows, one) == parent_of(request.rows, other),
     not request.is_moving_member(one)
   claim if request.moving_run(one) is some(run) { request.moving_run(other) == run }
-
-  if request.moving_run(one) is some(run) {
-    prove run.start <= parent_of(request.rows, one) < run.end
-    prove run.start <= other < run.end
-  }
 }
 
 pub proof fn blocked_nodes_stay<Id: Key + Copy + Owned>(
@@ -93,8 +87,6 @@ pub proof fn blocked_nodes_stay<Id: Key + Copy + Owned>(
     every id in report.run { stays(before, after, moves, id) }
   }
 
-  members_agree(request, selection, moves)
-  prove every at, row in before { position_of(before, row.id) == at }
   prove every run in request.runs {
     if request.refusal(run) is not none {
       every id in run.member_ids(before) {

@@ -1,12 +1,10 @@
 // Shows that reversed edits fit, and take an outline back through the stages that it came by.
-import ../editing/shape {
-  has_no_repeats, is_nested, parent_of, position_of, previous_sibling_of, room_has_a_parent,
-}
+import ../editing/shape { has_no_repeats, is_nested, parent_of, position_of }
 import ../editing/stage {
-  Stage, Steps, are_reversed, node_of, opposite, spot_left, spot_of, spot_reached, stage_after,
+  Stage, Steps, are_reversed, node_of, opposite, spot_left, spot_of, stage_after,
 }
 import ../outline { Edit, Row }
-import ./fitting { are_in_order, has_good_parents, is_sound, level }
+import ./fitting { has_good_parents, is_sound, level }
 
 spec fn are_alike<Id: Key + Copy + Owned>(one: Stage<Id>, other: Stage<Id>) -> Bool {
   every id: Id { one.placement(id) == other.placement(id) }
@@ -37,8 +35,6 @@ pub proof fn goes_back<Id: Key + Copy + Owned>(
     goes_back(before, edits, after, undo, count - 1)
     spec earlier = stage_after(before, edits[..left])
     spec now = stage_after(after, undo[..count - 1])
-    prove stage_after(before, edits[..left + 1]) == Stage<Id>.after(earlier, edits[left])
-    prove stage_after(after, undo[..count]) == Stage<Id>.after(now, opposite(edits[left]))
     fitting.reached_is_sound(earlier)
     opposite_fits(earlier, edits[left], now)
     opposite_undoes(earlier, edits[left], now)
@@ -59,10 +55,6 @@ proof fn opposite_fits<Id: Key + Copy + Owned>(
       ancestors_stay_above(earlier, change, now, parent, steps.count)
     }
   }
-
-  prove if change is :insert(..) { not now.has_children(node) }
-  prove now.knows(spot_left(change)) and now.knows(spot_reached(change))
-  prove not now.is_out_of_date(opposite(change))
 }
 
 // Nothing above the node's old parent has moved.
@@ -93,14 +85,6 @@ proof fn opposite_undoes<Id: Key + Copy + Owned>(
 ) {
   require is_sound(earlier), earlier.misfit(change) is none, are_alike(now, :after(earlier, change))
   claim are_alike(:after(now, opposite(change)), earlier)
-
-  spec node = node_of(change)
-  prove every id: Id {
-    Stage<Id>.after(now, opposite(change)).placement(id) == earlier.placement(id)
-  } by {
-    prove are_in_order(earlier, id, node) and are_in_order(earlier, node, id)
-    cases change
-  }
 }
 
 // The placements of its nodes leave only one possible outline.
@@ -132,6 +116,8 @@ proof fn rows_agree<Id: Key + Copy + Owned>(
 
   if count > 0 {
     rows_agree(stage, rows, other, count - 1)
+
+    // If the next rows differed, each would have to be deeper than the other.
     only_a_deeper_row_comes_first(stage, rows, other, count - 1)
     only_a_deeper_row_comes_first(stage, other, rows, count - 1)
   }
@@ -150,11 +136,6 @@ proof fn only_a_deeper_row_comes_first<Id: Key + Copy + Owned>(
   claim other[at] == rows[at] or other[at].depth > rows[at].depth
 
   spec there = position_of(other, rows[at].id)
-  prove position_of(rows, rows[at].id) == at and stage.has(rows[at].id)
   prove there >= at and spot_of(other, there) == spot_of(rows, at)
   prove parent_of(other, there) == parent_of(rows, at)
-  prove previous_sibling_of(other, there) == previous_sibling_of(rows, at)
-  if rows[at].depth > 0 { room_has_a_parent(rows, at, rows[at].depth) }
-  if other[there].depth > 0 { room_has_a_parent(other, there, other[there].depth) }
-  prove other[there] == rows[at]
 }
