@@ -1,7 +1,7 @@
 # outline
 A Stet package that indents, outdents, moves, groups and dissolves several selected nodes of an outline at once, for note takers, menu builders and layer panels.
 
-You pass an outline, a selection and a command. The selection is reduced to its topmost nodes, and those are split into *runs* of adjacent siblings. Each run moves with its descendants, or stays put and gets a reason. You get a new outline, and the old one is unchanged, so you can keep it for undo.
+You pass an outline, a selection and a command. The selection is reduced to its topmost nodes, and those are split into *runs* of adjacent siblings. Each run moves with its descendants, or stays put and gets a reason. You get a new outline, and the old one is unchanged. You can also get the command's [edits](#edits), to save, replay or undo.
 
 Add the package with `stet add PATH_TO_THIS_FOLDER local/outline`, and then:
 
@@ -42,6 +42,8 @@ An outline holds only structure. Its nodes are your own ids, of any type that ca
 | `ids()` | Gives the ids in reading order. |
 | `runs(selection)` | Gives the runs that a command would act on. |
 | `apply(selection, command, depth_limit)` | Gives the new `outline`, the `blocked` runs, and the ids that were `added` or `removed`. The limit is optional. |
+| `apply_with_edits(selection, command, depth_limit)` | Gives the same outcome, and the edits that lead to it. |
+| `replay(edits, depth_limit)` | Gives the outline after any list of edits. The limit is optional. |
 
 Reading fails with `BadOutline` for a repeated id, a missing parent, a cycle, or a child of a node that can't take children. It names the node to mend, which for a cycle is one that's in it.
 
@@ -70,8 +72,52 @@ In these examples, `a(b c)` is a node with two children, and the selected nodes 
 
 Each call reads the whole outline, and none recurses. On a million nodes, a command takes about 0.1 to 0.3 s with Int ids, and up to 0.8 s with ids of 36 characters.
 
+## Edits
+To undo a command without losing what's been done since, keep its edits and replay their reverse.
+
+```stet
+import local/outline { Outline, Row, Spot, reverse_edits }
+
+fn main() {
+  notes = Outline<Text>.from_rows([Row { id: "Fruit", depth: 0 }, Row { id: "Apple", depth: 0 }])
+  (outcome, edits) = notes.apply_with_edits(["Apple"], :indent)
+
+  // Pear is added later, at the top, and is still there after the undo.
+  later = outcome.outline.replay([:insert("Pear", true, Spot {})])
+  undone = later.replay(reverse_edits(edits))
+  Console.print(undone.ids().join(", "))  // Pear, Fruit, Apple
+}
+```
+
+An `Edit` is a plain value that you can read, build, or put in a type that you save as JSON. A `Spot` is a `parent`, or none at the top level, and the `previous` sibling, or none for the first, as the outline stands when that edit's turn comes.
+
+| Edit | What it does |
+|-|-|
+| `:insert(id, takes_children, to)` | Adds a node that has no children. |
+| `:move(id, from, to)` | Moves a node, with its descendants. |
+| `:remove(id, takes_children, from)` | Removes a node that has no children. |
+
+**A command's edits** insert its new groups and remove the nodes that it dissolved. They move only the members of runs that moved, adopted siblings, and the children of dissolved nodes. Inserts and moves come first, in the new reading order, and each takes its node straight to its final spot. A move is left out if its node is already there at its turn. Removes follow, in the old reading order.
+
+**`reverse_edits(edits)`** puts the last edit first, exchanges inserts and removes, and exchanges each move's two spots.
+
+**`replay`** is all or nothing. It fails with `BadReplay`, whose `:does_not_fit(position, reason)` has the first edit that doesn't fit, counting from 0, and the first of these that applies:
+
+| Reason | When |
+|-|-|
+| `unknown_node` | The node to move or remove isn't there, or one that's named in a spot isn't. |
+| `id_in_use` | The node to insert is already there. |
+| `out_of_date` | The node isn't at the spot that it leaves, or the node to remove differs in whether it takes children, or the new spot's sibling is the node itself or isn't a child of that spot's parent. |
+| `inside_itself` | The new parent is the node, or one of its descendants. |
+| `takes_no_children` | The new parent can't have any. |
+| `has_children` | The node to remove still has some. |
+
+An empty list changes nothing, and nor does a move to the node's own spot. The depth limit is judged only on the result, once every edit has fitted. `:too_deep(id)` names the first node in reading order that ends past the limit, and is either new or deeper than it was. Undo with no limit, since the old outline may have been past it.
+
+On a million nodes with half selected, `apply_with_edits` takes about 1 s with Int ids and 2.5 s with ids of 36 characters, whatever the shape. Replaying those edits takes about half as long, up to 50 levels deep. To move a node that has children, a replay climbs from its new parent to the top, so many such moves are slow in an outline that's thousands of levels deep.
+
 ## What's proved
-These hold for every outline, selection, command and depth limit. The code is the same for every type of id, and the proofs are checked for Text and Int, or for Text alone where that's said.
+These hold for every outline, selection, command, list of edits and depth limit. The code is the same for every type of id, and the proofs are checked for Text and Int, or for Text alone where that's said.
 
 **What a command never does**
 - No node is lost or duplicated: the new outline has the old ids, plus those in `added`, less those in `removed`, each exactly once. Only dissolve removes nodes, and only selected ones. Only group adds any, and only with ids that you gave.
@@ -92,6 +138,16 @@ These hold for every outline, selection, command and depth limit. The code is th
 
 Which runs are blocked, and where the others go, is proved against [editing/request.stet](editing/request.stet), which restates the table, so the proof would share a mistake in that file. The first list doesn't depend on its rules.
 
+**Edits**
+- Replaying a command's edits on the old outline, under the same depth limit, succeeds and gives exactly the new one (for Text).
+- No node has two edits, and a blocked run has none. A node that keeps its parent has none either, unless it's a member of a run that moved. The edits are in the order given above.
+- `apply_with_edits` has the same outcome or failure as `apply` (for Text).
+- After any replay that succeeds, replaying the reversed edits with no limit succeeds, and gives back exactly the outline that it began with (for Text).
+- Whatever the edits, a replay that succeeds gives a properly nested outline, with no id twice. It has just the nodes that the edits leave, each at the spot that they give it, and none that's past the limit is new or deeper than it was.
+- A replay fails exactly when an edit doesn't fit or the result is too deep. The position, the reason and the node are those described above.
+
+What an edit does, and when it doesn't fit, is proved against [editing/stage.stet](editing/stage.stet), which restates the tables, so the last two would share a mistake in that file. Undoing, and replaying a command, are proved of the calls themselves. That each of a command's edits goes straight to its node's final spot, and that a move which isn't needed is left out, is only tested.
+
 **Reading and writing**
 - `from_rows` and `from_nodes` accept every list that makes an outline, and no other. A failure names a node that has that fault.
 - `from_rows` keeps the rows as they are. `from_nodes` keeps every node, its parent, its `takes_children` and the order of siblings.
@@ -101,6 +157,6 @@ Which runs are blocked, and where the others go, is proved against [editing/requ
 
 **Not proved:** speed, the wording of messages, and which fault is reported when there are several.
 
-**Tests.** Every command is compared with a plain model on every outline of up to five nodes, with every selection and depth limit, and on larger generated outlines. `from_rows` and `from_nodes` are compared with a plain reading of every list of up to four items, good or bad. A script runs each command on a million nodes.
+**Tests.** Every command is compared with a plain model on every outline of up to five nodes, with every selection and depth limit, and on larger generated outlines. `from_rows` and `from_nodes` are compared with a plain reading of every list of up to four items, good or bad. Each command's edits are compared with the model's on every outline of up to five nodes, and under depth limits on larger ones. `replay` is compared with it for every single edit to an outline of up to four nodes, and for long lists of edits. Scripts run each command on a million nodes, and get, replay and undo its edits.
 
 The claims are in [outline.stet](outline.stet) and [proved.stet](proved.stet), the terms that they use are in editing/, and the longer arguments are in proofs/.
