@@ -1,14 +1,14 @@
 # Notes
 
 ## Open questions about the spec
-- **Is a node "new" if one replay removes it and then inserts the same id again?** No. The depth limit is judged only on the result, so a node is new if its id wasn't in the outline that the replay began with. Otherwise it's compared with the depth that it had there.
+- **Where does group together put its group, if the depth limit blocks the first run?** The ticket doesn't mention the limit. The group still goes at that run's spot, so just before it, and takes the runs that fit there (rule 4). With a limit of 1, `A(b) c D` gives `x(d) a(b) c`. The other reading is to put it at the first run that can move, which would give `a(b) c x(d)`.
 
 ## Rules that must always hold
 1. No command loses or duplicates a node. Only dissolve removes nodes, and only ones that I selected.
 2. Indenting never changes the order in which I read the outline.
 3. If I select a node along with its ancestor, it moves only once, with that ancestor.
 4. A run that can't move stays put, and I'm told why. The other runs still move.
-5. No command or replay pushes a node past my depth limit.
+5. No command or replay pushes a node past my depth limit, or adds one there.
 6. What I get back is still an outline, and a node that can't take children never gets any.
 7. The nodes that I didn't select, and that aren't under one that I did, keep their order and their depths. No command changes whether a node takes children.
 8. If I save an outline as nodes with their parents, it reads back the same.
@@ -17,13 +17,18 @@
 11. After any replay that succeeds, replaying the reversed edits with no limit gives back exactly what I started with.
 12. Whatever edits I pass, I get a true refusal or a proper outline, with no node lost or duplicated.
 13. No call panics, even though that makes a caller's first release slower.
+14. Group together adds one node at most, and removes none.
+15. The nodes in its new group read in the order that they had before.
+16. If my selection is a single run, group together has exactly the outcome and the edits of group with that id.
 
 ## Other rules
 - The siblings "left behind" are those that follow an outdented run. The command says whether they stay with their parent, or the run's last node adopts them.
 - A run that "stays put" keeps its parent, its depth and its order among the nodes that don't move. So an outdent that would adopt a blocked run is blocked too.
 - "Move" covers one step up or down among siblings, and a move to a named place, as in drag and drop.
 - A drop inside one of the selection's own runs blocks only that run, and the others move into it.
-- A scattered selection makes one group for each run.
+- Group makes one group for each run of a scattered selection, and group together makes one for them all.
+- Group together judges each run at the depth that it would have in the new group. If the group itself would be past the depth limit, every run is too deep, even one that would rise. If no run moves, there's no group.
+- A parent that a command leaves with no children stays where it is.
 - Dissolving never deletes a node that can't take children, and its whole run is blocked. An empty node that can take children is removed.
 - An outline that's already past the depth limit is accepted, so that it can be repaired. The limit only stops a node from going deeper.
 - If several reasons apply to a run, it gets the first that README.md lists for the command.
@@ -34,3 +39,4 @@
 - An empty selection changes nothing.
 - An insert whose spot names the new node itself is refused as an unknown node, since that node isn't there yet.
 - Once an edit has removed a node, a later one may use its id again.
+- An id that one replay removes and then inserts again isn't new. For the depth limit, it's compared with the depth that it had when the replay began.
