@@ -66,6 +66,9 @@ pub type Command<Id: Key + Copy + Owned> =
   // The run becomes the children of a new node, which takes its place. The new nodes use these ids
   // in order. Give at least one for each run, which one for each selected node always is.
   | group(List<Id>)
+  // The runs become the children of one new node with this id, in their reading order. It takes the
+  // first run's place, or goes just before that run if it's blocked.
+  | group_together(Id)
   // The run's nodes are removed, and their children take their places.
   | dissolve
 
@@ -108,7 +111,7 @@ pub data Blocked<Id: Key + Copy + Owned> { run: List<Id>, reason: Reason }
 pub data Outcome<Id: Key + Copy + Owned> {
   outline: Outline<Id>,
   blocked: List<Blocked<Id>>,  // These are in the reading order of the old outline.
-  added: List<Id>,             // The ids that group used, in reading order.
+  added: List<Id>,             // The new groups, in reading order.
   removed: List<Id>,           // The nodes that dissolve removed, in the order that they had.
 }
 
@@ -305,13 +308,15 @@ pub fn Outline.apply(
     }
   }
 
-  // Only dissolve removes nodes, and only selected ones. Only group adds any, with the ids given.
+  // Only dissolve removes nodes, and only selected ones. Only groups are added, with the ids given.
   claim if succeeds {
     every id in result.removed { command is :dissolve and selection.has(id) }
   }
 
   claim if succeeds {
-    every id in result.added { command is :group(new_ids) and new_ids.has(id) }
+    every id in result.added {
+      (command is :group(new_ids) and new_ids.has(id)) or command == :group_together(id)
+    }
   }
 
   // The groups take the first of the ids, from top to bottom. What's removed is listed that way
@@ -329,6 +334,7 @@ pub fn Outline.apply(
       :move_to(place) => not place.is_in(@rows)
       :group(new_ids) =>
         new_ids.size < find_runs(@rows, selection).size or not are_new(new_ids, @rows)
+      :group_together(id) => copies(@rows, id) > 0
       else => false
     })
 
@@ -337,6 +343,7 @@ pub fn Outline.apply(
     selection_has_fault(selection, @rows, fault) or match command {
       :move_to(place) => place_has_fault(place, @rows, fault)
       :group(new_ids) => new_ids_have_fault(new_ids, @rows, find_runs(@rows, selection).size, fault)
+      :group_together(id) => fault == :id_in_use(id) and copies(@rows, id) > 0
       else => false
     }
   }
@@ -364,6 +371,7 @@ pub fn Outline.apply(
   proof nested_is_shallow(@rows)
   runs = find_runs(@rows, selection)
   if command is :group(new_ids) { @check_new_ids(new_ids, runs.size) }
+  if command is :group_together(id) { @check_new_ids([id], 1) }
   Plan { moves, blocked } = Rules.new(@rows, depth_limit).plan(runs, command)
 
   // If no run is reported, none was refused, so every selected row is in one of the moves.
@@ -385,6 +393,10 @@ pub fn Outline.apply(
     :group(new_ids) => {
       added.extend(new_ids[..moves.size])
       rewrite.grouped(@rows, moves, added)
+    }
+    :group_together(id) => {
+      if not moves.is_empty() { added.push(id) }
+      rewrite.gathered(@rows, moves, id)
     }
     :dissolve => rewrite.dissolved(@rows, moves, edit removed)
   }

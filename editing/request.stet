@@ -34,10 +34,16 @@ pub spec fn Request.refusal(self, run: Run) -> Reason? {
     :outdent(:adopt) if @is_held_back(run) => :would_adopt_blocked_run
     :move_to(place) if run.start <= place.parent(@rows) < run.end => :inside_itself
     :indent | :move_to(_) if not takes_children_at(@rows, @new_parent(run)) => :takes_no_children
-    :indent | :move_to(_) | :group(_) if @is_too_deep(run) => :too_deep
+    :indent | :move_to(_) | :group(_) | :group_together(_) if @is_too_deep(run) => :too_deep
+    :group_together(_) if @depth_limit is some(limit) and @anchor(run).depth > limit => :too_deep
     :dissolve if has_content(@rows, run) => :not_a_container
     else => none
   }
+}
+
+// The run whose place is taken by this run's group.
+pub spec fn Request.anchor(self, run: Run) -> Run {
+  if @command is :group_together(_) and @runs.size > 0 { @runs[0] } else { run }
 }
 
 // The old row that the run ends up under. A group comes between the two, and if the run is
@@ -47,13 +53,15 @@ pub spec fn Request.new_parent(self, run: Run) -> Int {
     :indent => previous_sibling_of(@rows, run.start)
     :outdent(_) => parent_of(@rows, parent_of(@rows, run.start))
     :move_to(place) => place.parent(@rows)
-    :move_up | :move_down | :group(_) | :dissolve => parent_of(@rows, run.start)
+    :group(_) | :group_together(_) => parent_of(@rows, @anchor(run).start)
+    :move_up | :move_down | :dissolve => parent_of(@rows, run.start)
   }
 }
 
 pub spec fn Request.new_depth(self, run: Run) -> Int {
   match @command {
-    :indent | :group(_) => run.depth + 1
+    :indent => run.depth + 1
+    :group(_) | :group_together(_) => @anchor(run).depth + 1
     :outdent(_) => run.depth - 1
     :move_to(place) => if @rows.get(place.parent(@rows)) is some(parent) {
       parent.depth + 1
@@ -71,7 +79,8 @@ pub spec fn Request.new_gap(self, run: Run) -> Int {
     :move_up => previous_sibling_of(@rows, run.start)
     :move_down => end_of(@rows, run.end)
     :move_to(place) => place.gap(@rows)
-    :indent | :outdent(:adopt) | :group(_) | :dissolve => run.start
+    :group(_) | :group_together(_) => @anchor(run).start
+    :indent | :outdent(:adopt) | :dissolve => run.start
   }
 }
 

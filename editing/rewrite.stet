@@ -141,6 +141,17 @@ pub fn grouped<Id: Key + Copy + Owned>(rows: [Row<Id>], moves: [Move], ids: [Id]
   out
 }
 
+// Carries the runs to the gap that they share, and puts one new row above them, if there are any.
+pub fn gathered<Id: Key + Copy + Owned>(rows: [Row<Id>], moves: [Move], id: Id) -> List<Row<Id>> {
+  proved require are_in(moves, rows) and is_shallow(rows) and has_no_repeats(rows)
+
+  var out = relocated(rows, moves)
+
+  // No run comes from above the gap, so it's at the position that it had.
+  if moves.first() is some(move) { out.insert(move.gap, Row { id, depth: move.depth - 1 }) }
+  out
+}
+
 // Drops each run's members, and lifts their descendants by a level. Their ids go in removed.
 pub fn dissolved<Id: Key + Copy + Owned>(
   rows: [Row<Id>],

@@ -85,6 +85,7 @@ fn Rules.judge(self, runs: [Run], command: Command<Id>) -> List<Verdict> fails B
       runs.map(run => @move_to(run, target))
     }
     :group(_) => runs.map(run => @group(run))
+    :group_together(_) => runs.map(run => @group_together(run, runs[0]))
     :dissolve => runs.map(run => @dissolve(run))
   }
 }
@@ -215,6 +216,14 @@ fn Rules.group(self, run: Run) -> Verdict {
   claim every ids: List<Id> { @is_right(result, run, :group(ids)) }
 
   @within_limit(Move { run, depth: run.depth + 1, gap: run.start })
+}
+
+fn Rules.group_together(self, run: Run, first: Run) -> Verdict {
+  proved require run.is_in(@rows) and first.is_in(@rows)
+
+  // The group is new, so it mustn't be past the limit, even for a run that would go no deeper.
+  if @depth_limit is some(limit) and first.depth > limit { return :blocked(run, :too_deep) }
+  @within_limit(Move { run, depth: first.depth + 1, gap: first.start })
 }
 
 // A node that can't take children is content, such as a shape, and dissolving it would delete it.

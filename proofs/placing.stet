@@ -29,6 +29,7 @@ pub proof fn result_is_as_asked<Id: Key + Copy + Owned>(
     :outdent(:stay) | :move_up | :move_down | :move_to(_) =>
       are_relocated(after, request.rows, moves)
     :group(_) => are_grouped(after, request.rows, moves, added)
+    :group_together(_) => false  // This isn't proved yet.
     :dissolve => are_dissolved(after, request.rows, moves)
   }
 
@@ -48,6 +49,7 @@ pub proof fn result_is_as_asked<Id: Key + Copy + Owned>(
     :outdent(:stay) | :move_up | :move_down | :move_to(_) =>
       relocating_is_right(request, moves, after)
     :group(_) => grouping_is_right(request, moves, after, added)
+    :group_together(_) => {}
     :dissolve => dissolving_is_right(request, moves, after)
   }
 }

@@ -88,6 +88,7 @@ pub fn Model.apply(edit self, selection: [Text], command: Command<Text>) {
   // Runs that travel down the outline go last first, so that none overtakes another.
   runs = @runs(selection)
   if command is :move_to(place) { @mark(place) }
+  if command is :group_together(_) and runs.first() is some(first) { @mark(:before(first[0])) }
   is_last_first = command is :outdent(_) | :move_down
   for run in if is_last_first { runs.reversed() } else { runs } {
     refusal = match command {
@@ -97,6 +98,7 @@ pub fn Model.apply(edit self, selection: [Text], command: Command<Text>) {
       :move_down => @move_down(run)
       :move_to(_) => @move_to_marker(run)
       :group(new_ids) => @group(run, new_ids[@added.size])
+      :group_together(id) => @group_at_marker(run, id)
       :dissolve => @dissolve(run)
     }
 
@@ -164,6 +166,18 @@ fn Model.group(edit self, run: [Text], id: Str) -> Reason? {
   @children[id] = []
   @added.push(id)
   @put(run, id, 0)
+}
+
+// The group is made when the first run that fits arrives.
+fn Model.group_at_marker(edit self, run: [Text], id: Str) -> Reason? {
+  if @depth_limit is some(limit) and @depth(marker) > limit { return :too_deep }
+  if @is_too_deep(run, @depth(marker) + 1) { return :too_deep }
+  if not @has(id) {
+    @perform(:insert(id, true, @spot(marker)))
+    @added.push(id)
+  }
+
+  @put(run, id, @children[id].size)
 }
 
 fn Model.dissolve(edit self, run: [Text]) -> Reason? {
