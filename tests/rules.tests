@@ -14,9 +14,9 @@ fn places(ids: [Text]) -> List<Place<Text>> {
   all
 }
 
-fn commands(places: [Place<Text>], new_ids: [Text]) -> List<Command<Text>> {
+fn commands(places: [Place<Text>], new_ids: [Text], new_id: Str) -> List<Command<Text>> {
   var all: List<Command<Text>> = [:indent, :outdent(:stay), :outdent(:adopt), :move_up, :move_down]
-  all.extend([:group(new_ids), :dissolve])
+  all.extend([:group(new_ids), :group_together(new_id), :dissolve])
   for place in places { all.push(:move_to(place)) }
   all
 }
@@ -42,6 +42,9 @@ fn check_edits(tree: Outline<Text>, selection: [Text], command: Command<Text>, d
   edited = Set.of(edits.map(change => parts(change).0))
   expect edited.size == edits.size
   expect outcome.blocked.all(blocked => not blocked.run.any(id => edited.has(id)))
+  if command is :group_together(id) and tree.runs(selection).size == 1 {
+    expect (outcome, edits) == tree.apply_with_edits(selection, :group([id]), depth_limit)
+  }
 }
 
 fn check_no_harm(
@@ -59,6 +62,13 @@ fn check_no_harm(
 
   before = Model.new(tree.rows, none)
   after = Model.new(outcome.outline.rows, none)
+  if command is :group_together(group) {
+    expect outcome.added.size <= 1
+    inside = outcome.outline.ids().filter(id => id != group and after.is_within(id, [group]))
+    expect inside == tree.ids().filter(id => inside.has(id))
+    expect inside.is_empty() == outcome.added.is_empty()
+  }
+
   for id in tree.ids() {
     if outcome.removed.has(id) { continue }
     if depth_limit is some(limit) { expect after.depth(id) <= max(limit, before.depth(id)) }
@@ -107,7 +117,7 @@ test "every command keeps the rules, on every outline of up to five nodes, under
   for rows in all_outlines(size) {
     tree = Outline.from_rows(rows)
     for selection in all_selections(tree.ids()) {
-      for command in commands(places(tree.ids()), ["w", "x", "y", "z"]) {
+      for command in commands(places(tree.ids()), ["w", "x", "y", "z"], "x") {
         check(tree, selection, command, depth_limit)
       }
     }
@@ -129,9 +139,22 @@ test "every command's edits keep the rules, on every outline of up to five nodes
   for rows in all_outlines(each(0..6)) {
     tree = Outline.from_rows(rows)
     for selection in all_selections(tree.ids()) {
-      for command in commands(places(tree.ids()), ["w", "x", "y", "z"]) {
+      for command in commands(places(tree.ids()), ["w", "x", "y", "z"], "x") {
         check_edits(tree, selection, command, none)
       }
+    }
+  }
+}
+
+// Here a limit also decides whether there's a group, and what it goes in front of.
+test "group together's edits keep the rules, on outlines of up to six nodes, under every limit" {
+  set_time_limit(120s)
+  size = each(0..7)
+  depth_limit = Size.of(each(-1..max(size, 2)))
+  for rows in all_outlines(size) {
+    tree = Outline.from_rows(rows)
+    for selection in all_selections(tree.ids()) {
+      check_edits(tree, selection, :group_together("x"), depth_limit)
     }
   }
 }
@@ -151,7 +174,8 @@ test "the rules hold through a series of commands on a larger outline" (seed: u3
     selection = tree.ids().filter(_ => rng.below(3) == 0)
     place = rng.choice(places(tree.ids())) else panic("there are places")
     new_ids = List.filled_by(selection.size, index => "group {step}.{index}")
-    command = rng.choice(commands([place], new_ids)) else panic("there are commands")
+    command =
+      rng.choice(commands([place], new_ids, "group {step}")) else panic("there are commands")
     check(tree, selection, command, depth_limit)
     check_edits(tree, selection, command, depth_limit)
     outcome = tree.apply(selection, command, depth_limit)
@@ -186,7 +210,7 @@ test "every command keeps the rules on crowded outlines, where every reason come
     selection = tree.ids().filter(_ => rng.below(3) == 0)
     place = rng.choice(places(tree.ids())) else panic("there are places")
     depth_limit = Size.of(rng.below(5) - 1)
-    for command in commands([place], selection.map(id => "group {id}")) {
+    for command in commands([place], selection.map(id => "group {id}"), "x") {
       check(tree, selection, command, depth_limit)
       check_edits(tree, selection, command, depth_limit)
       for blocked in tree.apply(selection, command, depth_limit).blocked {
