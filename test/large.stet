@@ -21,6 +21,7 @@ fn try_commands(shape: Str, depth_at: fn(Size) -> Size) {
     ("move_down", :move_down),
     ("move_to", :move_to(:first_in(1))),
     ("group", :group(selection.map(id => -id))),
+    ("group_together", :group_together(-1)),
     ("dissolve", :dissolve),
   ]
 

@@ -19,6 +19,7 @@ fn try_commands(shape: Str, is_selected: fn(Size) -> Bool, depth_at: fn(Size) ->
     ("move_down", :move_down),
     ("move_to", :move_to(:first_in(48))),
     ("group", :group(selection.map(id => -id))),
+    ("group_together", :group_together(-1)),
     ("dissolve", :dissolve),
   ]
 
