@@ -401,6 +401,11 @@ pub fn Outline.apply(
     :dissolve => rewrite.dissolved(@rows, moves, edit removed)
   }
 
+  // A run that rises into a group fits at any depth, so the group needs a reason of its own.
+  prove if command is :group_together(_) and depth_limit is some(limit) and not moves.is_empty() {
+    moves[0].depth - 1 <= limit
+  }
+
   proof placing.result_is_as_asked(request, moves, rows, added, removed)
   proof nesting.parents_are_right(request, selection, rows)
   proof keeping.promises_are_kept(request, selection, rows, blocked)

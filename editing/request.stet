@@ -117,13 +117,13 @@ pub spec fn Request.are_in_order(self, after: [Row<Id>]) -> Bool {
   }
 }
 
-// Just above each run that's grouped, there's a new row at the depth that the run had.
+// Just above the first run of each group, there's a new row at the depth that its anchor had.
 pub spec fn Request.has_groups(self, after: [Row<Id>]) -> Bool {
   every run in @runs {
     if @is_grouped(run) {
       after.get(@group_of(run, after)) is some(group)
         and position_of(@rows, group.id) < 0
-        and group.depth == run.depth
+        and group.depth == @anchor(run).depth
         and group.takes_children
     }
   }
@@ -133,12 +133,18 @@ pub spec fn Request.is_group(self, after: [Row<Id>], now: Int) -> Bool {
   any run in @runs { @is_grouped(run) and now == @group_of(run, after) }
 }
 
-pub spec fn Request.is_grouped(self, run: Run) -> Bool {
-  @command is :group(_) and @refusal(run) is none
-}
+pub spec fn Request.is_grouping(self) -> Bool { @command is :group(_) | :group_together(_) }
+
+pub spec fn Request.is_grouped(self, run: Run) -> Bool { @is_grouping() and @refusal(run) is none }
 
 pub spec fn Request.group_of(self, run: Run, after: [Row<Id>]) -> Int {
-  @position_in(after, run.start) - 1
+  @position_in(after, @first_in_group(run).start) - 1
+}
+
+// The first of the runs that share this run's group. It's the anchor, unless that's blocked.
+pub spec fn Request.first_in_group(self, run: Run) -> Run {
+  if @command is not :group_together(_) { return run }
+  @runs.first_where(other => @refusal(other) is none) else run
 }
 
 // Each row has the parent that it should. For those in an adoption, see promises.stet.

@@ -220,6 +220,11 @@ fn Rules.group(self, run: Run) -> Verdict {
 
 fn Rules.group_together(self, run: Run, first: Run) -> Verdict {
   proved require run.is_in(@rows) and first.is_in(@rows)
+  claim every id: Id {
+    every runs: List<Run> {
+      if runs.first() == first { result.is_right(@request(runs, :group_together(id)), run) }
+    }
+  }
 
   // The group is new, so it mustn't be past the limit, even for a run that would go no deeper.
   if @depth_limit is some(limit) and first.depth > limit { return :blocked(run, :too_deep) }

@@ -59,14 +59,16 @@ spec fn has_known_parent<Id: Key + Copy + Owned>(request: Request<Id>, at: Int) 
 // There's room for the row where it is now, and for the group that it's a member of.
 spec fn fits_in<Id: Key + Copy + Owned>(request: Request<Id>, after: [Row<Id>], at: Int) -> Bool {
   has_room(after, request.position_in(after, at), request.depth_after(at))
-    and if request.moving_run(at) is some(run) and request.is_grouped(run) and at == run.start {
-      has_room(after, request.group_of(run, after), run.depth)
-    }
+    and if request.moving_run(at) is some(run)
+        and request.is_grouped(run)
+        and at == request.first_in_group(run).start {
+          has_room(after, request.group_of(run, after), request.anchor(run).depth)
+        }
 }
 
 // The row's new depth, or its group's if it's a member of one.
 spec fn level<Id: Key + Copy + Owned>(request: Request<Id>, at: Int) -> Int {
-  request.depth_after(at) - Int(request.command is :group(_) and request.is_moving_member(at))
+  request.depth_after(at) - Int(request.is_grouping() and request.is_moving_member(at))
 }
 
 // The parent is above the row and one level up, and nothing between them is shallower than the row.
@@ -105,7 +107,7 @@ proof fn parent_is_right<Id: Key + Copy + Owned>(
   }
 }
 
-// Only rows of the run itself come between a group and one of its members.
+// Only rows of its own runs come between a group and one of its members.
 proof fn group_is_parent<Id: Key + Copy + Owned>(
   request: Request<Id>,
   selection: [Id],
@@ -117,17 +119,21 @@ proof fn group_is_parent<Id: Key + Copy + Owned>(
   require request.moving_run(at) == run, request.is_grouped(run), request.is_moving_member(at)
 
   spec group = request.group_of(run, after)
+  spec depth = request.anchor(run).depth
   claim 0 <= group < request.position_in(after, at)
-  claim every now in group + 1..request.position_in(after, at) { after[now].depth > run.depth }
+  claim every now in group + 1..request.position_in(after, at) { after[now].depth > depth }
 
+  spec first = request.first_in_group(run)
+  prove request.moving_run(first.start) == first and first.start <= at
+  order_is_by_turn(request, after, first.start, at)
   is_found(request, after, at)
-  is_found(request, after, run.start)
-  prove every now in group + 1..request.position_in(after, at) { after[now].depth > run.depth } by {
+  is_found(request, after, first.start)
+  prove every now in group + 1..request.position_in(after, at) { after[now].depth > depth } by {
     spec other = stands_for(request, after, now)
     row_stands_for(request, selection, after, now)
     order_is_by_turn(request, after, other, at)
-    order_is_by_turn(request, after, run.start, other)
-    prove request.moving_run(other) == run
+    order_is_by_turn(request, after, first.start, other)
+    prove request.moving_run(other) is some(its_run) and request.first_in_group(its_run) == first
   }
 }
 
@@ -248,7 +254,7 @@ proof fn lands_well<Id: Key + Copy + Owned>(request: Request<Id>, selection: [Id
   spec rows = request.rows
   spec parent = request.new_parent(run)
   spec gap = request.new_gap(run)
-  spec depth = request.new_depth(run) - Int(request.command is :group(_))
+  spec depth = request.new_depth(run) - Int(request.is_grouping())
   claim -1 <= parent < gap <= rows.size and request.moving_run(parent) is none
   claim if parent < 0 {
     depth == 0
@@ -259,10 +265,11 @@ proof fn lands_well<Id: Key + Copy + Owned>(request: Request<Id>, selection: [Id
   claim every at in parent + 1..gap { rows[at].depth >= depth }
   claim gap == rows.size or rows[gap].depth <= depth
 
-  prove run.is_whole(rows, selection)
+  spec anchor = request.anchor(run)
+  prove anchor.is_whole(rows, selection)
 
   // The new parent stays where it is, since a run is as long as it can be and has no selected
   // ancestor. A place may be under a selected node, but then that node's run is blocked.
   prove if request.command is not :move_to(_) { not is_carried(rows, selection, parent) }
-  if run.depth > 0 { room_has_a_parent(rows, run.start, run.depth) }
+  if anchor.depth > 0 { room_has_a_parent(rows, anchor.start, anchor.depth) }
 }

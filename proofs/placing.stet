@@ -1,6 +1,8 @@
 // Shows that the rewrites, given the rules' moves, make the outline that was asked for.
 import ../editing/request { Request }
-import ../editing/rewrite { are_dissolved, are_grouped, are_relocated, are_shifted, turn_of }
+import ../editing/rewrite {
+  are_dissolved, are_gathered, are_grouped, are_relocated, are_shifted, turn_of,
+}
 import ../editing/rules { Move, are_the_moves }
 import ../editing/runs { are_apart }
 import ../editing/shape { are_in_reading_order, copies, has_no_repeats, one_copy_each, position_of }
@@ -29,7 +31,8 @@ pub proof fn result_is_as_asked<Id: Key + Copy + Owned>(
     :outdent(:stay) | :move_up | :move_down | :move_to(_) =>
       are_relocated(after, request.rows, moves)
     :group(_) => are_grouped(after, request.rows, moves, added)
-    :group_together(_) => false  // This isn't proved yet.
+    :group_together(id) =>
+      are_gathered(after, request.rows, moves, id) and position_of(request.rows, id) < 0
     :dissolve => are_dissolved(after, request.rows, moves)
   }
 
@@ -49,7 +52,7 @@ pub proof fn result_is_as_asked<Id: Key + Copy + Owned>(
     :outdent(:stay) | :move_up | :move_down | :move_to(_) =>
       relocating_is_right(request, moves, after)
     :group(_) => grouping_is_right(request, moves, after, added)
-    :group_together(_) => {}
+    :group_together(id) => gathering_is_right(request, moves, after, id)
     :dissolve => dissolving_is_right(request, moves, after)
   }
 }
@@ -106,6 +109,25 @@ proof fn grouping_is_right<Id: Key + Copy + Owned>(
 
   prove every index, move in moves { request.group_of(move.run, after) == move.run.start + index }
   prove every index, id in added { position_of(after, id) == moves[index].run.start + index }
+}
+
+proof fn gathering_is_right<Id: Key + Copy + Owned>(
+  request: Request<Id>,
+  moves: [Move],
+  after: [Row<Id>],
+  id: Id,
+) {
+  require are_ready(request, moves), request.command is :group_together(_)
+  require are_gathered(after, request.rows, moves, id), has_no_repeats(after)
+  require position_of(request.rows, id) < 0
+  claim request.are_placed(after) and request.are_in_order(after) and request.has_groups(after)
+
+  prove every move in moves { request.first_in_group(move.run) == moves[0].run }
+  prove every move in moves { request.group_of(move.run, after) == moves[0].gap }
+  prove every row in after {
+    was = position_of(request.rows, row.id)
+    row.id == id or (request.is_placed(row, was) and turn_of(moves, was) == request.turn(was))
+  }
 }
 
 proof fn dissolving_is_right<Id: Key + Copy + Owned>(
