@@ -19,8 +19,8 @@ import ./editing/numbering { Numbering, name_edits, name_rows }
 import ./editing/parents
 import ./editing/promises {
   blocked_runs_have_no_edits, blocked_runs_keep_their_order, blocked_runs_stay_put,
-  descendants_travel, edits_take_turns, kinds_are_kept, later_siblings_are_adopted,
-  others_are_left_alone, others_have_no_edits,
+  descendants_travel, edits_take_turns, group_keeps_order, kinds_are_kept,
+  later_siblings_are_adopted, others_are_left_alone, others_have_no_edits,
 }
 import ./editing/replaying { replayed }
 import ./editing/request { Request }
@@ -34,6 +34,7 @@ import ./editing/shape {
 import ./editing/stage { are_reversed, is_first_misfit, stage_after }
 import ./proofs/adopting
 import ./proofs/fitting
+import ./proofs/gathering
 import ./proofs/keeping
 import ./proofs/naming { Renaming }
 import ./proofs/nesting
@@ -328,6 +329,16 @@ pub fn Outline.apply(
   claim if succeeds { are_in_reading_order(result.added, result.outline.rows) }
   claim if succeeds { are_in_reading_order(result.removed, @rows) }
 
+  // Group together adds one node, unless no run moves, and removes none.
+  claim if succeeds and command is :group_together(_) {
+    result.added.size == Int(result.blocked.size < request.runs.size) and result.removed.is_empty()
+  }
+
+  // The nodes in that group read in the order that they had before.
+  claim if succeeds and command is :group_together(id) {
+    group_keeps_order(@rows, result.outline.rows, id)
+  }
+
   // It fails only for an id that isn't in the outline, or for new ids that won't do.
   claim fails
     == ((any id in selection { copies(@rows, id) == 0 }) or match command {
@@ -410,6 +421,7 @@ pub fn Outline.apply(
   proof nesting.parents_are_right(request, selection, rows)
   proof keeping.promises_are_kept(request, selection, rows, blocked)
   proof if command is :outdent(:adopt) { adopting.adoptions_are_right(request, selection, rows) }
+  proof if command is :group_together(id) { gathering.order_is_kept(request, selection, rows, id) }
   Outcome { outline: Outline { rows }, blocked, added, removed }
 }
 

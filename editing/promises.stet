@@ -2,7 +2,7 @@
 // look at the commands' rules, so a mistake in a rule can't hide here too.
 import ../outline { Blocked, Edit, Row }
 import ./runs { is_carried }
-import ./shape { id_at, parent_of, position_of }
+import ./shape { end_of, id_at, parent_of, position_of }
 import ./stage { node_of }
 
 // Each node of a blocked run has the parent and the depth that it had.
@@ -136,6 +136,19 @@ pub spec fn last_selected_child<Id: Key + Copy + Owned>(
   if gap <= 0 or gap > rows.size { return -1 }
   if parent_of(rows, gap - 1) == parent and selection.has(rows[gap - 1].id) { return gap - 1 }
   last_selected_child(rows, selection, parent, gap - 1)
+}
+
+// All the group's descendants are old nodes, and they read in the order that they had.
+pub spec fn group_keeps_order<Id: Key + Copy + Owned>(
+  before: [Row<Id>],
+  after: [Row<Id>],
+  id: Id,
+) -> Bool {
+  group = position_of(after, id)
+  group < 0 or every later in group + 1..end_of(after, group) {
+    was = position_of(before, after[later].id)
+    was >= 0 and every earlier in group + 1..later { position_of(before, after[earlier].id) < was }
+  }
 }
 
 // A node takes children if and only if it did before.
