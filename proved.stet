@@ -1,5 +1,7 @@
 // Laws that compare two calls of the package.
 import ./editing/forest { are_rows_of, has_row, index_of, is_at_depth, is_forest }
+import ./editing/request { Request }
+import ./editing/rules { Rules }
 import ./editing/runs { Run, are_the_runs, find_runs, is_carried }
 import ./editing/shape {
   describes, has_no_repeats, is_nested, nested_is_shallow, one_copy_each, parent_of, position_of,
@@ -7,6 +9,7 @@ import ./editing/shape {
 }
 import ./editing/stage { stage_after }
 import ./outline { Command, Edit, Node, Outline, Row, reverse_edits }
+import ./proofs/gathering
 import ./proofs/undoing
 
 // Selecting some of the selected nodes' descendants as well makes no difference to any command, and
@@ -70,6 +73,41 @@ pub proof fn edits_make_no_difference(
   claim not (outcome succeeds and with_edits fails _)
     and not (with_edits succeeds and outcome fails _)
   claim if outcome fails fault and with_edits fails other { other == fault }
+}
+
+// If the selection is a single run, group together has the outcome and the edits of group with that
+// id, or is refused in the same way.
+pub proof fn one_run_is_grouped_alike(
+  tree: Outline<Text>,
+  selection: [Text],
+  id: Text,
+  depth_limit: Size?,
+) {
+  require tree.runs(selection) returns found and found.size == 1
+
+  spec together = tree.apply_with_edits(selection, :group_together(id), depth_limit)
+  spec apart = tree.apply_with_edits(selection, :group([id]), depth_limit)
+  claim if together succeeds and apart succeeds { identical(together, apart) }
+  claim not (together succeeds and apart fails _) and not (apart succeeds and together fails _)
+  claim if together fails fault and apart fails other { other == fault }
+
+  if find_runs(tree.rows, selection) returns runs {
+    spec one = Request { rows: tree.rows, runs, command: :group_together(id), depth_limit }
+    spec other = Request { ..one, command: :group([id]) }
+    gathering.same_refusal(one, other, id)
+    if tree.apply(selection, :group_together(id), depth_limit) returns outcome
+        and tree.apply(selection, :group([id]), depth_limit) returns other_outcome {
+      prove outcome.blocked == other_outcome.blocked
+      prove outcome.added == other_outcome.added and outcome.removed == other_outcome.removed
+      gathering.same_rows(one, other, id, outcome.outline.rows, other_outcome.outline.rows)
+    }
+
+    spec rules = Rules.new(tree.rows, depth_limit)
+    if rules.plan(runs, :group_together(id)) returns plan
+        and rules.plan(runs, :group([id])) returns other_plan {
+      gathering.same_moves(one, other, id, plan.moves, other_plan.moves)
+    }
+  }
 }
 
 // Replaying a command's edits on the old outline, under the same limit, gives exactly the new one.

@@ -1,7 +1,8 @@
-// Shows what's in the group that group together makes.
+// Shows what's in the group that group together makes, and that for one run it's the same as group.
 import ../editing/promises { group_keeps_order }
 import ../editing/request { Request }
-import ../editing/shape { end_of, parent_of, position_of }
+import ../editing/rules { Move, are_the_moves }
+import ../editing/shape { copies, end_of, parent_of, position_of }
 import ../outline { Row }
 
 pub proof fn order_is_kept<Id: Key + Copy + Owned>(
@@ -78,5 +79,83 @@ proof fn descendant_has_moved<Id: Key + Copy + Owned>(
 
   if parent > group {
     descendant_has_moved(request, selection, after, group, parent)
+  }
+}
+
+// The requests are for one run, and differ only in which command is to give it this group.
+pub spec fn are_alike(together: Request<Text>, apart: Request<Text>, id: Text) -> Bool {
+  together.command == :group_together(id)
+    and apart.command is :group(_)
+    and together.rows == apart.rows
+    and together.runs == apart.runs
+    and together.depth_limit == apart.depth_limit
+    and apart.runs.size == 1
+    and apart.runs[0].is_in(apart.rows)
+}
+
+pub proof fn same_refusal(together: Request<Text>, apart: Request<Text>, id: Text) {
+  require are_alike(together, apart, id)
+  claim every run in apart.runs { together.refusal(run) == apart.refusal(run) }
+}
+
+pub proof fn same_moves(
+  together: Request<Text>,
+  apart: Request<Text>,
+  id: Text,
+  one: [Move],
+  other: [Move],
+) {
+  require are_alike(together, apart, id)
+  require are_the_moves(one, together, together.runs), are_the_moves(other, apart, apart.runs)
+  claim one == other
+
+  same_refusal(together, apart, id)
+  prove one.size <= 1 and other.size <= 1
+  prove one.size == other.size
+}
+
+pub proof fn same_rows(
+  together: Request<Text>,
+  apart: Request<Text>,
+  id: Text,
+  one: [Row<Text>],
+  other: [Row<Text>],
+) {
+  require are_alike(together, apart, id), together.is_result(one), apart.is_result(other)
+  require every node: Text { copies(one, node) == copies(other, node) }
+  claim one == other
+
+  same_refusal(together, apart, id)
+  prove every at: Int { together.moving_run(at) == apart.moving_run(at) }
+  prove apart.is_result(one)
+  prove every row in one { position_of(other, row.id) >= 0 } by { prove copies(one, row.id) > 0 }
+
+  prove every row in other { position_of(one, row.id) >= 0 } by { prove copies(other, row.id) > 0 }
+
+  first_rows_agree(apart, one, other, min(one.size, other.size))
+  prove if one.size > other.size { position_of(other, one[other.size].id) < 0 }
+  prove if other.size > one.size { position_of(one, other[one.size].id) < 0 }
+}
+
+// The order of the old rows, and the row that the group is above, leave one choice for each row.
+proof fn first_rows_agree(
+  request: Request<Text>,
+  one: [Row<Text>],
+  other: [Row<Text>],
+  count: Int,
+) {
+  require request.command is :group(_), request.runs.size == 1
+  require request.is_result(one), request.is_result(other), 0 <= count <= min(one.size, other.size)
+  require every row in one { position_of(other, row.id) >= 0 }
+  require every row in other { position_of(one, row.id) >= 0 }
+  claim every at in 0..count { one[at] == other[at] }
+  decreases count
+
+  if count > 0 {
+    spec at = count - 1
+    first_rows_agree(request, one, other, at)
+    prove position_of(other, one[at].id) >= at and position_of(one, other[at].id) >= at
+    prove one[at].id == other[at].id
+    prove one[at] == other[at]
   }
 }
