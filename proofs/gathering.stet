@@ -108,10 +108,6 @@ pub proof fn same_moves(
   require are_alike(together, apart, id)
   require are_the_moves(one, together, together.runs), are_the_moves(other, apart, apart.runs)
   claim one == other
-
-  same_refusal(together, apart, id)
-  prove one.size <= 1 and other.size <= 1
-  prove one.size == other.size
 }
 
 pub proof fn same_rows(

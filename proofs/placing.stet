@@ -123,7 +123,6 @@ proof fn gathering_is_right<Id: Key + Copy + Owned>(
   claim request.are_placed(after) and request.are_in_order(after) and request.has_groups(after)
 
   prove every move in moves { request.first_in_group(move.run) == moves[0].run }
-  prove every move in moves { request.group_of(move.run, after) == moves[0].gap }
   prove every row in after {
     was = position_of(request.rows, row.id)
     row.id == id or (request.is_placed(row, was) and turn_of(moves, was) == request.turn(was))
