@@ -59,12 +59,14 @@ In these examples, `a(b c)` is a node with two children, and the selected nodes 
 | `:move_down` | `A b C d` → `b A d C` | `no_next_sibling` |
 | `:move_to(:last_in("b"))` | `A b(c) D` → `b(c A D)` | `inside_itself`, `takes_no_children`, `too_deep` |
 | `:group(["x", "y"])` | `A B c D` → `x(A B) c y(D)` | `too_deep` |
+| `:group_together("x")` | `a(b C) d E` → `a(b x(C E)) d` | `too_deep` |
 | `:dissolve` | `A(b c) d` → `b c d` | `not_a_container` |
 
 - **The siblings left behind.** Those before an outdented run keep their parent. Those after it either `:stay` with that parent too, or the run's last node will `:adopt` them, which keeps the reading order.
 - **A run is blocked as a whole,** and keeps its parent and its depth. The other runs still move, except for an outdent that would adopt the blocked one.
 - **A place** is `:before(id)`, `:after(id)`, `:first_in(id)`, `:last_in(id)`, `:top` or `:bottom`.
-- **Each run gets its own group,** named by the next of the ids that you give. Spare ids are left unused. To make one group of a scattered selection, first move it to one place.
+- **Group** gives each run its own group, named by the next of the ids that you give. Spare ids are left unused.
+- **Group together** makes one group in the first run's place, and moves every run into it, in reading order. If the first run is blocked, the group goes just before it. If the group itself would be past the depth limit, every run is blocked. If no run moves, there's no group.
 - **Dissolve** removes an empty node that can take children, but never one that can't.
 - **The depth limit** is the greatest depth that a command may move a node down to. Nodes that are already past it can still be reordered or outdented.
 
@@ -120,12 +122,13 @@ On a million nodes with half selected, `apply_with_edits` takes about 1 s with I
 These hold for every outline, selection, command, list of edits and depth limit. The code is the same for every type of id, and the proofs are checked for Text and Int, or for Text alone where that's said.
 
 **What a command never does**
-- No node is lost or duplicated: the new outline has the old ids, plus those in `added`, less those in `removed`, each exactly once. Only dissolve removes nodes, and only selected ones. Only group adds any, and only with ids that you gave.
+- No node is lost or duplicated: the new outline has the old ids, plus those in `added`, less those in `removed`, each exactly once. Only dissolve removes nodes, and only selected ones. Only the two group commands add any, and only with ids that you gave.
 - Each node of a blocked run keeps its parent and its depth. It never changes places with another blocked node, or with one that wasn't asked to move.
 - A node with a selected ancestor stays under its parent, unless that parent was dissolved.
 - Selecting such a node as well makes no difference to the outcome, and nor do the selection's order and repeats (for Text).
 - Nodes that aren't selected, and have no selected ancestor, keep their depths and their order. They keep their parents too, except that under `:outdent(:adopt)` a node goes to the nearest selected sibling before it, if that one moved.
 - Indenting never changes the reading order, and nor does `:outdent(:adopt)`. Indenting takes a node down by one level at most.
+- Group together adds one node at most, and removes none. The nodes in its group read in the order that they had before.
 - Every node ends up within the depth limit, or no deeper than it was.
 - The result is properly nested. Every node keeps its `takes_children`, and one that can't take children has none.
 
@@ -134,6 +137,7 @@ These hold for every outline, selection, command, list of edits and depth limit.
 - `blocked` has exactly the runs that the table above refuses, in reading order, each with the first reason that applies.
 - Every other run moves. Each node ends up at the depth and in the order that the command calls for, which leaves only one possible outline.
 - The groups take your ids in order, from top to bottom. `added` and `removed` are in reading order.
+- Group together makes its group exactly when a run moves. If the selection is a single run, it has the same outcome and edits as group with that id, or the same failure (for Text).
 - `apply` fails exactly when a selected node or the place isn't in the outline, or a group's ids are too few, repeated or already in use. The failure is one that applies, and has an id that's at fault, or the number of ids needed.
 
 Which runs are blocked, and where the others go, is proved against [editing/request.stet](editing/request.stet), which restates the table, so the proof would share a mistake in that file. The first list doesn't depend on its rules.
@@ -153,10 +157,10 @@ What an edit does, and when it doesn't fit, is proved against [editing/stage.ste
 - `from_rows` keeps the rows as they are. `from_nodes` keeps every node, its parent, its `takes_children` and the order of siblings.
 - `ids()` gives the reading order. `nodes()` gives every node with its parent, and `from_nodes` reads that back as the same outline (for Text).
 
-**No call panics or loops forever,** short of running out of memory, or out of stack in comparing ids of a recursive type that are nested very deeply. Your own release proves the part about panics again for each type of id that you use, which takes about half a minute the first time. That it finds those proofs for every type is only tested: [slow/other-ids.sh](slow/other-ids.sh) tries 17 more types, so run it after you change or prune a proof.
+**No call panics or loops forever,** short of running out of memory, or out of stack in comparing ids of a recursive type that are nested very deeply. Your own release proves the part about panics again for each type of id that you use, which can take a minute or two the first time. That it finds those proofs for every type is only tested: [slow/other-ids.sh](slow/other-ids.sh) tries 17 more types, so run it after you change or prune a proof.
 
 **Not proved:** speed, the wording of messages, and which fault is reported when there are several.
 
-**Tests.** Every command is compared with a plain model on every outline of up to five nodes, with every selection and depth limit, and on larger generated outlines. `from_rows` and `from_nodes` are compared with a plain reading of every list of up to four items, good or bad. Each command's edits are compared with the model's on every outline of up to five nodes, and under depth limits on larger ones. `replay` is compared with it for every single edit to an outline of up to four nodes, and for long lists of edits. Scripts run each command on a million nodes, and get, replay and undo its edits.
+**Tests.** Every command is compared with a plain model on every outline of up to five nodes, with every selection and depth limit, and on larger generated outlines. `from_rows` and `from_nodes` are compared with a plain reading of every list of up to four items, good or bad. Each command's edits are compared with the model's on every outline of up to five nodes, and under depth limits on larger ones. Those of group together are compared on every outline of up to six nodes, under every limit. `replay` is compared with it for every single edit to an outline of up to four nodes, and for long lists of edits. Scripts run each command on a million nodes, and get, replay and undo its edits.
 
 The claims are in [outline.stet](outline.stet) and [proved.stet](proved.stet), the terms that they use are in editing/, and the longer arguments are in proofs/.

@@ -9,5 +9,6 @@ test "each example in the README is right" {
   expect after("A b C d", "AC", :move_down) == "b A d C"
   expect after("A b(c) D", "AD", :move_to(:last_in("b"))) == "b(c A D)"
   expect after("A B c D", "ABD", :group(["x", "y"])) == "x(A B) c y(D)"
+  expect after("a(b C) d E", "CE", :group_together("x")) == "a(b x(C E)) d"
   expect after("A(b c) d", "A", :dissolve) == "b c d"
 }
