@@ -119,13 +119,13 @@ An empty list changes nothing, and nor does a move to the node's own spot. The d
 On a million nodes with half selected, `apply_with_edits` takes about 1 s with Int ids and 2.5 s with ids of 36 characters, whatever the shape. Replaying those edits takes about half as long, up to 50 levels deep. To move a node that has children, a replay climbs from its new parent to the top, so many such moves are slow in an outline that's thousands of levels deep.
 
 ## What's proved
-These hold for every outline, selection, command, list of edits and depth limit. The code is the same for every type of id, and the proofs are checked for Text and Int, or for Text alone where that's said.
+These hold for every outline, selection, command, list of edits and depth limit. The code is the same for every type of id, but each proof is checked only with Text ids, Int ids or both.
 
 **What a command never does**
 - No node is lost or duplicated: the new outline has the old ids, plus those in `added`, less those in `removed`, each exactly once. Only dissolve removes nodes, and only selected ones. Only the two group commands add any, and only with ids that you gave.
 - Each node of a blocked run keeps its parent and its depth. It never changes places with another blocked node, or with one that wasn't asked to move.
 - A node with a selected ancestor stays under its parent, unless that parent was dissolved.
-- Selecting such a node as well makes no difference to the outcome, and nor do the selection's order and repeats (for Text).
+- If a node is selected, selecting its descendants too makes no difference to the outcome. Nor do the selection's order and repeats.
 - Nodes that aren't selected, and have no selected ancestor, keep their depths and their order. They keep their parents too, except that under `:outdent(:adopt)` a node goes to the nearest selected sibling before it, if that one moved.
 - Indenting never changes the reading order, and nor does `:outdent(:adopt)`. Indenting takes a node down by one level at most.
 - Group together adds one node at most, and removes none. The nodes in its group read in the order that they had before.
@@ -134,32 +134,31 @@ These hold for every outline, selection, command, list of edits and depth limit.
 
 **What a command does**
 - The runs are exactly the selection's topmost nodes, with adjacent siblings kept together.
-- `blocked` has exactly the runs that the table above refuses, in reading order, each with the first reason that applies.
-- Every other run moves. Each node ends up at the depth and in the order that the command calls for, which leaves only one possible outline.
+- `blocked` has exactly the runs that can't move, in reading order, each with the first reason that applies in the table of [commands](#commands). †
+- Every other run moves, and each node ends up exactly where the command calls for. †
 - The groups take your ids in order, from top to bottom. `added` and `removed` are in reading order.
-- Group together makes its group exactly when a run moves. If the selection is a single run, it has the same outcome and edits as group with that id, or the same failure (for Text).
-- `apply` fails exactly when a selected node or the place isn't in the outline, or a group's ids are too few, repeated or already in use. The failure is one that applies, and has an id that's at fault, or the number of ids needed.
-
-Which runs are blocked, and where the others go, is proved against [editing/request.stet](editing/request.stet), which restates the table, so the proof would share a mistake in that file. The first list doesn't depend on its rules.
+- Group together makes its group exactly when a run moves. If the selection is a single run, it has the same outcome and edits as group with that id, or the same failure.
+- `apply` fails exactly when a selected node or the place isn't in the outline, or a group's ids are too few, repeated or already in use. The failure names an id that's at fault, or says how many ids are needed.
 
 **Edits**
-- Replaying a command's edits on the old outline, under the same depth limit, succeeds and gives exactly the new one (for Text).
-- No node has two edits, and a blocked run has none. A node that keeps its parent has none either, unless it's a member of a run that moved. The edits are in the order given above.
-- `apply_with_edits` has the same outcome or failure as `apply` (for Text).
-- After any replay that succeeds, replaying the reversed edits with no limit succeeds, and gives back exactly the outline that it began with (for Text).
-- Whatever the edits, a replay that succeeds gives a properly nested outline, with no id twice. It has just the nodes that the edits leave, each at the spot that they give it, and none that's past the limit is new or deeper than it was.
-- A replay fails exactly when an edit doesn't fit or the result is too deep. The position, the reason and the node are those described above.
-
-What an edit does, and when it doesn't fit, is proved against [editing/stage.stet](editing/stage.stet), which restates the tables, so the last two would share a mistake in that file. Undoing, and replaying a command, are proved of the calls themselves. That each of a command's edits goes straight to its node's final spot, and that a move which isn't needed is left out, is only tested.
+- Replaying a command's edits on the old outline, under the same depth limit, succeeds and gives exactly the new one.
+- No node has two edits, and a blocked run has none. A node that keeps its parent has none either, unless it's a member of a run that moved. The edits are in the order given under [Edits](#edits).
+- `apply_with_edits` has the same outcome or failure as `apply`.
+- Straight after any replay, replaying the reversed edits with no limit succeeds, and gives back exactly the outline that you began with. If the outline has changed since, the undo may be refused, and with no limit it may take a newer node past yours.
+- Whatever the edits, a replay that succeeds gives a properly nested outline, with no id twice. No node in it is past the limit, unless it was at least that deep before.
+- That outline has just the nodes that the edits leave, each at the spot that they give it. †
+- A replay fails exactly when an edit doesn't fit or the result is too deep. It names the first such edit and its first reason, or the first node that's too deep. †
 
 **Reading and writing**
 - `from_rows` and `from_nodes` accept every list that makes an outline, and no other. A failure names a node that has that fault.
 - `from_rows` keeps the rows as they are. `from_nodes` keeps every node, its parent, its `takes_children` and the order of siblings.
-- `ids()` gives the reading order. `nodes()` gives every node with its parent, and `from_nodes` reads that back as the same outline (for Text).
+- `ids()` gives the reading order. `nodes()` gives every node with its parent, and `from_nodes` reads that back as the same outline.
 
-**No call panics or loops forever,** short of running out of memory, or out of stack in comparing ids of a recursive type that are nested very deeply. Your own release proves the part about panics again for each type of id that you use, which can take a minute or two the first time. That it finds those proofs for every type is only tested: [slow/other-ids.sh](slow/other-ids.sh) tries 17 more types, so run it after you change or prune a proof.
+† These are proved against a second statement of this page's rules, in [editing/request.stet](editing/request.stet) for commands and [editing/stage.stet](editing/stage.stet) for edits. A mistake that's both there and in the code wouldn't be caught.
 
-**Not proved:** speed, the wording of messages, and which fault is reported when there are several.
+**No call panics or loops forever,** short of running out of memory, or out of stack in comparing ids of a recursive type that are nested very deeply. When you release your program, Stet proves again that no call panics, for each type of id that you use. That can take a minute or two the first time, and your release stops if it finds no proof. [slow/other-ids.sh](slow/other-ids.sh) tests that it finds one for 17 more types, so run it after you change or prune a proof.
+
+**Not proved:** speed, the wording of messages, and which fault is reported when a call other than `replay` has several. It's only tested that each of a command's edits goes straight to its node's final spot, and that needless moves are left out.
 
 **Tests.** Every command is compared with a plain model on every outline of up to five nodes, with every selection and depth limit, and on larger generated outlines. `from_rows` and `from_nodes` are compared with a plain reading of every list of up to four items, good or bad. Each command's edits are compared with the model's on every outline of up to five nodes, and under depth limits on larger ones. Those of group together are compared on every outline of up to six nodes, under every limit. `replay` is compared with it for every single edit to an outline of up to four nodes, and for long lists of edits. Scripts run each command on a million nodes, and get, replay and undo its edits.
 
