@@ -1,5 +1,5 @@
 import outline { reverse_edits }
-import ./notation { after, ids, parse, parse_edits }
+import ./notation { after, ids, parse, parse_edits, show }
 
 fn together(tree: Str, selection: Str, depth_limit: Size? = none) -> Text {
   after(tree, selection, :group_together("x"), depth_limit)
@@ -62,4 +62,32 @@ test "if every run is blocked, there's no group" {
 
 test "no group is made past the limit, even for a run that would rise" {
   expect together("a(b c(d(e)))", "be", 0) == "a(b c(d(e))) | b: too_deep | e: too_deep"
+}
+
+test "a run that's too deep to group where it stands joins a later run's group" {
+  (outcome, edits) = parse("a(b) c d").apply_with_edits(ids("bd"), :group_together("x"), 1)
+  expect show(outcome.outline) == "a c x(b d)" and outcome.blocked.is_empty()
+  expect edits == parse_edits("insert x -c; move b a- x-; move d -x xb")
+  expect together("a(b) c d", "bd", each(some(2), none)) == "a(x(b d)) c"
+}
+
+test "a blocked run doesn't pull the group up to it" {
+  expect together("a(b) c d", "ad", 1) == "a(b) c x(d) | a: too_deep"
+  selection = ids(each("ad", "d"))
+  (outcome, edits) = parse("a(b) c d").apply_with_edits(selection, :group_together("x"), 1)
+  expect show(outcome.outline) == "a(b) c x(d)"
+  expect edits == parse_edits("insert x -c; move d -x x-")
+}
+
+test "the runs on both sides of the group join it, or are blocked" {
+  expect together("a(b(c) d) e(f(g))", "cdg", 2) == "a(b x(c d g)) e(f)"
+  expect together("a(b(c)) d(e) f g(h(i))", "befh", 2)
+    == "a(b(c)) d(x(e f)) g(h(i)) | b: too_deep | h: too_deep"
+}
+
+test "if no run could be grouped where it stands, all are blocked and there's no group" {
+  expect together("a(b) c(d(e))", "be", 1) == "a(b) c(d(e)) | b: too_deep | e: too_deep"
+  expect together("a(b) c(d)", "ad", 1) == "a(b) c(d) | a: too_deep | d: too_deep"
+  (outcome, edits) = parse("a(b) c(d(e))").apply_with_edits(ids("be"), :group_together("x"), 1)
+  expect outcome.added.is_empty() and edits.is_empty()
 }
