@@ -8,7 +8,7 @@ import ./editing/shape {
   room_has_a_parent,
 }
 import ./editing/stage { stage_after }
-import ./outline { Command, Edit, Node, Outline, Row, reverse_edits }
+import ./outline { Blocked, Command, Edit, Node, Outline, Row, reverse_edits }
 import ./proofs/gathering
 import ./proofs/undoing
 
@@ -107,6 +107,47 @@ pub proof fn one_run_is_grouped_alike(
         and rules.plan(runs, :group([id])) returns other_plan {
       gathering.same_moves(one, other, id, plan.moves, other_plan.moves)
     }
+  }
+}
+
+// Group together makes its group exactly when group would make any.
+pub proof fn group_is_made_if_any_run_fits(
+  tree: Outline<Text>,
+  selection: [Text],
+  id: Text,
+  new_ids: List<Text>,
+  depth_limit: Size?,
+) {
+  spec together = tree.apply(selection, :group_together(id), depth_limit)
+  spec apart = tree.apply(selection, :group(new_ids), depth_limit)
+  claim if together succeeds and apart succeeds {
+    together.added.is_empty() == apart.added.is_empty()
+  }
+}
+
+// In group together, leaving a blocked run and all that's under it out of the selection makes no
+// difference to the outline or the edits.
+pub proof fn blocked_run_makes_no_difference(
+  tree: Outline<Text>,
+  selection: [Text],
+  blocked: Blocked<Text>,
+  narrower: [Text],
+  id: Text,
+  depth_limit: Size?,
+) {
+  require tree.apply(selection, :group_together(id), depth_limit) returns outcome
+    and outcome.blocked.has(blocked)
+  require every node: Text {
+    narrower.has(node)
+      == (selection.has(node)
+        and not is_carried(tree.rows, blocked.run, position_of(tree.rows, node)))
+  }
+
+  spec whole = tree.apply_with_edits(selection, :group_together(id), depth_limit)
+  spec other = tree.apply_with_edits(narrower, :group_together(id), depth_limit)
+  claim not (other fails _)
+  claim if whole succeeds and other succeeds {
+    other.0.outline.rows == whole.0.outline.rows and other.1 == whole.1
   }
 }
 

@@ -42,8 +42,23 @@ fn check_edits(tree: Outline<Text>, selection: [Text], command: Command<Text>, d
   edited = Set.of(edits.map(change => parts(change).0))
   expect edited.size == edits.size
   expect outcome.blocked.all(blocked => not blocked.run.any(id => edited.has(id)))
+  if command is :group_together(id) { check_together(tree, selection, id, depth_limit) }
   if command is :group_together(id) and tree.runs(selection).size == 1 {
     expect (outcome, edits) == tree.apply_with_edits(selection, :group([id]), depth_limit)
+  }
+}
+
+// These compare one call with another, so they don't depend on where the rules put the group.
+fn check_together(tree: Outline<Text>, selection: [Text], id: Str, depth_limit: Size?) {
+  (outcome, edits) = tree.apply_with_edits(selection, :group_together(id), depth_limit)
+  apart = tree.apply(selection, :group(selection.map(node => "around {node}")), depth_limit)
+  expect outcome.added.is_empty() == apart.added.is_empty()
+
+  model = Model.new(tree.rows, none)
+  for blocked in outcome.blocked {
+    narrower = selection.filter(node => not model.is_within(node, blocked.run))
+    (other, other_edits) = tree.apply_with_edits(narrower, :group_together(id), depth_limit)
+    expect other.outline == outcome.outline and other_edits == edits
   }
 }
 
