@@ -1,7 +1,7 @@
 # Notes
 
 ## Open questions about the spec
-- **Where does group together put its group, if the depth limit blocks the first run?** The ticket doesn't mention the limit. The group still goes at that run's spot, so just before it, and takes the runs that fit there (rule 4). With a limit of 1, `A(b) c D` gives `x(d) a(b) c`. The other reading is to put it at the first run that can move, which would give `a(b) c x(d)`.
+None.
 
 ## Rules that must always hold
 1. No command loses or duplicates a node. Only dissolve removes nodes, and only ones that I selected.
@@ -20,6 +20,8 @@
 14. Group together adds one node at most, and removes none.
 15. The nodes in its new group read in the order that they had before.
 16. If my selection is a single run, group together has exactly the outcome and the edits of group with that id.
+17. In group together, a blocked run has no effect on the others. If I leave it and everything under it out of my selection, I get the same outline and the same edits.
+18. Group together makes a group exactly when some run could be grouped where it stands.
 
 ## Other rules
 - The siblings "left behind" are those that follow an outdented run. The command says whether they stay with their parent, or the run's last node adopts them.
@@ -27,7 +29,7 @@
 - "Move" covers one step up or down among siblings, and a move to a named place, as in drag and drop.
 - A drop inside one of the selection's own runs blocks only that run, and the others move into it.
 - Group makes one group for each run of a scattered selection, and group together makes one for them all.
-- Group together judges each run at the depth that it would have in the new group. If the group itself would be past the depth limit, every run is too deep, even one that would rise. If no run moves, there's no group.
+- A run that's already past the depth limit joins group together's group if that takes it no deeper.
 - A parent that a command leaves with no children stays where it is.
 - Dissolving never deletes a node that can't take children, and its whole run is blocked. An empty node that can take children is removed.
 - An outline that's already past the depth limit is accepted, so that it can be repaired. The limit only stops a node from going deeper.

@@ -66,7 +66,7 @@ In these examples, `a(b c)` is a node with two children, and the selected nodes 
 - **A run is blocked as a whole,** and keeps its parent and its depth. The other runs still move, except for an outdent that would adopt the blocked one.
 - **A place** is `:before(id)`, `:after(id)`, `:first_in(id)`, `:last_in(id)`, `:top` or `:bottom`.
 - **Group** gives each run its own group, named by the next of the ids that you give. Spare ids are left unused.
-- **Group together** makes one group in the first run's place, and moves every run into it, in reading order. If the first run is blocked, the group goes just before it. If the group itself would be past the depth limit, every run is blocked. If no run moves, there's no group.
+- **Group together** makes one group, in the place of the first run that could be grouped where it stands, which is the first that group wouldn't block. Every run, before or after that one, is judged at the depth that it would have in this group, and those that fit move into it, in reading order. With a limit of 1, `a(B) c D` → `a c x(B D)`. If no run could be grouped where it stands, every run is blocked, and there's no group.
 - **Dissolve** removes an empty node that can take children, but never one that can't.
 - **The depth limit** is the greatest depth that a command may move a node down to. Nodes that are already past it can still be reordered or outdented.
 

@@ -68,7 +68,7 @@ pub type Command<Id: Key + Copy + Owned> =
   // in order. Give at least one for each run, which one for each selected node always is.
   | group(List<Id>)
   // The runs become the children of one new node with this id, in their reading order. It takes the
-  // first run's place, or goes just before that run if it's blocked.
+  // place of the first run that group wouldn't block. If there's none, every run is blocked.
   | group_together(Id)
   // The run's nodes are removed, and their children take their places.
   | dissolve

@@ -35,15 +35,21 @@ pub spec fn Request.refusal(self, run: Run) -> Reason? {
     :move_to(place) if run.start <= place.parent(@rows) < run.end => :inside_itself
     :indent | :move_to(_) if not takes_children_at(@rows, @new_parent(run)) => :takes_no_children
     :indent | :move_to(_) | :group(_) | :group_together(_) if @is_too_deep(run) => :too_deep
-    :group_together(_) if @depth_limit is some(limit) and @anchor(run).depth > limit => :too_deep
     :dissolve if has_content(@rows, run) => :not_a_container
     else => none
   }
 }
 
-// The run whose place is taken by this run's group.
+// The run whose place is taken by this run's group. If group together has no place for one, each
+// run is judged where it stands, and so is too deep.
 pub spec fn Request.anchor(self, run: Run) -> Run {
-  if @command is :group_together(_) and @runs.size > 0 { @runs[0] } else { run }
+  if @command is not :group_together(_) { return run }
+  @runs.first_where(other => @can_group_in_place(other)) else run
+}
+
+pub spec fn Request.can_group_in_place(self, run: Run) -> Bool {
+  limit = @depth_limit else return true
+  run.end <= @rows.size and every at in run.start..run.end { @rows[at].depth < limit }
 }
 
 // The old row that the run ends up under. A group comes between the two, and if the run is
@@ -141,7 +147,7 @@ pub spec fn Request.group_of(self, run: Run, after: [Row<Id>]) -> Int {
   @position_in(after, @first_in_group(run).start) - 1
 }
 
-// The first of the runs that share this run's group. It's the anchor, unless that's blocked.
+// The first of the runs that share this run's group. It may come from above the anchor.
 pub spec fn Request.first_in_group(self, run: Run) -> Run {
   if @command is not :group_together(_) { return run }
   @runs.first_where(other => @refusal(other) is none) else run

@@ -145,7 +145,7 @@ pub fn grouped<Id: Key + Copy + Owned>(rows: [Row<Id>], moves: [Move], ids: [Id]
 // Carries the runs to the gap that they share, and puts one new row above them, if there are any.
 pub fn gathered<Id: Key + Copy + Owned>(rows: [Row<Id>], moves: [Move], id: Id) -> List<Row<Id>> {
   proved require are_in(moves, rows) and is_shallow(rows) and has_no_repeats(rows)
-  proved require share_a_gap(moves)
+  proved require every move in moves { move.depth > 0 }
   claim are_gathered(result, rows, moves, id)
   claim every other: Id {
     copies(result, other) == copies(rows, other) + Int(other == id and not moves.is_empty())
@@ -160,33 +160,11 @@ pub fn gathered<Id: Key + Copy + Owned>(rows: [Row<Id>], moves: [Move], id: Id) 
   var out = relocated(rows, moves)
   first = moves.first() else return out
 
-  // No run comes from above the gap, so it's at the position that it had.
-  proof gap_is_kept(out, rows, moves, first.gap)
-  out.insert(first.gap, Row { id, depth: first.depth - 1 })
+  // Runs may have come from above the gap, so it needn't be at the position that it had.
+  top = rows[first.run.start].id
+  at = out.find_where(row => row.id == top) else panic("no row is lost")
+  out.insert(at, Row { id, depth: first.depth - 1 })
   out
-}
-
-proof fn gap_is_kept<Id: Key + Copy + Owned>(
-  new_rows: [Row<Id>],
-  rows: [Row<Id>],
-  moves: [Move],
-  now: Int,
-) {
-  require are_in(moves, rows), has_no_repeats(rows), share_a_gap(moves), not moves.is_empty()
-  require are_relocated(new_rows, rows, moves), new_rows.size == rows.size
-  require every id: Id { copies(new_rows, id) == copies(rows, id) }
-  require 0 <= now <= moves[0].gap
-
-  spec was = if now < moves[0].gap { now } else { moves[0].run.start }
-  claim every at in 0..now { new_rows[at].id == rows[at].id }
-  claim new_rows[now].id == rows[was].id
-
-  decreases now
-
-  if now > 0 { gap_is_kept(new_rows, rows, moves, now - 1) }
-  prove copies(rows, rows[was].id) > 0
-  prove position_of(new_rows, rows[was].id) >= now
-  prove position_of(rows, new_rows[now].id) >= now
 }
 
 // Drops each run's members, and lifts their descendants by a level. Their ids go in removed.
@@ -308,20 +286,20 @@ pub spec fn are_gathered<Id: Key + Copy + Owned>(
   id: Id,
 ) -> Bool {
   first = moves.first() else return are_relocated(new_rows, rows, moves)
-  new_rows.get(first.gap) is some(group)
+  top = rows.get(first.run.start) else return false
+  group_at = position_of(new_rows, top.id) - 1
+  new_rows.get(group_at) is some(group)
     and group.id == id
     and group.depth == first.depth - 1
     and group.takes_children
-    and first.gap + 1 < new_rows.size
-    and position_of(rows, new_rows[first.gap + 1].id) == first.run.start
     and (every at, row in new_rows {
-      at == first.gap or is_shifted(row, rows, moves, position_of(rows, row.id))
+      at == group_at or is_shifted(row, rows, moves, position_of(rows, row.id))
     })
     and every later in 0..new_rows.size {
       every earlier in 0..later {
         one = turn_of(moves, position_of(rows, new_rows[earlier].id))
         other = turn_of(moves, position_of(rows, new_rows[later].id))
-        earlier == first.gap or later == first.gap or one.precedes(other)
+        earlier == group_at or later == group_at or one.precedes(other)
       }
     }
 }
@@ -344,16 +322,6 @@ spec fn are_members<Id: Key + Copy + Owned>(ids: [Id], rows: [Row<Id>], moves: [
 // The moves' runs are in the list, in reading order.
 pub spec fn are_in<Id: Key + Copy + Owned>(moves: [Move], rows: [Row<Id>]) -> Bool {
   never_overlap(moves) and every move in moves { move.run.is_in(rows) and move.depth <= rows.size }
-}
-
-// The runs all go to one gap that's above them, and to one depth that leaves room for a group.
-spec fn share_a_gap(moves: [Move]) -> Bool {
-  every move in moves {
-    moves[0].gap == move.gap
-      and move.gap <= move.run.start
-      and moves[0].depth == move.depth
-      and move.depth > 0
-  }
 }
 
 // The move whose run holds this row.

@@ -85,7 +85,7 @@ fn Rules.judge(self, runs: [Run], command: Command<Id>) -> List<Verdict> fails B
       runs.map(run => @move_to(run, target))
     }
     :group(_) => runs.map(run => @group(run))
-    :group_together(_) => runs.map(run => @group_together(run, runs[0]))
+    :group_together(_) => @group_together(runs)
     :dissolve => runs.map(run => @dissolve(run))
   }
 }
@@ -218,17 +218,15 @@ fn Rules.group(self, run: Run) -> Verdict {
   @within_limit(Move { run, depth: run.depth + 1, gap: run.start })
 }
 
-fn Rules.group_together(self, run: Run, first: Run) -> Verdict {
-  proved require run.is_in(@rows) and first.is_in(@rows)
-  claim every id: Id {
-    every runs: List<Run> {
-      if runs.first() == first { result.is_right(@request(runs, :group_together(id)), run) }
-    }
-  }
+// The group takes the place of the first run that could be grouped where it stands.
+fn Rules.group_together(self, runs: [Run]) -> List<Verdict> {
+  proved require every run in runs { run.is_in(@rows) }
+  claim every id: Id { are_right(result, @request(runs, :group_together(id))) }
 
-  // The group is new, so it mustn't be past the limit, even for a run that would go no deeper.
-  if @depth_limit is some(limit) and first.depth > limit { return :blocked(run, :too_deep) }
-  @within_limit(Move { run, depth: first.depth + 1, gap: first.start })
+  anchor = runs.first_where(run => @group(run) is :allowed(_))
+    else return runs.map(run => :blocked(run, :too_deep))
+
+  runs.map(run => @within_limit(Move { run, depth: anchor.depth + 1, gap: anchor.start }))
 }
 
 // A node that can't take children is content, such as a shape, and dissolving it would delete it.

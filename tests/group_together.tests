@@ -49,17 +49,6 @@ test "each run is judged at the depth that it would have in the group" {
   expect together("a b(c(d(e)))", "ad", 1) == "x(a d(e)) b(c)"
 }
 
-test "if the first run is blocked, the others are grouped just before it" {
-  expect together("a(b) c d", "ad", 1) == "x(d) a(b) c | a: too_deep"
-  expect together("a b(c)", "ac", 0) == "x(c) a b | a: too_deep"
-}
-
-test "if every run is blocked, there's no group" {
-  expect together("a(b) c", "bc", 1) == "a(b) c | b: too_deep | c: too_deep"
-  (outcome, edits) = parse("a(b) c").apply_with_edits(ids("bc"), :group_together("x"), 1)
-  expect outcome.added.is_empty() and edits.is_empty()
-}
-
 test "no group is made past the limit, even for a run that would rise" {
   expect together("a(b c(d(e)))", "be", 0) == "a(b c(d(e))) | b: too_deep | e: too_deep"
 }
@@ -69,6 +58,7 @@ test "a run that's too deep to group where it stands joins a later run's group" 
   expect show(outcome.outline) == "a c x(b d)" and outcome.blocked.is_empty()
   expect edits == parse_edits("insert x -c; move b a- x-; move d -x xb")
   expect together("a(b) c d", "bd", each(some(2), none)) == "a(x(b d)) c"
+  expect together("a(b) c", "bc", 1) == "a x(b c)"
 }
 
 test "a blocked run doesn't pull the group up to it" {
@@ -88,6 +78,7 @@ test "the runs on both sides of the group join it, or are blocked" {
 test "if no run could be grouped where it stands, all are blocked and there's no group" {
   expect together("a(b) c(d(e))", "be", 1) == "a(b) c(d(e)) | b: too_deep | e: too_deep"
   expect together("a(b) c(d)", "ad", 1) == "a(b) c(d) | a: too_deep | d: too_deep"
+  expect together("a b(c)", "ac", 0) == "a b(c) | a: too_deep | c: too_deep"
   (outcome, edits) = parse("a(b) c(d(e))").apply_with_edits(ids("be"), :group_together("x"), 1)
   expect outcome.added.is_empty() and edits.is_empty()
 }

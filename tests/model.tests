@@ -88,7 +88,7 @@ pub fn Model.apply(edit self, selection: [Text], command: Command<Text>) {
   // Runs that travel down the outline go last first, so that none overtakes another.
   runs = @runs(selection)
   if command is :move_to(place) { @mark(place) }
-  if command is :group_together(_) and runs.first() is some(first) { @mark(:before(first[0])) }
+  if command is :group_together(id) { @add_empty_group(runs, id) }
   is_last_first = command is :outdent(_) | :move_down
   for run in if is_last_first { runs.reversed() } else { runs } {
     refusal = match command {
@@ -98,7 +98,7 @@ pub fn Model.apply(edit self, selection: [Text], command: Command<Text>) {
       :move_down => @move_down(run)
       :move_to(_) => @move_to_marker(run)
       :group(new_ids) => @group(run, new_ids[@added.size])
-      :group_together(id) => @group_at_marker(run, id)
+      :group_together(id) => @join_group(run, id)
       :dissolve => @dissolve(run)
     }
 
@@ -168,15 +168,20 @@ fn Model.group(edit self, run: [Text], id: Str) -> Reason? {
   @put(run, id, 0)
 }
 
-// The group is made when the first run that fits arrives.
-fn Model.group_at_marker(edit self, run: [Text], id: Str) -> Reason? {
-  if @depth_limit is some(limit) and @depth(marker) > limit { return :too_deep }
-  if @is_too_deep(run, @depth(marker) + 1) { return :too_deep }
-  if not @has(id) {
-    @perform(:insert(id, true, @spot(marker)))
-    @added.push(id)
+// It goes in front of the first run that the plain group command wouldn't block, if there is one.
+fn Model.add_empty_group(edit self, runs: [List<Text>], id: Str) {
+  for run in runs {
+    var trial = copy self
+    if trial.group(run, id) is none {
+      @perform(:insert(id, true, @spot(run[0])))
+      @added.push(id)
+      return
+    }
   }
+}
 
+fn Model.join_group(edit self, run: [Text], id: Str) -> Reason? {
+  if not @has(id) { return :too_deep }
   @put(run, id, @children[id].size)
 }
 

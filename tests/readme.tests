@@ -1,4 +1,4 @@
-// The examples in README.md's table of commands.
+// The examples in README.md's section on commands.
 import ./notation { after }
 
 test "each example in the README is right" {
@@ -10,5 +10,6 @@ test "each example in the README is right" {
   expect after("A b(c) D", "AD", :move_to(:last_in("b"))) == "b(c A D)"
   expect after("A B c D", "ABD", :group(["x", "y"])) == "x(A B) c y(D)"
   expect after("a(b C) d E", "CE", :group_together("x")) == "a(b x(C E)) d"
+  expect after("a(B) c D", "BD", :group_together("x"), 1) == "a c x(B D)"
   expect after("A(b c) d", "A", :dissolve) == "b c d"
 }
