@@ -145,7 +145,7 @@ pub fn grouped<Id: Key + Copy + Owned>(rows: [Row<Id>], moves: [Move], ids: [Id]
 // Carries the runs to the gap that they share, and puts one new row above them, if there are any.
 pub fn gathered<Id: Key + Copy + Owned>(rows: [Row<Id>], moves: [Move], id: Id) -> List<Row<Id>> {
   proved require are_in(moves, rows) and is_shallow(rows) and has_no_repeats(rows)
-  proved require every move in moves { move.depth > 0 }
+  proved require position_of(rows, id) < 0 and every move in moves { move.depth > 0 }
   claim are_gathered(result, rows, moves, id)
   claim every other: Id {
     copies(result, other) == copies(rows, other) + Int(other == id and not moves.is_empty())
@@ -286,12 +286,12 @@ pub spec fn are_gathered<Id: Key + Copy + Owned>(
   id: Id,
 ) -> Bool {
   first = moves.first() else return are_relocated(new_rows, rows, moves)
-  top = rows.get(first.run.start) else return false
-  group_at = position_of(new_rows, top.id) - 1
+  group_at = position_of(new_rows, id)
   new_rows.get(group_at) is some(group)
-    and group.id == id
     and group.depth == first.depth - 1
     and group.takes_children
+    and group_at + 1 < new_rows.size
+    and position_of(rows, new_rows[group_at + 1].id) == first.run.start
     and (every at, row in new_rows {
       at == group_at or is_shifted(row, rows, moves, position_of(rows, row.id))
     })
