@@ -129,6 +129,7 @@ These hold for every outline, selection, command, list of edits and depth limit.
 - Nodes that aren't selected, and have no selected ancestor, keep their depths and their order. They keep their parents too, except that under `:outdent(:adopt)` a node goes to the nearest selected sibling before it, if that one moved.
 - Indenting never changes the reading order, and nor does `:outdent(:adopt)`. Indenting takes a node down by one level at most.
 - Group together adds one node at most, and removes none. The nodes in its group read in the order that they had before.
+- In group together, a blocked run has no effect on the others. Leaving it and everything under it out of the selection gives the same outline and the same edits.
 - Every node ends up within the depth limit, or no deeper than it was.
 - The result is properly nested. Every node keeps its `takes_children`, and one that can't take children has none.
 
@@ -137,7 +138,7 @@ These hold for every outline, selection, command, list of edits and depth limit.
 - `blocked` has exactly the runs that can't move, in reading order, each with the first reason that applies in the table of [commands](#commands). †
 - Every other run moves, and each node ends up exactly where the command calls for. †
 - The groups take your ids in order, from top to bottom. `added` and `removed` are in reading order.
-- Group together makes its group exactly when a run moves. If the selection is a single run, it has the same outcome and edits as group with that id, or the same failure.
+- Group together makes its group exactly when a run moves, and that's exactly when group would make any. If the selection is a single run, it has the same outcome and edits as group with that id, or the same failure.
 - `apply` fails exactly when a selected node or the place isn't in the outline, or a group's ids are too few, repeated or already in use. The failure names an id that's at fault, or says how many ids are needed.
 
 **Edits**

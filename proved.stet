@@ -2,7 +2,7 @@
 import ./editing/forest { are_rows_of, has_row, index_of, is_at_depth, is_forest }
 import ./editing/request { Request }
 import ./editing/rules { Rules }
-import ./editing/runs { Run, are_the_runs, find_runs, is_carried }
+import ./editing/runs { Run, are_the_runs, find_runs, is_carried, whole_run_is_found }
 import ./editing/shape {
   describes, has_no_repeats, is_nested, nested_is_shallow, one_copy_each, parent_of, position_of,
   room_has_a_parent,
@@ -10,6 +10,7 @@ import ./editing/shape {
 import ./editing/stage { stage_after }
 import ./outline { Blocked, Command, Edit, Node, Outline, Row, reverse_edits }
 import ./proofs/gathering
+import ./proofs/omitting
 import ./proofs/undoing
 
 // Selecting some of the selected nodes' descendants as well makes no difference to any command, and
@@ -123,6 +124,16 @@ pub proof fn group_is_made_if_any_run_fits(
   claim if together succeeds and apart succeeds {
     together.added.is_empty() == apart.added.is_empty()
   }
+
+  if find_runs(tree.rows, selection) returns runs {
+    spec one = Request { rows: tree.rows, runs, command: :group_together(id), depth_limit }
+    spec other = Request { ..one, command: :group(new_ids) }
+    spec rules = Rules.new(tree.rows, depth_limit)
+    if rules.plan(runs, :group_together(id)) returns plan
+        and rules.plan(runs, :group(new_ids)) returns other_plan {
+      gathering.both_move_or_neither(one, other, plan.moves, other_plan.moves)
+    }
+  }
 }
 
 // In group together, leaving a blocked run and all that's under it out of the selection makes no
@@ -148,6 +159,31 @@ pub proof fn blocked_run_makes_no_difference(
   claim not (other fails _)
   claim if whole succeeds and other succeeds {
     other.0.outline.rows == whole.0.outline.rows and other.1 == whole.1
+  }
+
+  one_copy_each(tree.rows)
+  if find_runs(tree.rows, selection) returns runs
+      and find_runs(tree.rows, narrower) returns other_runs {
+    spec request = Request { rows: tree.rows, runs, command: :group_together(id), depth_limit }
+    spec rules = Rules.new(tree.rows, depth_limit)
+    if rules.plan(runs, :group_together(id)) returns plan
+        and rules.plan(other_runs, :group_together(id)) returns other_plan {
+      spec left_out = runs.first_where(
+        run => request.refusal(run) is not none and run.member_ids(tree.rows) == blocked.run
+      )
+      if left_out is some(run) {
+        omitting.other_runs_remain(tree.rows, selection, narrower, runs, other_runs, run)
+        omitting.same_moves(
+          request,
+          Request { ..request, runs: other_runs },
+          run,
+          plan.moves,
+          other_plan.moves,
+        )
+      }
+
+      prove plan.moves == other_plan.moves
+    }
   }
 }
 
@@ -231,27 +267,8 @@ proof fn same_runs(rows: [Row<Text>], one: [Text], other: [Text], runs: [Run], o
   claim runs == other_runs
 
   prove every run in runs { other_runs.has(run) } by {
-    run_is_in_both(rows, one, other, run, other_runs)
+    whole_run_is_found(rows, other, run, other_runs)
   }
 
   prove every run in other_runs { runs.has(run) }
-}
-
-proof fn run_is_in_both(
-  rows: [Row<Text>],
-  one: [Text],
-  other: [Text],
-  run: Run,
-  other_runs: [Run],
-) {
-  require run.is_whole(rows, one), are_the_runs(other_runs, rows, other)
-  require every at in 0..rows.size { is_carried(rows, one, at) == is_carried(rows, other, at) }
-  claim other_runs.has(run)
-
-  prove is_carried(rows, one, run.start)
-  prove every found in other_runs {
-    if found.start <= run.start < found.end { found == run }
-  } by {
-    prove if found.end < run.end { parent_of(rows, found.end) == parent_of(rows, run.start) }
-  }
 }

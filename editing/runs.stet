@@ -153,3 +153,20 @@ pub spec fn are_apart(runs: [Run]) -> Bool {
     every earlier in 0..later { runs[earlier].end <= runs[later].start }
   }
 }
+
+pub proof fn whole_run_is_found<Id: Key + Copy + Owned>(
+  rows: [Row<Id>],
+  selection: [Id],
+  run: Run,
+  runs: [Run],
+) {
+  require run.is_whole(rows, selection), are_the_runs(runs, rows, selection)
+  claim runs.has(run)
+
+  prove is_carried(rows, selection, run.start)
+  prove every found in runs {
+    if found.start <= run.start < found.end { found == run }
+  } by {
+    prove if found.end < run.end { parent_of(rows, found.end) == parent_of(rows, run.start) }
+  }
+}

@@ -82,6 +82,32 @@ proof fn descendant_has_moved<Id: Key + Copy + Owned>(
   }
 }
 
+// Group together moves a run exactly when group does.
+pub proof fn both_move_or_neither(
+  together: Request<Text>,
+  apart: Request<Text>,
+  one: [Move],
+  other: [Move],
+) {
+  require together.command is :group_together(_), apart.command is :group(_)
+  require together == Request { ..apart, command: together.command }
+  require every run in apart.runs { run.is_in(apart.rows) }
+  require are_the_moves(one, together, together.runs), are_the_moves(other, apart, apart.runs)
+  claim one.is_empty() == other.is_empty()
+
+  prove every run in apart.runs {
+    (apart.refusal(run) is none) == apart.can_group_in_place(run)
+  }
+
+  if apart.runs.first_where(run => together.can_group_in_place(run)) is some(anchor) {
+    prove together.refusal(anchor) is none and apart.refusal(anchor) is none
+  } else {
+    prove every run in apart.runs {
+      together.refusal(run) is not none and apart.refusal(run) is not none
+    }
+  }
+}
+
 // The requests are for one run, and differ only in which command is to give it this group.
 pub spec fn are_alike(together: Request<Text>, apart: Request<Text>, id: Text) -> Bool {
   together.command == :group_together(id)
