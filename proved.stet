@@ -208,18 +208,41 @@ pub fn edits_replay_command(
   tree.replay(edits, depth_limit).rows == outcome.outline.rows
 }
 
-// After any replay that succeeds, the reversed edits fit, and give back the outline that it began
-// with.
-pub fn reversed_edits_undo(tree: Outline<Text>, edits: [Edit<Text>], depth_limit: Size?) -> Bool {
+// After any replay that succeeds, the reversed edits give back the outline that it began with. They
+// do so with no limit, and under any limit that the outline was within.
+pub fn reversed_edits_undo(
+  tree: Outline<Text>,
+  edits: [Edit<Text>],
+  depth_limit: Size?,
+  undo_limit: Size?,
+) -> Bool {
   claim succeeds and result
 
+  if undo_limit is some(limit) and tree.rows.any(row => row.depth > limit) { return true }
   edited = tree.replay(edits, depth_limit) catch _ { return true }
   undo = reverse_edits(edits)
   proof one_copy_each(tree.rows)
-  proof undoing.goes_back(tree.rows, edits, edited.rows, undo, edits.size)
-  restored = edited.replay(undo)
-  proof undoing.only_one_outline(stage_after(edited.rows, undo), restored.rows, tree.rows)
-  restored.rows == tree.rows
+  proof undoing.leads_only_back(tree.rows, edits, edited.rows, undo)
+  edited.replay(undo, undo_limit).rows == tree.rows
+}
+
+// If an outline was within the limit, then straight after any command, undoing under that limit
+// gives it back.
+pub fn reversed_edits_undo_command(
+  tree: Outline<Text>,
+  selection: [Text],
+  command: Command<Text>,
+  depth_limit: Size?,
+) -> Bool {
+  claim succeeds and result
+
+  if depth_limit is some(limit) and tree.rows.any(row => row.depth > limit) { return true }
+  (outcome, edits) = tree.apply_with_edits(selection, command, depth_limit) catch _ { return true }
+  undo = reverse_edits(edits)
+  proof one_copy_each(tree.rows)
+  proof one_copy_each(outcome.outline.rows)
+  proof undoing.leads_only_back(tree.rows, edits, outcome.outline.rows, undo)
+  outcome.outline.replay(undo, depth_limit).rows == tree.rows
 }
 
 spec fn are_nodes_of(nodes: [Node<Text>], rows: [Row<Text>]) -> Bool {

@@ -1,17 +1,43 @@
 // Shows that reversed edits fit, and take an outline back through the stages that it came by.
-import ../editing/shape { has_no_repeats, is_nested, parent_of, position_of }
+import ../editing/shape { has_no_repeats, is_nested, one_copy_each, parent_of, position_of }
 import ../editing/stage {
   Stage, Steps, are_reversed, node_of, opposite, spot_left, spot_of, stage_after,
 }
-import ../outline { Edit, Row }
+import ../outline { Edit, Outline, Row }
 import ./fitting { has_good_parents, is_sound, level }
 
 spec fn are_alike<Id: Key + Copy + Owned>(one: Stage<Id>, other: Stage<Id>) -> Bool {
   every id: Id { one.placement(id) == other.placement(id) }
 }
 
+// The reversed edits fit, and the only outline that they can lead to is the first one.
+pub proof fn leads_only_back<Id: Key + Copy + Owned>(
+  before: [Row<Id>],
+  edits: [Edit<Id>],
+  after: [Row<Id>],
+  undo: [Edit<Id>],
+) {
+  require stage_after(before, edits).is_reached(), stage_after(before, edits).is_shown_by(after)
+  require is_nested(before), has_no_repeats(before), is_nested(after), has_no_repeats(after)
+  require are_reversed(undo, edits)
+
+  spec last = stage_after(after, undo)
+  claim last.is_reached()
+  claim every other: Outline<Id> {
+    if last.is_shown_by(other.rows) { other.rows == before }
+  }
+
+  goes_back(before, edits, after, undo, edits.size)
+  prove every other: Outline<Id> {
+    if last.is_shown_by(other.rows) { other.rows == before }
+  } by {
+    one_copy_each(other.rows)
+    only_one_outline(last, other.rows, before)
+  }
+}
+
 // The first few of the reversed edits undo the last few of the others.
-pub proof fn goes_back<Id: Key + Copy + Owned>(
+proof fn goes_back<Id: Key + Copy + Owned>(
   before: [Row<Id>],
   edits: [Edit<Id>],
   after: [Row<Id>],

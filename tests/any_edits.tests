@@ -16,6 +16,9 @@ fn check(tree: Outline<Text>, edits: [Edit<Text>], depth_limit: Size?) {
   expect after.rows == model.rows()
   expect Outline.from_rows(after.rows) succeeds
   expect after.replay(reverse_edits(edits)) == tree
+  if depth_limit is some(limit) and tree.rows.all(row => row.depth <= limit) {
+    expect after.replay(reverse_edits(edits), limit) == tree
+  }
 
   inserted: List<Text> =
     edits.filter_map(change => if change is :insert(id, ..) { id } else { none })

@@ -39,6 +39,10 @@ fn check_edits(tree: Outline<Text>, selection: [Text], command: Command<Text>, d
 
   expect tree.replay(edits, depth_limit) == outcome.outline
   expect outcome.outline.replay(reverse_edits(edits)) == tree
+  if depth_limit is some(limit) and tree.rows.all(row => row.depth <= limit) {
+    expect outcome.outline.replay(reverse_edits(edits), limit) == tree
+  }
+
   edited = Set.of(edits.map(change => parts(change).0))
   expect edited.size == edits.size
   expect outcome.blocked.all(blocked => not blocked.run.any(id => edited.has(id)))

@@ -24,6 +24,22 @@ test "an undo keeps a note that was added since, or is refused if the note is in
   expect parse("a x(n b) c").replay(undo) fails :does_not_fit(0, :out_of_date)
 }
 
+test "an undo under my limit is refused if it would push a newer note past that" {
+  (outcome, edits) = parse("a(b)").apply_with_edits(["b"], :outdent(:stay), 1)
+  undo = reverse_edits(edits)
+  expect show(outcome.outline) == "a b"
+  expect show(outcome.outline.replay(undo, 1)) == "a(b)"
+  expect parse("a b(n)").replay(undo, 1) fails :too_deep("n")
+}
+
+test "going back to an outline that was past my limit can take an undo with none" {
+  (outcome, edits) = parse("a(b(c))").apply_with_edits(["c"], :outdent(:stay), 1)
+  undo = reverse_edits(edits)
+  expect show(outcome.outline) == "a(b c)"
+  expect outcome.outline.replay(undo, 1) fails :too_deep("c")
+  expect show(outcome.outline.replay(undo)) == "a(b(c))"
+}
+
 data History is Json { edits: List<Edit<Text>> }
 
 test "a caller can build edits, and save them" {
