@@ -22,6 +22,7 @@ None.
 16. If my selection is a single run, group together has exactly the outcome and the edits of group with that id.
 17. In group together, a blocked run has no effect on the others. If I leave it and everything under it out of my selection, I get the same outline and the same edits.
 18. Group together makes a group exactly when some run could be grouped where it stands.
+19. If my outline was within my limit, then straight after any command or replay, undoing under that limit succeeds and gives it back exactly.
 
 ## Other rules
 - The siblings "left behind" are those that follow an outdented run. The command says whether they stay with their parent, or the run's last node adopts them.

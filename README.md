@@ -75,21 +75,28 @@ In these examples, `a(b c)` is a node with two children, and the selected nodes 
 Each call reads the whole outline, and none recurses. On a million nodes, a command takes about 0.1 to 0.3 s with Int ids, and up to 0.8 s with ids of 36 characters.
 
 ## Edits
-To undo a command without losing what's been done since, keep its edits and replay their reverse.
+To undo a command without losing what's been done since, keep its edits and replay their reverse, under your usual depth limit.
 
 ```stet
 import local/outline { Outline, Row, Spot, reverse_edits }
 
+const depth_limit = 1
+
 fn main() {
   notes = Outline<Text>.from_rows([Row { id: "Fruit", depth: 0 }, Row { id: "Apple", depth: 0 }])
-  (outcome, edits) = notes.apply_with_edits(["Apple"], :indent)
+  (outcome, edits) = notes.apply_with_edits(["Apple"], :indent, depth_limit)
 
   // Pear is added later, at the top, and is still there after the undo.
-  later = outcome.outline.replay([:insert("Pear", true, Spot {})])
-  undone = later.replay(reverse_edits(edits))
-  Console.print(undone.ids().join(", "))  // Pear, Fruit, Apple
+  later = outcome.outline.replay([:insert("Pear", true, Spot {})], depth_limit)
+  undone = later.replay(reverse_edits(edits), depth_limit)
+  Console.print(undone.ids().join(", "))
 }
 ```
+```text
+Pear, Fruit, Apple
+```
+
+An undo that would push a node past the limit is refused as `:too_deep(id)`. With a limit of 1, if you outdent `a(B)` and then add n under b, the undo is refused, since it would give `a(b(n))`. It can also be refused if your old outline was already past the limit. You can then choose to undo with no limit, though that may take newer nodes past it too.
 
 An `Edit` is a plain value that you can read, build, or put in a type that you save as JSON. A `Spot` is a `parent`, or none at the top level, and the `previous` sibling, or none for the first, as the outline stands when that edit's turn comes.
 
@@ -114,7 +121,7 @@ An `Edit` is a plain value that you can read, build, or put in a type that you s
 | `takes_no_children` | The new parent can't have any. |
 | `has_children` | The node to remove still has some. |
 
-An empty list changes nothing, and nor does a move to the node's own spot. The depth limit is judged only on the result, once every edit has fitted. `:too_deep(id)` names the first node in reading order that ends past the limit, and is either new or deeper than it was. Undo with no limit, since the old outline may have been past it.
+An empty list changes nothing, and nor does a move to the node's own spot. The depth limit is judged only on the result, once every edit has fitted. `:too_deep(id)` names the first node in reading order that ends past the limit, and is either new or deeper than it was.
 
 On a million nodes with half selected, `apply_with_edits` takes about 1 s with Int ids and 2.5 s with ids of 36 characters, whatever the shape. Replaying those edits takes about half as long, up to 50 levels deep. To move a node that has children, a replay climbs from its new parent to the top, so many such moves are slow in an outline that's thousands of levels deep.
 
@@ -145,7 +152,7 @@ These hold for every outline, selection, command, list of edits and depth limit.
 - Replaying a command's edits on the old outline, under the same depth limit, succeeds and gives exactly the new one.
 - No node has two edits, and a blocked run has none. A node that keeps its parent has none either, unless it's a member of a run that moved. The edits are in the order given under [Edits](#edits).
 - `apply_with_edits` has the same outcome or failure as `apply`.
-- Straight after any replay, replaying the reversed edits with no limit succeeds, and gives back exactly the outline that you began with. If the outline has changed since, the undo may be refused, and with no limit it may take a newer node past yours.
+- If your outline was within your limit, then straight after any command or replay, replaying the reversed edits under that limit succeeds, and gives it back exactly. With no limit, that holds for every outline. If the outline has changed since, the undo may be refused.
 - Whatever the edits, a replay that succeeds gives a properly nested outline, with no id twice. No node in it is past the limit, unless it was at least that deep before.
 - That outline has just the nodes that the edits leave, each at the spot that they give it. †
 - A replay fails exactly when an edit doesn't fit or the result is too deep. It names the first such edit and its first reason, or the first node that's too deep. †
@@ -161,6 +168,6 @@ These hold for every outline, selection, command, list of edits and depth limit.
 
 **Not proved:** speed, the wording of messages, and which fault is reported when a call other than `replay` has several. It's only tested that each of a command's edits goes straight to its node's final spot, and that needless moves are left out.
 
-**Tests.** Every command is compared with a plain model on every outline of up to five nodes, with every selection and depth limit, and on larger generated outlines. `from_rows` and `from_nodes` are compared with a plain reading of every list of up to four items, good or bad. Each command's edits are compared with the model's on every outline of up to five nodes, and under depth limits on larger ones. Those of group together are compared on every outline of up to six nodes, under every limit. `replay` is compared with it for every single edit to an outline of up to four nodes, and for long lists of edits. Scripts run each command on a million nodes, and get, replay and undo its edits.
+**Tests.** Every command is compared with a plain model on every outline of up to five nodes, with every selection and depth limit, and on larger generated outlines. `from_rows` and `from_nodes` are compared with a plain reading of every list of up to four items, good or bad. Each command's edits are compared with the model's on every outline of up to five nodes, and under depth limits on larger ones. Those of group together are compared on every outline of up to six nodes, under every limit. `replay` is compared with it for every single edit to an outline of up to four nodes, and for long lists of edits. Scripts run each command on a million nodes, and get, replay and undo its edits. Another runs this page's samples.
 
 The claims are in [outline.stet](outline.stet) and [proved.stet](proved.stet), the terms that they use are in editing/, and the longer arguments are in proofs/.

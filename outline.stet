@@ -569,7 +569,7 @@ fn Outline.check_depths(self, edited: Outline<Id>, limit: Size) fails BadReplay<
   }
 }
 
-// Returns the edits that undo these ones.
+// Returns the edits that undo these ones. Replay them under the usual depth limit.
 pub fn reverse_edits<Id: Key + Copy + Owned>(edits: [Edit<Id>]) -> List<Edit<Id>> {
   claim are_reversed(result, edits)
 
