@@ -123,6 +123,8 @@ An `Edit` is a plain value that you can read, build, or put in a type that you s
 
 An empty list changes nothing, and nor does a move to the node's own spot. The depth limit is judged only on the result, once every edit has fitted. `:too_deep(id)` names the first node in reading order that ends past the limit, and is either new or deeper than it was.
 
+**Copies are only sure to agree if they start from the same outline and replay the same edits in the same order.** A replay that succeeds doesn't show that they agree. On `a b c d`, if one user moves b to the top while another moves d there, each can replay the other's edits, and they're left with `d b a c` and `b d a c`.
+
 On a million nodes with half selected, `apply_with_edits` takes about 1 s with Int ids and 2.5 s with ids of 36 characters, whatever the shape. Replaying those edits takes about half as long, up to 50 levels deep. To move a node that has children, a replay climbs from its new parent to the top, so many such moves are slow in an outline that's thousands of levels deep.
 
 ## What's proved
