@@ -72,8 +72,6 @@ In these examples, `a(b c)` is a node with two children, and the selected nodes 
 
 `apply` fails with `BadRequest` if a selected node or a place isn't in the outline, if there are fewer new ids than runs, or if a new id is already in use.
 
-Each call reads the whole outline, and none recurses. On a million nodes, a command takes about 0.1 to 0.3 s with Int ids, and up to 0.8 s with ids of 36 characters.
-
 ## Edits
 To undo a command without losing what's been done since, keep its edits and replay their reverse, under your usual depth limit.
 
@@ -125,7 +123,21 @@ An empty list changes nothing, and nor does a move to the node's own spot. The d
 
 **Copies are only sure to agree if they start from the same outline and replay the same edits in the same order.** A replay that succeeds doesn't show that they agree. On `a b c d`, if one user moves b to the top while another moves d there, each can replay the other's edits, and they're left with `d b a c` and `b d a c`.
 
-On a million nodes with half selected, `apply_with_edits` takes about 1 s with Int ids and 2.5 s with ids of 36 characters, whatever the shape. Replaying those edits takes about half as long, up to 50 levels deep. To move a node that has children, a replay climbs from its new parent to the top, so many such moves are slow in an outline that's thousands of levels deep.
+## Speed
+Each call reads the whole outline, however little is selected, and none recurses.
+
+**In a native build,** on a million nodes, a command takes about 0.1 to 0.3 s with Int ids, and up to 0.8 s with ids of 36 characters. With half selected, `apply_with_edits` takes about 1 s with Int ids and 2.5 s with ids of 36 characters, whatever the shape. Replaying those edits takes about half as long, up to 50 levels deep. To move a node that has children, a replay climbs from its new parent to the top, so many such moves are slow in an outline that's thousands of levels deep.
+
+**In a JavaScript build, as on a web page,** calls take several times as long. These times are for an indent with short Text ids, and were measured by [slow/times.stet](slow/times.stet) on a release, in Node 22. A browser's will vary with its engine and its machine.
+
+| Nodes | Selected | `apply` | `apply_with_edits` |
+|-:|-|-:|-:|
+| 10,000 | one | 0.01 s | 0.04 s |
+| 10,000 | half | 0.01 s | 0.03 s |
+| 100,000 | one | 0.04 s | 0.3 s |
+| 100,000 | half | 0.13 s | 0.5 s |
+| 1,000,000 | one | 0.5 s | 4.2 s |
+| 1,000,000 | half | 2.6 s | 9 s |
 
 ## What's proved
 These hold for every outline, selection, command, list of edits and depth limit. The code is the same for every type of id, but each proof is checked only with Text ids, Int ids or both.
