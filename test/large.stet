@@ -6,6 +6,7 @@ const size = 1_000_000
 
 data WrongSize { name: Text }
 data MissedCycle {}
+data MisplacedGroup {}
 
 fn try_commands(shape: Str, depth_at: fn(Size) -> Size) {
   rows = List.filled_by(size, at => Row<Int> { id: at, depth: depth_at(at) })
@@ -45,8 +46,22 @@ fn try_cycle() {
   fail MissedCycle {}
 }
 
+// Only the last run could be grouped where it stands, and all the others come down to join it.
+fn try_late_group() {
+  tree = Outline.from_rows(List.filled_by(size + 1, at => Row<Int> { id: at, depth: at % 2 }))
+  selection = tree.ids().filter(id => id % 2 == 1 or id == size)
+  start = Clock.monotonic()
+  outcome = tree.apply(selection, :group_together(-1), depth_limit: 1)
+  Console.print("group_together, at the last run: {(Clock.monotonic() - start).ms()} ms")
+  if outcome.outline.ids()
+      != tree.ids().filter(id => id % 2 == 0 and id < size) + [-1] + selection {
+    fail MisplacedGroup {}
+  }
+}
+
 fn main() {
   try_cycle()
+  try_late_group()
   try_commands("wide", at => min(at, 1))
   try_commands("deep", at => at)
   try_commands("bushy", at => at % 5)
