@@ -240,7 +240,6 @@ pub fn reversed_edits_undo_command(
   (outcome, edits) = tree.apply_with_edits(selection, command, depth_limit) catch _ { return true }
   undo = reverse_edits(edits)
   proof one_copy_each(tree.rows)
-  proof one_copy_each(outcome.outline.rows)
   proof undoing.leads_only_back(tree.rows, edits, outcome.outline.rows, undo)
   outcome.outline.replay(undo, depth_limit).rows == tree.rows
 }

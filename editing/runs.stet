@@ -162,11 +162,4 @@ pub proof fn whole_run_is_found<Id: Key + Copy + Owned>(
 ) {
   require run.is_whole(rows, selection), are_the_runs(runs, rows, selection)
   claim runs.has(run)
-
-  prove is_carried(rows, selection, run.start)
-  prove every found in runs {
-    if found.start <= run.start < found.end { found == run }
-  } by {
-    prove if found.end < run.end { parent_of(rows, found.end) == parent_of(rows, run.start) }
-  }
 }

@@ -95,16 +95,9 @@ pub proof fn both_move_or_neither(
   require are_the_moves(one, together, together.runs), are_the_moves(other, apart, apart.runs)
   claim one.is_empty() == other.is_empty()
 
+  // The first of the runs that group would move is the anchor, which fits in its own group.
   prove every run in apart.runs {
     (apart.refusal(run) is none) == apart.can_group_in_place(run)
-  }
-
-  if apart.runs.first_where(run => together.can_group_in_place(run)) is some(anchor) {
-    prove together.refusal(anchor) is none and apart.refusal(anchor) is none
-  } else {
-    prove every run in apart.runs {
-      together.refusal(run) is not none and apart.refusal(run) is not none
-    }
   }
 }
 

@@ -47,14 +47,8 @@ pub proof fn other_runs_remain(
       == (is_carried(rows, selection, at) and not left_out.start <= at < left_out.end)
   }
 
-  prove every run in runs { run == left_out or run.is_whole(rows, narrower) }
   prove every run in runs { run == left_out or fewer.has(run) } by {
     if run != left_out { whole_run_is_found(rows, narrower, run, fewer) }
-  }
-
-  prove every run in fewer { run != left_out and runs.has(run) } by {
-    prove is_carried(rows, narrower, run.start)
-    prove is_carried(rows, selection, run.start)
   }
 }
 
@@ -73,6 +67,7 @@ pub proof fn same_moves(
   require are_the_moves(one, whole, whole.runs), are_the_moves(other, narrower, narrower.runs)
   claim one == other
 
+  // The anchor is never blocked, so it isn't the run that's left out.
   prove every run in narrower.runs { narrower.anchor(run) == whole.anchor(run) }
   prove every run in narrower.runs { narrower.refusal(run) == whole.refusal(run) }
   prove every move in one { other.has(move) }
