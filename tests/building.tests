@@ -1,4 +1,4 @@
-import outline { Node, Outline, Row }
+import outline { BadOutline, Node, Outline, Row }
 import ./notation { show }
 
 fn row(id: Str, depth: Size) -> Row<Text> { Row { id, depth } }
@@ -46,6 +46,13 @@ test "nodes that don't make a tree are refused" {
 test "a cycle is blamed on a node that's in it, and not on a good one under it" {
   nodes = [node("note", "folder"), node("folder", "folder")]
   expect Outline.from_nodes(nodes) fails :cycle("folder")
+}
+
+test "each fault has its own message" {
+  expect "{BadOutline<Text>.duplicate_id("a")}" == "two nodes have the same id"
+  expect "{BadOutline<Text>.missing_parent("a")}" == "a node's parent is missing"
+  expect "{BadOutline<Text>.parent_takes_no_children("a")}" == "a node's parent can't take children"
+  expect "{BadOutline<Text>.cycle("a")}" == "a node is its own ancestor"
 }
 
 data LayerId { page: Int, number: Int }

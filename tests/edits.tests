@@ -1,4 +1,4 @@
-import outline { Command }
+import outline { Command, reverse_edits }
 import ./notation { ids, parse, parse_edits, show }
 
 fn check(before: Str, selection: Str, command: Command<Text>, after: Str, script: Str) {
@@ -20,6 +20,16 @@ test "each adopted sibling moves" {
   check("a(b c d e)", "c", :outdent(:adopt), "a(b) c(d e)", script)
 }
 
+test "outdented runs each move straight to their spots, past the siblings that stay" {
+  check("a(b c d) e", "bd", :outdent(:stay), "a(c) b d e", "move b a- -a; move d ac -b")
+}
+
+test "a command's edits are out of date once they've been carried out" {
+  script = "move b -a --; move d -c -a"
+  check("a b c d", "bd", :move_up, "b a d c", script)
+  expect parse("b a d c").replay(parse_edits(script)) fails :does_not_fit(0, :out_of_date)
+}
+
 test "a node that's already at its spot has no move" {
   check("a b c", "ac", :move_to(:top), "a c b", "move c -b -a")
   check("a b", "a", :move_to(:top), "a b", "")
@@ -27,6 +37,12 @@ test "a node that's already at its spot has no move" {
 
 test "a dissolved node is removed after its children have moved" {
   check("a b(c d) e", "b", :dissolve, "a c d e", "move c b- -a; move d b- -c; remove b -d")
+}
+
+test "all the children move before any dissolved node is removed" {
+  script = "move b a- --; move d c- -b; remove a -d; remove c -d"
+  check("a(b) c(d) e", "ac", :dissolve, "b d e", script)
+  expect show(parse("b d e").replay(reverse_edits(parse_edits(script)))) == "a(b) c(d) e"
 }
 
 test "a group is inserted before its members move" {

@@ -21,7 +21,27 @@ test "there has to be a new id for each run" {
   expect group("a b c", "ac", "Xb") fails :id_in_use("b")
 }
 
+test "spare ids have to be unused and distinct too" {
+  expect group("a b", "a", "xb") fails :id_in_use("b")
+  expect group("a b", "a", "xyy") fails :id_in_use("y")
+}
+
+test "a run that would be blocked still counts toward the ids that are needed" {
+  expect after("a(b) c d", "ad", :group(["x"]), 1) fails :too_few_ids(2)
+}
+
+test "too few ids are reported before one that's in use" {
+  expect group("a b c", "ac", "b") fails :too_few_ids(2)
+}
+
 test "the message for too few ids says how many are needed" {
   message = group("a b c", "ac", "X") catch e { "{e}" }
   expect message == "grouping needs a new id for each run, 2 in all"
+}
+
+test "the other messages for a bad request leave out the id" {
+  unknown = group("a b", "z", "x") catch e { "{e}" }
+  in_use = group("a b", "a", "b") catch e { "{e}" }
+  expect unknown == "a node isn't in the outline"
+  expect in_use == "an id for a new group is already in use"
 }

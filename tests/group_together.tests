@@ -82,3 +82,8 @@ test "if no run could be grouped where it stands, all are blocked and there's no
   (outcome, edits) = parse("a(b) c(d(e))").apply_with_edits(ids("be"), :group_together("x"), 1)
   expect outcome.added.is_empty() and edits.is_empty()
 }
+
+test "a run that group would block joins the group if that takes it no deeper" {
+  expect together("a(b(c)) d", "bd", 1) == "a x(b(c) d)"
+  expect after("a(b(c)) d", "bd", :group(ids("xy")), 1) == "a(b(c)) x(d) | b: too_deep"
+}

@@ -49,3 +49,7 @@ test "only the runs that fit under the limit are moved" {
 test "a place has to be in the outline, even if nothing is selected" {
   expect to("a b", each("", "a"), :after("x")) fails :unknown_node("x")
 }
+
+test "an unknown node in the selection is reported before an unknown place" {
+  expect to("a b", "z", :before("y")) fails :unknown_node("z")
+}

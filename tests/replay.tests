@@ -70,6 +70,7 @@ test "a node that's past the limit already may stay that deep" {
   expect replay("a(b c)", "move c ab b-", 0) == "c: too_deep"
 }
 
-test "a refusal's message says which edit doesn't fit, and why" {
+test "a refusal's message says which edit doesn't fit and why, or that the result is too deep" {
   expect "{BadReplay<Text>.does_not_fit(3, :out_of_date)}" == "edit 3 doesn't fit: out_of_date"
+  expect "{BadReplay<Text>.too_deep("a")}" == "the edits would push a node past the depth limit"
 }

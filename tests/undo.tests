@@ -24,6 +24,13 @@ test "an undo keeps a note that was added since, or is refused if the note is in
   expect parse("a x(n b) c").replay(undo) fails :does_not_fit(0, :out_of_date)
 }
 
+test "undoing an indent leaves a note that was added after it under the old parent" {
+  (outcome, edits) = parse("a b").apply_with_edits(["b"], :indent)
+  later = outcome.outline.replay(parse_edits("insert n ab"))
+  expect show(later) == "a(b n)"
+  expect show(later.replay(reverse_edits(edits))) == "a(n) b"
+}
+
 test "an undo under my limit is refused if it would push a newer note past that" {
   (outcome, edits) = parse("a(b)").apply_with_edits(["b"], :outdent(:stay), 1)
   undo = reverse_edits(edits)
