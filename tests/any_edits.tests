@@ -1,9 +1,10 @@
 // Replays edits that may or may not fit. Each answer has to match the model's, and whatever
 // succeeds has to be an outline that the reversed edits take back to the start.
-import outline { Edit, Misfit, Outline, Spot, reverse_edits }
+import outline { Edit, Misfit, Outline, Spot }
 import random
+import ./checks { check_undo }
+import ./generators { all_outlines, crowded_outline }
 import ./model { Model }
-import ./rules { all_outlines, crowded_outline }
 
 fn check(tree: Outline<Text>, edits: [Edit<Text>], depth_limit: Size?) {
   var model = Model.new(tree.rows, depth_limit)
@@ -15,10 +16,7 @@ fn check(tree: Outline<Text>, edits: [Edit<Text>], depth_limit: Size?) {
   after = tree.replay(edits, depth_limit)
   expect after.rows == model.rows()
   expect Outline.from_rows(after.rows) succeeds
-  expect after.replay(reverse_edits(edits)) == tree
-  if depth_limit is some(limit) and tree.rows.all(row => row.depth <= limit) {
-    expect after.replay(reverse_edits(edits), limit) == tree
-  }
+  check_undo(tree, edits, after, depth_limit)
 
   inserted: List<Text> =
     edits.filter_map(change => if change is :insert(id, ..) { id } else { none })

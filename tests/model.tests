@@ -238,7 +238,7 @@ pub fn Model.replay(edit self, edits: [Edit<Text>]) fails BadReplay<Text> {
   }
 }
 
-// Returns the reasons why the edit doesn't fit, in the ticket's order.
+// Returns the reasons why the edit doesn't fit. The first is the one that README.md lists first.
 pub fn Model.misfits(self, change: Edit<Text>) -> List<Misfit> {
   (node, from, to) = parts(change)
   var named = [from?.parent, from?.previous, to?.parent, to?.previous].filter_map(id => id)
