@@ -1,6 +1,7 @@
 // Runs every command on outlines of a million nodes, which only ends in time if no command is
 // quadratic, and only fits on the stack if none recurses.
-import outline { Command, Node, Outline, Row }
+import outline { Node, Outline, Row }
+import ./commands { all_commands, name_of }
 
 const size = 1_000_000
 
@@ -14,19 +15,8 @@ fn try_commands(shape: Str, depth_at: fn(Size) -> Size) {
 
   // This is every third node of the last three quarters.
   selection = tree.ids().filter(id => id % 3 == 0 and id > size / 4)
-  commands: List<(Text, Command<Int>)> = [
-    ("indent", :indent),
-    ("outdent, stay", :outdent(:stay)),
-    ("outdent, adopt", :outdent(:adopt)),
-    ("move_up", :move_up),
-    ("move_down", :move_down),
-    ("move_to", :move_to(:first_in(1))),
-    ("group", :group(selection.map(id => -id))),
-    ("group_together", :group_together(-1)),
-    ("dissolve", :dissolve),
-  ]
-
-  for (name, command) in commands {
+  for command in all_commands<Int>([:first_in(1)], selection.map(id => -id), -1) {
+    name = name_of(command)
     start = Clock.monotonic()
     outcome = tree.apply(selection, command, depth_limit: size)
     Console.print("{shape}, {name}: {(Clock.monotonic() - start).ms()} ms")

@@ -1,6 +1,7 @@
 // Gets every command's edits on outlines of a million nodes with half selected, which only ends in
 // time if that isn't quadratic. Those of up to 50 levels are then replayed and undone.
-import outline { Command, Outline, Row, reverse_edits }
+import outline { Outline, Row, reverse_edits }
+import ./commands { all_commands, name_of }
 
 const size = 1_000_000
 
@@ -11,19 +12,8 @@ fn try_commands(shape: Str, is_selected: fn(Size) -> Bool, depth_at: fn(Size) ->
   is_shallow = rows.all(row => row.depth <= 50)
   tree = Outline.from_rows(rows)
   selection = tree.ids().filter(id => id > 0 and is_selected(id))
-  commands: List<(Text, Command<Int>)> = [
-    ("indent", :indent),
-    ("outdent, stay", :outdent(:stay)),
-    ("outdent, adopt", :outdent(:adopt)),
-    ("move_up", :move_up),
-    ("move_down", :move_down),
-    ("move_to", :move_to(:first_in(48))),
-    ("group", :group(selection.map(id => -id))),
-    ("group_together", :group_together(-1)),
-    ("dissolve", :dissolve),
-  ]
-
-  for (name, command) in commands {
+  for command in all_commands<Int>([:first_in(48)], selection.map(id => -id), -1) {
+    name = name_of(command)
     start = Clock.monotonic()
     (outcome, edits) = tree.apply_with_edits(selection, command, depth_limit: size)
     found = Clock.monotonic()

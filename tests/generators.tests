@@ -1,5 +1,5 @@
 // Makes outlines, selections and places for the tests that try many of them.
-import outline { Command, Outline, Place, Row }
+import outline { Outline, Place, Row }
 import random
 
 // Returns the deepest that a row could be, if it came after these.
@@ -28,19 +28,12 @@ pub fn all_selections(ids: [Text]) -> List<List<Text>> {
   others + others.map(selection => selection + [first])
 }
 
-pub fn places(ids: [Text]) -> List<Place<Text>> {
+pub fn all_places(ids: [Text]) -> List<Place<Text>> {
   var all: List<Place<Text>> = [:top, :bottom]
   for id in ids {
     all.extend([:before(id), :after(id), :first_in(id), :last_in(id)])
   }
 
-  all
-}
-
-pub fn commands(places: [Place<Text>], new_ids: [Text], new_id: Str) -> List<Command<Text>> {
-  var all: List<Command<Text>> = [:indent, :outdent(:stay), :outdent(:adopt), :move_up, :move_down]
-  all.extend([:group(new_ids), :group_together(new_id), :dissolve])
-  for place in places { all.push(:move_to(place)) }
   all
 }
 

@@ -1,10 +1,9 @@
 // Tries every command on every small outline, and on larger generated ones.
 import outline { Outline, Reason }
 import random
+import ../test/commands { all_commands }
 import ./checks { check_edits, check_outcome }
-import ./generators {
-  all_outlines, all_selections, commands, crowded_outline, larger_outline, places,
-}
+import ./generators { all_outlines, all_places, all_selections, crowded_outline, larger_outline }
 import ./model { Model }
 
 // Five nodes go no deeper than 4, so these are all the limits that could block a run.
@@ -15,7 +14,7 @@ test "every command keeps the rules, on every outline of up to five nodes, under
   for rows in all_outlines(size) {
     tree = Outline.from_rows(rows)
     for selection in all_selections(tree.ids()) {
-      for command in commands(places(tree.ids()), ["w", "x", "y", "z"], "x") {
+      for command in all_commands(all_places(tree.ids()), ["w", "x", "y", "z"], "x") {
         check_outcome(tree, selection, command, depth_limit)
       }
     }
@@ -39,7 +38,7 @@ test "every command's edits keep the rules, on every outline of up to five nodes
   for rows in all_outlines(each(0..6)) {
     tree = Outline.from_rows(rows)
     for selection in all_selections(tree.ids()) {
-      for command in commands(places(tree.ids()), ["w", "x", "y", "z"], "x") {
+      for command in all_commands(all_places(tree.ids()), ["w", "x", "y", "z"], "x") {
         check_edits(tree, selection, command, none)
       }
     }
@@ -67,10 +66,10 @@ test "the rules hold through a series of commands on a larger outline" (seed: u3
   depth_limit = Size.of(rng.below(6) - 1)
   for step in 0..10 {
     selection = tree.ids().filter(_ => rng.below(3) == 0)
-    place = rng.choice(places(tree.ids())) else panic("there are places")
+    place = rng.choice(all_places(tree.ids())) else panic("there are places")
     new_ids = List.filled_by(selection.size, index => "group {step}.{index}")
     command =
-      rng.choice(commands([place], new_ids, "group {step}")) else panic("there are commands")
+      rng.choice(all_commands([place], new_ids, "group {step}")) else panic("there are commands")
     check_outcome(tree, selection, command, depth_limit)
     check_edits(tree, selection, command, depth_limit)
     outcome = tree.apply(selection, command, depth_limit)
@@ -91,9 +90,9 @@ test "every command keeps the rules on crowded outlines, where every reason come
   for _ in 0..1000 {
     tree = crowded_outline(edit rng)
     selection = tree.ids().filter(_ => rng.below(3) == 0)
-    place = rng.choice(places(tree.ids())) else panic("there are places")
+    place = rng.choice(all_places(tree.ids())) else panic("there are places")
     depth_limit = Size.of(rng.below(5) - 1)
-    for command in commands([place], selection.map(id => "group {id}"), "x") {
+    for command in all_commands([place], selection.map(id => "group {id}"), "x") {
       check_outcome(tree, selection, command, depth_limit)
       check_edits(tree, selection, command, depth_limit)
       for blocked in tree.apply(selection, command, depth_limit).blocked {
