@@ -11,15 +11,16 @@ must terminate
 
 import ./editing/changes { are_the_edits, find_edits, is_rearranged }
 import ./editing/faults {
-  faults_carry_over, is_first_too_deep, new_ids_have_fault, nodes_have_fault, place_has_fault,
-  rows_have_fault, selection_has_fault,
+  are_new, faults_carry_over, is_first_too_deep, new_ids_have_fault, nodes_have_fault,
+  place_has_fault, rows_have_fault, selection_has_fault,
 }
 import ./editing/forest { are_rows_of, is_forest }
 import ./editing/numbering { Numbering, name_edits, name_rows }
 import ./editing/parents
+import ./editing/places { has_place }
 import ./editing/promises {
   blocked_runs_have_no_edits, blocked_runs_keep_their_order, blocked_runs_stay_put,
-  descendants_travel, edits_take_turns, group_keeps_order, kinds_are_kept,
+  descendants_travel, edits_take_turns, group_keeps_order, honors, kinds_are_kept,
   later_siblings_are_adopted, others_are_left_alone, others_have_no_edits,
 }
 import ./editing/replaying { replayed }
@@ -28,8 +29,8 @@ import ./editing/rewrite
 import ./editing/rules { Move, Plan, Rules }
 import ./editing/runs { find_runs, is_carried }
 import ./editing/shape {
-  are_in_reading_order, copies, describes, end_of, has_no_repeats, is_nested, nested_is_shallow,
-  one_copy_each, parent_of, position_of,
+  are_in_reading_order, copies, describes, has_no_repeats, is_nested, nested_is_shallow,
+  one_copy_each, position_of,
 }
 import ./editing/stage { are_reversed, is_first_misfit, stage_after }
 import ./proofs/adopting
@@ -342,7 +343,7 @@ pub fn Outline.apply(
   // It fails only for an id that isn't in the outline, or for new ids that won't do.
   claim fails
     == ((any id in selection { copies(@rows, id) == 0 }) or match command {
-      :move_to(place) => not place.is_in(@rows)
+      :move_to(place) => not has_place(@rows, place)
       :group(new_ids) =>
         new_ids.size < find_runs(@rows, selection).size or not are_new(new_ids, @rows)
       :group_together(id) => copies(@rows, id) > 0
@@ -361,7 +362,7 @@ pub fn Outline.apply(
 
   // No node is pushed past the depth limit.
   claim if succeeds and depth_limit is some(limit) {
-    every row in result.outline.rows { row.honors(limit, @rows) }
+    every row in result.outline.rows { honors(row, limit, @rows) }
   }
 
   // Indenting never changes the reading order, and nor does an outdent that adopts.
@@ -499,7 +500,7 @@ pub fn Outline.replay(self, edits: [Edit<Id>], depth_limit: Size? = none) -> Out
 
   // No node is pushed past the depth limit.
   claim if succeeds and depth_limit is some(limit) {
-    every row in result.rows { row.honors(limit, @rows) }
+    every row in result.rows { honors(row, limit, @rows) }
   }
 
   // What a refusal says is true.
@@ -547,7 +548,7 @@ fn Outline.edited(self, edits: [Edit<Id>]) -> Outline<Id> fails BadReplay<Id> {
 }
 
 fn Outline.check_depths(self, edited: Outline<Id>, limit: Size) fails BadReplay<Id> {
-  claim succeeds == every row in edited.rows { row.honors(limit, @rows) }
+  claim succeeds == every row in edited.rows { honors(row, limit, @rows) }
   claim if fails fault {
     fault is :too_deep(id) and is_first_too_deep(id, edited.rows, limit, @rows)
   }
@@ -594,43 +595,4 @@ fn Outline.check_new_ids(self, new_ids: [Id], needed: Size) fails BadRequest<Id>
   }
 
   if @rows.first_where(row => fresh.has(row.id)) is some(row) { fail :id_in_use(row.id) }
-}
-
-// The claims above are written in these terms.
-
-// No id is in the outline already, or is given twice.
-pub spec fn are_new<Id: Key + Copy + Owned>(ids: [Id], rows: [Row<Id>]) -> Bool {
-  every id in ids { copies(rows, id) == 0 and ids.count_of(id) == 1 }
-}
-
-pub spec fn Place.is_in(self, rows: [Row<Id>]) -> Bool {
-  match self {
-    :before(id) | :after(id) | :first_in(id) | :last_in(id) => copies(rows, id) > 0
-    :top | :bottom => true
-  }
-}
-
-// The row that the place is directly under, or -1 for the top level.
-pub spec fn Place.parent(self, rows: [Row<Id>]) -> Int {
-  match self {
-    :before(id) | :after(id) => parent_of(rows, position_of(rows, id))
-    :first_in(id) | :last_in(id) => position_of(rows, id)
-    :top | :bottom => -1
-  }
-}
-
-// The row that the place is just above.
-pub spec fn Place.gap(self, rows: [Row<Id>]) -> Int {
-  match self {
-    :before(id) => position_of(rows, id)
-    :first_in(id) => position_of(rows, id) + 1
-    :after(id) | :last_in(id) => end_of(rows, position_of(rows, id))
-    :top => 0
-    :bottom => rows.size
-  }
-}
-
-// The row is within the limit, or is no deeper than it was among the old rows.
-pub spec fn Row.honors(self, limit: Int, old_rows: [Row<Id>]) -> Bool {
-  @depth <= limit or any was in old_rows { was.id == @id and @depth <= was.depth }
 }

@@ -1,6 +1,7 @@
 // What each failure says is wrong, for the claims that it tells the truth. This is never run.
 import ../outline { BadOutline, BadRequest, Node, Place, Row }
 import ./forest { are_rows_of, are_well_named, index_of, is_own_ancestor, parent_index }
+import ./promises { honors }
 import ./shape { copies, has_no_repeats, parent_of, skips_no_level, takes_children_at }
 
 pub spec fn rows_have_fault<Id: Key + Copy + Owned>(
@@ -55,6 +56,11 @@ pub spec fn place_has_fault<Id: Key + Copy + Owned>(
   }
 }
 
+// No id is in the outline already, or is given twice.
+pub spec fn are_new<Id: Key + Copy + Owned>(ids: [Id], rows: [Row<Id>]) -> Bool {
+  every id in ids { copies(rows, id) == 0 and ids.count_of(id) == 1 }
+}
+
 pub spec fn new_ids_have_fault<Id: Key + Copy + Owned>(
   ids: [Id],
   rows: [Row<Id>],
@@ -78,8 +84,8 @@ pub spec fn is_first_too_deep<Id: Key + Copy + Owned>(
 ) -> Bool {
   any at, row in rows {
     row.id == id
-      and not row.honors(limit, old_rows)
-      and every above in 0..at { rows[above].honors(limit, old_rows) }
+      and not honors(row, limit, old_rows)
+      and every above in 0..at { honors(rows[above], limit, old_rows) }
   }
 }
 

@@ -151,6 +151,11 @@ pub spec fn group_keeps_order<Id: Key + Copy + Owned>(
   }
 }
 
+// The row is within the limit, or is no deeper than it was before.
+pub spec fn honors<Id: Key + Copy + Owned>(row: Row<Id>, limit: Int, before: [Row<Id>]) -> Bool {
+  row.depth <= limit or any was in before { was.id == row.id and row.depth <= was.depth }
+}
+
 // A node takes children if and only if it did before.
 pub spec fn kinds_are_kept<Id: Key + Copy + Owned>(before: [Row<Id>], after: [Row<Id>]) -> Bool {
   every was in before {

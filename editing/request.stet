@@ -1,6 +1,7 @@
 // What each command should do with a run, as README.md tells it. This is only for the claims. It's
 // never run, and mustn't share code with the rules that it judges.
 import ../outline { Blocked, Command, Reason, Row }
+import ./places { has_place, place_gap, place_parent }
 import ./runs { Run, are_apart, are_the_runs }
 import ./shape {
   end_of, has_no_repeats, is_nested, parent_of, position_of, previous_sibling_of, takes_children_at,
@@ -18,7 +19,7 @@ pub spec fn Request.is_for(self, selection: [Id]) -> Bool {
   is_nested(@rows)
     and has_no_repeats(@rows)
     and are_the_runs(@runs, @rows, selection)
-    and if @command is :move_to(place) { place.is_in(@rows) }
+    and if @command is :move_to(place) { has_place(@rows, place) }
 }
 
 // Why the run is blocked, or none if it moves.
@@ -32,7 +33,7 @@ pub spec fn Request.refusal(self, run: Run) -> Reason? {
     :outdent(_) if run.depth == 0 => :at_top_level
     :outdent(:adopt) if cannot_adopt(@rows, run) => :takes_no_children
     :outdent(:adopt) if @is_held_back(run) => :would_adopt_blocked_run
-    :move_to(place) if run.start <= place.parent(@rows) < run.end => :inside_itself
+    :move_to(place) if run.start <= place_parent(@rows, place) < run.end => :inside_itself
     :indent | :move_to(_) if not takes_children_at(@rows, @new_parent(run)) => :takes_no_children
     :indent | :move_to(_) | :group(_) | :group_together(_) if @is_too_deep(run) => :too_deep
     :dissolve if has_content(@rows, run) => :not_a_container
@@ -58,7 +59,7 @@ pub spec fn Request.new_parent(self, run: Run) -> Int {
   match @command {
     :indent => previous_sibling_of(@rows, run.start)
     :outdent(_) => parent_of(@rows, parent_of(@rows, run.start))
-    :move_to(place) => place.parent(@rows)
+    :move_to(place) => place_parent(@rows, place)
     :group(_) | :group_together(_) => parent_of(@rows, @anchor(run).start)
     :move_up | :move_down | :dissolve => parent_of(@rows, run.start)
   }
@@ -69,7 +70,7 @@ pub spec fn Request.new_depth(self, run: Run) -> Int {
     :indent => run.depth + 1
     :group(_) | :group_together(_) => @anchor(run).depth + 1
     :outdent(_) => run.depth - 1
-    :move_to(place) => if @rows.get(place.parent(@rows)) is some(parent) {
+    :move_to(place) => if @rows.get(place_parent(@rows, place)) is some(parent) {
       parent.depth + 1
     } else {
       0
@@ -84,7 +85,7 @@ pub spec fn Request.new_gap(self, run: Run) -> Int {
     :outdent(:stay) => end_of(@rows, parent_of(@rows, run.start))
     :move_up => previous_sibling_of(@rows, run.start)
     :move_down => end_of(@rows, run.end)
-    :move_to(place) => place.gap(@rows)
+    :move_to(place) => place_gap(@rows, place)
     :group(_) | :group_together(_) => @anchor(run).start
     :indent | :outdent(:adopt) | :dissolve => run.start
   }

@@ -1,5 +1,6 @@
 // Carries out the moves that the rules allowed. They come in reading order, and never overlap.
 import ../outline { Row }
+import ./promises { honors }
 import ./request { Turn }
 import ./rules { Move, never_overlap }
 import ./shape { are_in_reading_order, copies, has_no_repeats, is_shallow, position_of }
@@ -396,5 +397,5 @@ spec fn all_honor<Id: Key + Copy + Owned>(
   limit: Size,
   rows: [Row<Id>],
 ) -> Bool {
-  every row in new_rows { row.honors(limit, rows) }
+  every row in new_rows { honors(row, limit, rows) }
 }

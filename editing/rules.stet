@@ -3,6 +3,7 @@
 import ../outline { BadRequest, Blocked, Command, Place, Reason, Row }
 import ./faults { place_has_fault }
 import ./links { Links, are_links, link_rows }
+import ./places { has_place, place_gap, place_parent }
 import ./request { Request, cannot_adopt }
 import ./runs { Run, are_apart }
 import ./shape { is_nested, is_shallow, parent_of, room_has_a_parent }
@@ -34,7 +35,7 @@ pub fn Rules.new(rows: [Row<Id>], depth_limit: Size?) -> Rules<Id> {
 
 pub fn Rules.plan(self, runs: [Run], command: Command<Id>) -> Plan<Id> fails BadRequest<Id> {
   proved require are_apart(runs) and every run in runs { run.is_in(@rows) }
-  claim fails == (command is :move_to(place) and not place.is_in(@rows))
+  claim fails == (command is :move_to(place) and not has_place(@rows, place))
   claim if fails fault {
     command is :move_to(place) and place_has_fault(place, @rows, fault)
   }
@@ -67,7 +68,7 @@ pub fn Rules.plan(self, runs: [Run], command: Command<Id>) -> Plan<Id> fails Bad
 
 fn Rules.judge(self, runs: [Run], command: Command<Id>) -> List<Verdict> fails BadRequest<Id> {
   proved require are_apart(runs) and every run in runs { run.is_in(@rows) }
-  claim fails == (command is :move_to(place) and not place.is_in(@rows))
+  claim fails == (command is :move_to(place) and not has_place(@rows, place))
   claim if fails fault {
     command is :move_to(place) and place_has_fault(place, @rows, fault)
   }
@@ -174,7 +175,7 @@ fn Rules.move_down(self, run: Run) -> Verdict {
 }
 
 fn Rules.target(self, place: Place<Id>) -> Target fails BadRequest<Id> {
-  claim succeeds == place.is_in(@rows)
+  claim succeeds == has_place(@rows, place)
   claim if fails fault { place_has_fault(place, @rows, fault) }
   claim if succeeds { result.is_at(place, @rows) }
 
@@ -304,7 +305,7 @@ spec fn Rules.request(self, runs: [Run], command: Command<Id>) -> Request<Id> {
 }
 
 spec fn Target.is_at<Id: Key + Copy + Owned>(self, place: Place<Id>, rows: [Row<Id>]) -> Bool {
-  (@parent else -1) == place.parent(rows) and @gap == place.gap(rows)
+  (@parent else -1) == place_parent(rows, place) and @gap == place_gap(rows, place)
 }
 
 // The verdict is right whatever the other runs are.

@@ -1,7 +1,7 @@
 // Shows that what's true of some rows and edits by number is true of them by id.
 import ../editing/changes { are_the_edits, is_rearranged, stays }
 import ../editing/numbering {
-  is_numbering, are_named_edits, are_named_rows, is_name_or_none, is_named_edit, is_named_spot,
+  are_named_edits, are_named_rows, is_name_or_none, is_named_edit, is_named_spot, is_numbering,
 }
 import ../editing/promises { edit_turn }
 import ../editing/rules { Move }

@@ -3,9 +3,7 @@ import ../editing/forest {
   ancestor_index, are_rows_of, are_well_named, has_no_cycle, has_row, index_of, is_at_depth,
   is_cut_off, is_own_ancestor, parent_index, parents_take_children,
 }
-import ../editing/shape {
-  describes, has_no_repeats, is_nested, last_shallower, position_of, skips_no_level,
-}
+import ../editing/shape { has_no_repeats, is_nested, last_shallower, position_of, skips_no_level }
 import ../outline { Node, Row }
 
 // These are the indexes of the parent's children among the first few nodes, in order.
