@@ -30,7 +30,7 @@ import ./editing/rules { Move, Plan, Rules }
 import ./editing/runs { find_runs, is_carried }
 import ./editing/shape {
   are_in_reading_order, copies, describes, has_no_repeats, is_nested, nested_is_shallow,
-  one_copy_each, position_of,
+  position_of,
 }
 import ./editing/stage { are_reversed, is_first_misfit, stage_after }
 import ./proofs/adopting
@@ -52,7 +52,7 @@ pub data Node<Id: Key + Copy + Owned> { id: Id, parent: Id? = none, takes_childr
 // The rows are in reading order, from top to bottom.
 pub type Outline<Id: Key + Copy + Owned> { pub readonly rows: List<Row<Id>> }
   claim is_nested(@rows)
-  claim every id: Id { copies(@rows, id) <= 1 }
+  claim has_no_repeats(@rows)
 
 // What to do with each run of the selection. A node's descendants always go with it.
 pub type Command<Id: Key + Copy + Owned> =
@@ -377,8 +377,6 @@ pub fn Outline.apply(
     }
   }
 
-  proof one_copy_each(@rows)
-
   // This is why adding to a depth can't overflow.
   proof nested_is_shallow(@rows)
   runs = find_runs(@rows, selection)
@@ -458,7 +456,6 @@ pub fn Outline.apply_with_edits(
 
   // These come last, since a caller's release proves again every step that comes before a guard.
   spec request = Request { rows: @rows, runs, command, depth_limit }
-  proof one_copy_each(@rows)
   proof rearranging.command_rearranges(request, selection, moves, outcome.outline.rows)
   proof rearranging.blocked_nodes_stay(
     request, selection, moves, outcome.outline.rows, outcome.blocked,
@@ -532,7 +529,6 @@ fn Outline.edited(self, edits: [Edit<Id>]) -> Outline<Id> fails BadReplay<Id> {
   before = numbering.number_rows(@rows)
   numbered_edits = numbering.number_edits(edits)
   ids = numbering.ids
-  proof one_copy_each(@rows)
   proof naming.shape_is_kept(before, @rows, ids)
   after = replayed(before, numbered_edits, ids.size) catch bad {
     proof naming.misfit_is_kept(before, numbered_edits, @rows, edits, ids, bad.position, bad.reason)
@@ -542,7 +538,6 @@ fn Outline.edited(self, edits: [Edit<Id>]) -> Outline<Id> fails BadReplay<Id> {
 
   rows = name_rows(after, ids)
   proof naming.shape_is_kept(after, rows, ids)
-  proof naming.no_second_copy(rows)
   proof naming.result_is_kept(before, numbered_edits, after, @rows, edits, rows, ids)
   Outline { rows }
 }
@@ -553,7 +548,6 @@ fn Outline.check_depths(self, edited: Outline<Id>, limit: Size) fails BadReplay<
     fault is :too_deep(id) and is_first_too_deep(id, edited.rows, limit, @rows)
   }
 
-  proof one_copy_each(@rows)
   var past_limit = Map<Id, Size>()
   for at, row in @rows {
     invariant every id: Id {

@@ -4,7 +4,7 @@ import ./editing/request { Request }
 import ./editing/rules { Rules }
 import ./editing/runs { Run, are_the_runs, find_runs, is_carried, whole_run_is_found }
 import ./editing/shape {
-  describes, has_no_repeats, is_nested, nested_is_shallow, one_copy_each, parent_of, position_of,
+  describes, has_no_repeats, is_nested, nested_is_shallow, parent_of, position_of,
   room_has_a_parent,
 }
 import ./editing/stage { stage_after }
@@ -32,8 +32,6 @@ pub proof fn descendants_make_no_difference(
   claim if outcome succeeds and other succeeds { identical(other, outcome) }
   claim not (outcome succeeds and other fails _) and not (other succeeds and outcome fails _)
 
-  one_copy_each(tree.rows)
-
   // Both selections carry the same rows, so they have the same runs.
   prove every at in 0..tree.rows.size {
     is_carried(tree.rows, wider, at) == is_carried(tree.rows, selection, at)
@@ -50,7 +48,6 @@ pub fn nodes_read_back(tree: Outline<Text>) -> Outline<Text> {
   claim succeeds and result.rows == tree.rows
 
   nodes = tree.nodes()
-  proof one_copy_each(tree.rows)
   proof nodes_make_a_forest(tree.rows, nodes)
   read = Outline.from_nodes(nodes)
   prove every at in 0..tree.rows.size { read.rows[at] == tree.rows[at] } by {
@@ -161,7 +158,6 @@ pub proof fn blocked_run_makes_no_difference(
     other.0.outline.rows == whole.0.outline.rows and other.1 == whole.1
   }
 
-  one_copy_each(tree.rows)
   if find_runs(tree.rows, selection) returns runs
       and find_runs(tree.rows, narrower) returns other_runs {
     spec request = Request { rows: tree.rows, runs, command: :group_together(id), depth_limit }
@@ -201,7 +197,6 @@ pub fn edits_replay_command(
   prove every other: Outline<Text> {
     if last.is_shown_by(other.rows) { other.rows == outcome.outline.rows }
   } by {
-    one_copy_each(other.rows)
     undoing.only_one_outline(last, other.rows, outcome.outline.rows)
   }
 
@@ -221,7 +216,6 @@ pub fn reversed_edits_undo(
   if undo_limit is some(limit) and tree.rows.any(row => row.depth > limit) { return true }
   edited = tree.replay(edits, depth_limit) catch _ { return true }
   undo = reverse_edits(edits)
-  proof one_copy_each(tree.rows)
   proof undoing.leads_only_back(tree.rows, edits, edited.rows, undo)
   edited.replay(undo, undo_limit).rows == tree.rows
 }
@@ -239,7 +233,6 @@ pub fn reversed_edits_undo_command(
   if depth_limit is some(limit) and tree.rows.any(row => row.depth > limit) { return true }
   (outcome, edits) = tree.apply_with_edits(selection, command, depth_limit) catch _ { return true }
   undo = reverse_edits(edits)
-  proof one_copy_each(tree.rows)
   proof undoing.leads_only_back(tree.rows, edits, outcome.outline.rows, undo)
   outcome.outline.replay(undo, depth_limit).rows == tree.rows
 }

@@ -118,18 +118,6 @@ pub proof fn room_has_a_parent<Id: Key + Copy + Owned>(rows: [Row<Id>], gap: Int
   claim parent >= 0 and rows[parent].depth == depth - 1 and rows[parent].takes_children
 }
 
-pub proof fn one_copy_each<Id: Key + Copy + Owned>(rows: [Row<Id>]) {
-  require every id: Id { copies(rows, id) <= 1 }
-  claim has_no_repeats(rows)
-
-  prove every later in 0..rows.size {
-    every earlier in 0..later { rows[earlier].id != rows[later].id }
-  } by {
-    spec id = rows[later].id
-    prove copies(rows, id) == copies(rows[..later], id) + copies(rows[later..], id)
-  }
-}
-
 // No row is deeper than there are rows above it, so adding to a depth can't overflow.
 pub spec fn is_shallow<Id: Key + Copy + Owned>(rows: [Row<Id>]) -> Bool {
   every at, row in rows { row.depth <= at }

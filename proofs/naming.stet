@@ -5,7 +5,7 @@ import ../editing/numbering {
 }
 import ../editing/promises { edit_turn }
 import ../editing/rules { Move }
-import ../editing/shape { copies, has_no_repeats, is_nested, parent_of, position_of }
+import ../editing/shape { has_no_repeats, is_nested, parent_of, position_of }
 import ../editing/stage { Stage, Steps, is_first_misfit, node_of, spot_reached, stage_after }
 import ../outline { Edit, Misfit, Row }
 
@@ -41,11 +41,6 @@ spec fn Twins.after(self, change: Edit<Size>, named: Edit<Id>) -> Twins<Id> {
 pub proof fn shape_is_kept<Id: Key + Copy + Owned>(rows: [Row<Size>], named: [Row<Id>], ids: [Id]) {
   require is_numbering(ids), are_named_rows(rows, named, ids)
   claim is_nested(rows) == is_nested(named) and has_no_repeats(rows) == has_no_repeats(named)
-}
-
-pub proof fn no_second_copy<Id: Key + Copy + Owned>(rows: [Row<Id>]) {
-  require has_no_repeats(rows)
-  claim every id: Id { copies(rows, id) <= 1 }
 }
 
 // The edits fit by id just when they fit by number, and lead to the same outline.

@@ -1,11 +1,12 @@
 // Shows that the rewrites, given the rules' moves, make the outline that was asked for.
+import ../editing/faults { are_new }
 import ../editing/request { Request }
 import ../editing/rewrite {
   are_dissolved, are_gathered, are_grouped, are_relocated, are_shifted, turn_of,
 }
 import ../editing/rules { Move, are_the_moves }
 import ../editing/runs { are_apart }
-import ../editing/shape { are_in_reading_order, copies, has_no_repeats, one_copy_each, position_of }
+import ../editing/shape { are_in_reading_order, copies, has_no_repeats, position_of }
 import ../outline { Row }
 
 pub proof fn result_is_as_asked<Id: Key + Copy + Owned>(
@@ -16,12 +17,11 @@ pub proof fn result_is_as_asked<Id: Key + Copy + Owned>(
   removed: [Id],
 ) {
   require are_ready(request, moves)
-  require every id: Id { copies(after, id) <= 1 }
   require every id: Id {
     copies(after, id) == copies(request.rows, id) + added.count_of(id) - removed.count_of(id)
   }
 
-  require every id in added { position_of(request.rows, id) < 0 }
+  require are_new(added, request.rows)
   require every id in removed {
     request.command is :dissolve and any move in moves { move.run.has_member(request.rows, id) }
   }
@@ -40,7 +40,7 @@ pub proof fn result_is_as_asked<Id: Key + Copy + Owned>(
   claim if request.command is :group(_) { are_in_reading_order(added, after) }
   claim if request.command is :outdent(:adopt) { are_in_place(request, after) }
 
-  one_copy_each(after)
+  counts_leave_no_repeats(request.rows, after, added)
   prove every at, row in request.rows {
     request.is_dissolved(at) or position_of(after, row.id) >= 0
   } by {
@@ -54,6 +54,28 @@ pub proof fn result_is_as_asked<Id: Key + Copy + Owned>(
     :group(_) => grouping_is_right(request, moves, after, added)
     :group_together(id) => gathering_is_right(request, moves, after, id)
     :dissolve => dissolving_is_right(request, moves, after)
+  }
+}
+
+// The rewrites count each id's copies, since that also shows that none is lost. This is the one
+// place where a count is turned back into has_no_repeats, which is how all the rest say "no id
+// twice".
+proof fn counts_leave_no_repeats<Id: Key + Copy + Owned>(
+  before: [Row<Id>],
+  after: [Row<Id>],
+  added: [Id],
+) {
+  require has_no_repeats(before), are_new(added, before)
+  require every id: Id { copies(after, id) <= copies(before, id) + added.count_of(id) }
+  claim has_no_repeats(after)
+
+  prove every id: Id { copies(before, id) <= 1 }
+  prove every id: Id { copies(after, id) <= 1 }
+  prove every later in 0..after.size {
+    every earlier in 0..later { after[earlier].id != after[later].id }
+  } by {
+    spec id = after[later].id
+    prove copies(after, id) == copies(after[..later], id) + copies(after[later..], id)
   }
 }
 

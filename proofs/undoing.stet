@@ -1,5 +1,5 @@
 // Shows that reversed edits fit, and take an outline back through the stages that it came by.
-import ../editing/shape { has_no_repeats, is_nested, one_copy_each, parent_of, position_of }
+import ../editing/shape { has_no_repeats, is_nested, parent_of, position_of }
 import ../editing/stage {
   Stage, Steps, are_reversed, node_of, opposite, spot_left, spot_of, stage_after,
 }
@@ -31,7 +31,6 @@ pub proof fn leads_only_back<Id: Key + Copy + Owned>(
   prove every other: Outline<Id> {
     if last.is_shown_by(other.rows) { other.rows == before }
   } by {
-    one_copy_each(other.rows)
     only_one_outline(last, other.rows, before)
   }
 }
