@@ -9,13 +9,13 @@ pub module
 must not panic
 must terminate
 
-import ./editing/changes { are_the_edits, find_edits, is_rearranged }
+import ./editing/changes { find_edits }
+import ./editing/checks { check_depths, check_new_ids }
 import ./editing/faults {
   are_new, faults_carry_over, is_first_too_deep, new_ids_have_fault, nodes_have_fault,
   place_has_fault, rows_have_fault, selection_has_fault,
 }
 import ./editing/forest { are_rows_of, is_forest }
-import ./editing/numbering { Numbering, name_edits, name_rows }
 import ./editing/parents
 import ./editing/places { has_place }
 import ./editing/promises {
@@ -26,18 +26,15 @@ import ./editing/promises {
 import ./editing/replaying { replayed }
 import ./editing/request { Request }
 import ./editing/rewrite
-import ./editing/rules { Move, Plan, Rules }
+import ./editing/rules { Plan, Rules }
 import ./editing/runs { find_runs, is_carried }
 import ./editing/shape {
   are_in_reading_order, copies, describes, has_no_repeats, is_nested, nested_is_shallow,
-  position_of,
 }
 import ./editing/stage { are_reversed, is_first_misfit, stage_after }
 import ./proofs/adopting
-import ./proofs/fitting
 import ./proofs/gathering
 import ./proofs/keeping
-import ./proofs/naming { Renaming }
 import ./proofs/nesting
 import ./proofs/placing
 import ./proofs/rearranging
@@ -380,8 +377,8 @@ pub fn Outline.apply(
   // This is why adding to a depth can't overflow.
   proof nested_is_shallow(@rows)
   runs = find_runs(@rows, selection)
-  if command is :group(new_ids) { @check_new_ids(new_ids, runs.size) }
-  if command is :group_together(id) { @check_new_ids([id], 1) }
+  if command is :group(new_ids) { check_new_ids(@rows, new_ids, runs.size) }
+  if command is :group_together(id) { check_new_ids(@rows, [id], 1) }
   Plan { moves, blocked } = Rules.new(@rows, depth_limit).plan(runs, command)
 
   // If no run is reported, none was refused, so every selected row is in one of the moves.
@@ -452,7 +449,7 @@ pub fn Outline.apply_with_edits(
   // The rules are asked again, so that apply does no work for callers who don't want edits.
   runs = find_runs(@rows, selection)
   moves = Rules.new(@rows, depth_limit).plan(runs, command).moves
-  edits = @edits_to(outcome.outline, moves)
+  edits = find_edits(@rows, outcome.outline.rows, moves)
 
   // These come last, since a caller's release proves again every step that comes before a guard.
   spec request = Request { rows: @rows, runs, command, depth_limit }
@@ -461,29 +458,6 @@ pub fn Outline.apply_with_edits(
     request, selection, moves, outcome.outline.rows, outcome.blocked,
   )
   (outcome, edits)
-}
-
-fn Outline.edits_to(self, outline: Outline<Id>, moves: [Move]) -> List<Edit<Id>> {
-  proved require every move in moves { move.run.end <= @rows.size }
-
-  spec is_fair = is_rearranged(@rows, outline.rows, moves)
-  claim if is_fair { are_the_edits(result, @rows, outline.rows, moves) }
-
-  var numbering = Numbering<Id>.new()
-  before = numbering.number_rows(@rows)
-  after = numbering.number_rows(outline.rows)
-  ids = numbering.ids
-  proof naming.shape_is_kept(before, @rows, ids)
-  proof naming.shape_is_kept(after, outline.rows, ids)
-  numbered_edits = find_edits(before, after, moves, ids.size)
-  edits = name_edits(numbered_edits, ids)
-  prove if is_fair { are_the_edits(edits, @rows, outline.rows, moves) } by {
-    spec names = Renaming { before, after, named_before: @rows, named_after: outline.rows, ids }
-    naming.rearranging_is_kept(names, moves)
-    naming.edits_are_kept(names, moves, numbered_edits, edits)
-  }
-
-  edits
 }
 
 // Carries out the edits in order, and returns the new outline. No node may end up deeper than
@@ -511,57 +485,9 @@ pub fn Outline.replay(self, edits: [Edit<Id>], depth_limit: Size? = none) -> Out
     }
   }
 
-  outline = @edited(edits)
-  if depth_limit is some(limit) { @check_depths(outline, limit) }
+  outline = Outline { rows: replayed(@rows, edits) }
+  if depth_limit is some(limit) { check_depths(@rows, outline.rows, limit) }
   outline
-}
-
-fn Outline.edited(self, edits: [Edit<Id>]) -> Outline<Id> fails BadReplay<Id> {
-  spec last = stage_after(@rows, edits)
-  claim if succeeds { last.is_reached() and last.is_shown_by(result.rows) }
-  claim if fails fault {
-    not last.is_reached()
-      and fault is :does_not_fit(position, reason)
-      and is_first_misfit(@rows, edits, position, reason)
-  }
-
-  var numbering = Numbering<Id>.new()
-  before = numbering.number_rows(@rows)
-  numbered_edits = numbering.number_edits(edits)
-  ids = numbering.ids
-  proof naming.shape_is_kept(before, @rows, ids)
-  after = replayed(before, numbered_edits, ids.size) catch bad {
-    proof naming.misfit_is_kept(before, numbered_edits, @rows, edits, ids, bad.position, bad.reason)
-    proof if last.is_reached() { fitting.earlier_is_reached(@rows, edits, bad.position + 1) }
-    fail :does_not_fit(bad.position, bad.reason)
-  }
-
-  rows = name_rows(after, ids)
-  proof naming.shape_is_kept(after, rows, ids)
-  proof naming.result_is_kept(before, numbered_edits, after, @rows, edits, rows, ids)
-  Outline { rows }
-}
-
-fn Outline.check_depths(self, edited: Outline<Id>, limit: Size) fails BadReplay<Id> {
-  claim succeeds == every row in edited.rows { honors(row, limit, @rows) }
-  claim if fails fault {
-    fault is :too_deep(id) and is_first_too_deep(id, edited.rows, limit, @rows)
-  }
-
-  var past_limit = Map<Id, Size>()
-  for at, row in @rows {
-    invariant every id: Id {
-      was = position_of(@rows, id)
-      past_limit.get(id)
-        == if 0 <= was < at and @rows[was].depth > limit { some(@rows[was].depth) } else { none }
-    }
-
-    if row.depth > limit { past_limit[row.id] = row.depth }
-  }
-
-  if edited.rows.first_where(row => row.depth > (past_limit.get(row.id) else limit)) is some(row) {
-    fail :too_deep(row.id)
-  }
 }
 
 // Returns the edits that undo these ones. Replay them under the usual depth limit.
@@ -573,20 +499,4 @@ pub fn reverse_edits<Id: Key + Copy + Owned>(edits: [Edit<Id>]) -> List<Edit<Id>
     :move(id, from, to) => :move(id, to, from)
     :remove(id, takes_children, from) => :insert(id, takes_children, from)
   })
-}
-
-fn Outline.check_new_ids(self, new_ids: [Id], needed: Size) fails BadRequest<Id> {
-  claim succeeds == (needed <= new_ids.size and are_new(new_ids, @rows))
-  claim if fails fault { new_ids_have_fault(new_ids, @rows, needed, fault) }
-
-  if new_ids.size < needed { fail :too_few_ids(needed) }
-  var fresh = Set<Id>()
-  for at, id in new_ids {
-    invariant every other: Id { new_ids[..at].count_of(other) == Int(fresh.has(other)) }
-
-    if fresh.has(id) { fail :id_in_use(id) }
-    fresh.add(id)
-  }
-
-  if @rows.first_where(row => fresh.has(row.id)) is some(row) { fail :id_in_use(row.id) }
 }

@@ -1,16 +1,54 @@
-// Works out a command's edits, from the rows before and after it, whose ids have been numbered.
+// Works out a command's edits, from the rows before and after it.
 import ../outline { Edit, Row }
+import ../proofs/naming { Renaming }
 import ../proofs/progress { Progress }
 import ./draft { Draft, find_spots }
-import ./numbering { edit_is_below, rows_are_below }
+import ./numbering { Numbering, edit_is_below, name_edits, rows_are_below }
 import ./promises { edits_take_turns, keeps_parent, kinds_are_kept }
 import ./rules { Move }
 import ./shape { has_no_repeats, is_nested, parent_of, position_of }
 import ./stage { node_of, stage_after }
 
+// The work is done by number, and the edits are then given their ids back.
+pub fn find_edits<Id: Key + Copy + Owned>(
+  before: [Row<Id>],
+  after: [Row<Id>],
+  moves: [Move],
+) -> List<Edit<Id>> {
+  proved require is_nested(before) and is_nested(after)
+  proved require every move in moves { move.run.end <= before.size }
+
+  // This is a condition and not a requirement, so that no guard depends on it, and a caller's
+  // release needn't prove it again.
+  claim if is_rearranged(before, after, moves) { are_the_edits(result, before, after, moves) }
+
+  var numbering = Numbering<Id>.new()
+  numbered_before = numbering.number_rows(before)
+  numbered_after = numbering.number_rows(after)
+  ids = numbering.ids
+  proof naming.shape_is_kept(numbered_before, before, ids)
+  proof naming.shape_is_kept(numbered_after, after, ids)
+  numbered_edits = find_numbered_edits(numbered_before, numbered_after, moves, ids.size)
+  edits = name_edits(numbered_edits, ids)
+  prove if is_rearranged(before, after, moves) { are_the_edits(edits, before, after, moves) } by {
+    spec names = Renaming {
+      before: numbered_before,
+      after: numbered_after,
+      named_before: before,
+      named_after: after,
+      ids,
+    }
+
+    naming.rearranging_is_kept(names, moves)
+    naming.edits_are_kept(names, moves, numbered_edits, edits)
+  }
+
+  edits
+}
+
 // Each edit is carried out on a draft, which tells what spot the next one's node leaves. None has
 // to be checked first, so the time doesn't depend on the outline's depth.
-pub fn find_edits(
+fn find_numbered_edits(
   before: [Row<Size>],
   after: [Row<Size>],
   moves: [Move],
@@ -20,15 +58,12 @@ pub fn find_edits(
   proved require is_nested(after) and rows_are_below(after, count)
   proved require every move in moves { move.run.end <= before.size }
   claim every change in result { edit_is_below(change, count) }
-
-  // This is a condition and not a requirement, so that no guard depends on it.
-  spec is_fair = is_rearranged(before, after, moves)
-  claim if is_fair { are_the_edits(result, before, after, moves) }
+  claim if is_rearranged(before, after, moves) { are_the_edits(result, before, after, moves) }
 
   is_member = mark_members(before, moves, count)
   var draft = Draft.new(before, count), edits = List<Edit<Size>>()
   var is_kept = List.filled(count, false)
-  proof if is_fair {
+  proof if is_rearranged(before, after, moves) {
     progress.starts_well(Progress { before, after, moves, edits, placed: 0, passed: 0 })
   }
 
@@ -40,10 +75,10 @@ pub fn find_edits(
       and draft.stage == stage_after(before, edits)
     invariant is_kept.size == count
       and every node in 0..count { is_kept[node] == (0 <= position_of(after, node) < at) }
-    invariant if is_fair { now.is_sound() }
+    invariant if is_rearranged(before, after, moves) { now.is_sound() }
 
     row = after[at]
-    proof if is_fair { progress.waits_for_turn(now, row.id) }
+    proof if is_rearranged(before, after, moves) { progress.waits_for_turn(now, row.id) }
     is_kept[row.id] = true
     var change = Edit<Size>.insert(row.id, row.takes_children, to)
     if draft.has(row.id) {
@@ -51,14 +86,14 @@ pub fn find_edits(
       // a new parent. Any other node reaches its spot as those around it move.
       from = draft.spot(row.id)
       if from == to or (from.parent == to.parent and not is_member[row.id]) {
-        proof if is_fair { progress.skips_well(now) }
+        proof if is_rearranged(before, after, moves) { progress.skips_well(now) }
         continue
       }
 
       change = :move(row.id, from, to)
     }
 
-    proof if is_fair { progress.places_well(now, change) }
+    proof if is_rearranged(before, after, moves) { progress.places_well(now, change) }
     draft.perform(change)
     edits.push(change)
   }
@@ -69,21 +104,24 @@ pub fn find_edits(
     invariant draft.count() == count
       and draft.is_right()
       and draft.stage == stage_after(before, edits)
-    invariant if is_fair { now.is_sound() }
+    invariant if is_rearranged(before, after, moves) { now.is_sound() }
 
     if is_kept[row.id] {
-      proof if is_fair { progress.keeps_well(now) }
+      proof if is_rearranged(before, after, moves) { progress.keeps_well(now) }
       continue
     }
 
     change = Edit<Size>.remove(row.id, row.takes_children, draft.spot(row.id))
-    proof if is_fair { progress.waits_for_turn(now, row.id) }
-    proof if is_fair { progress.removes_well(now, change) }
+    proof if is_rearranged(before, after, moves) {
+      progress.waits_for_turn(now, row.id)
+      progress.removes_well(now, change)
+    }
+
     draft.perform(change)
     edits.push(change)
   }
 
-  proof if is_fair {
+  proof if is_rearranged(before, after, moves) {
     progress.ends_well(Progress {
       before,
       after,

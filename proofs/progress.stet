@@ -1,4 +1,4 @@
-// Shows that each edit that find_edits makes fits, and that together they lead to the new outline.
+// Shows that each edit that find_numbered_edits makes fits, and that they lead to the new outline.
 import ../editing/changes { are_the_edits, is_rearranged, stays }
 import ../editing/promises { edit_turn, edits_take_turns }
 import ../editing/rules { Move }
