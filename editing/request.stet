@@ -35,22 +35,21 @@ pub spec fn Request.refusal(self, run: Run) -> Reason? {
     :outdent(:adopt) if @is_held_back(run) => :would_adopt_blocked_run
     :move_to(place) if run.start <= place_parent(@rows, place) < run.end => :inside_itself
     :indent | :move_to(_) if not takes_children_at(@rows, @new_parent(run)) => :takes_no_children
-    :indent | :move_to(_) | :group(_) | :group_together(_) if @is_too_deep(run) => :too_deep
+    :group_together(_) if @anchor(run) is none => :too_deep
+    :indent | :move_to(_) | :group(_) | :group_together(_) if @is_too_deep(run, @new_depth(run)) =>
+      :too_deep
     :dissolve if has_content(@rows, run) => :not_a_container
     else => none
   }
 }
 
-// The run whose place is taken by this run's group. If group together has no place for one, each
-// run is judged where it stands, and so is too deep.
-pub spec fn Request.anchor(self, run: Run) -> Run {
-  if @command is not :group_together(_) { return run }
-  @runs.first_where(other => @can_group_in_place(other)) else run
-}
-
-pub spec fn Request.can_group_in_place(self, run: Run) -> Bool {
-  limit = @depth_limit else return true
-  run.end <= @rows.size and every at in run.start..run.end { @rows[at].depth < limit }
+// Taking the run to this depth would push one of its rows down past the limit.
+pub spec fn Request.is_too_deep(self, run: Run, depth: Int) -> Bool {
+  limit = @depth_limit else return false
+  levels = depth - run.depth
+  levels > 0
+    and run.end <= @rows.size
+    and any at in run.start..run.end { @rows[at].depth + levels > limit }
 }
 
 // The old row that the run ends up under. A group comes between the two, and if the run is
@@ -60,7 +59,7 @@ pub spec fn Request.new_parent(self, run: Run) -> Int {
     :indent => previous_sibling_of(@rows, run.start)
     :outdent(_) => parent_of(@rows, parent_of(@rows, run.start))
     :move_to(place) => place_parent(@rows, place)
-    :group(_) | :group_together(_) => parent_of(@rows, @anchor(run).start)
+    :group(_) | :group_together(_) => parent_of(@rows, @anchor(run)?.start else -1)
     :move_up | :move_down | :dissolve => parent_of(@rows, run.start)
   }
 }
@@ -68,7 +67,7 @@ pub spec fn Request.new_parent(self, run: Run) -> Int {
 pub spec fn Request.new_depth(self, run: Run) -> Int {
   match @command {
     :indent => run.depth + 1
-    :group(_) | :group_together(_) => @anchor(run).depth + 1
+    :group(_) | :group_together(_) => (@anchor(run)?.depth else -1) + 1
     :outdent(_) => run.depth - 1
     :move_to(place) => if @rows.get(place_parent(@rows, place)) is some(parent) {
       parent.depth + 1
@@ -86,10 +85,60 @@ pub spec fn Request.new_gap(self, run: Run) -> Int {
     :move_up => previous_sibling_of(@rows, run.start)
     :move_down => end_of(@rows, run.end)
     :move_to(place) => place_gap(@rows, place)
-    :group(_) | :group_together(_) => @anchor(run).start
+    :group(_) | :group_together(_) => @anchor(run)?.start else -1
     :indent | :outdent(:adopt) | :dissolve => run.start
   }
 }
+
+// The rule for groups. Each group takes the place of one run, its anchor. The runs that join it go
+// to the anchor's gap, a level deeper than the anchor was, and its own row is just above them.
+
+// Group puts each run's group in that run's own place. Group together puts its one group in the
+// place of the first run that could be grouped where it stands, and blocks every run if there's
+// none.
+pub spec fn Request.anchor(self, run: Run) -> Run? {
+  match @command {
+    :group(_) => run
+    :group_together(_) => @runs.first_where(other => not @is_too_deep(other, other.depth + 1))
+    else => none
+  }
+}
+
+// A group's depth, and the first of the runs in it, which may come from above its anchor.
+pub spec data Group { depth: Int, first: Run }
+
+// The group that the run joins, or none if it's blocked or the command makes no groups.
+pub spec fn Request.group_for(self, run: Run) -> Group? {
+  if @refusal(run) is not none { return none }
+  depth = (try @anchor(run)).depth
+  if @command is :group(_) { return Group { depth, first: run } }
+  Group { depth, first: try @runs.first_where(other => @refusal(other) is none) }
+}
+
+pub spec fn Request.position_of_group(self, after: [Row<Id>], group: Group) -> Int {
+  @position_in(after, group.first.start) - 1
+}
+
+// Each group has a new row, which is at its depth and takes children.
+pub spec fn Request.has_every_group(self, after: [Row<Id>]) -> Bool {
+  every run in @runs {
+    if @group_for(run) is some(group) {
+      after.get(@position_of_group(after, group)) is some(row)
+        and position_of(@rows, row.id) < 0
+        and row.depth == group.depth
+        and row.takes_children
+    }
+  }
+}
+
+// One of the groups belongs at this position, so the row there needn't be an old one.
+pub spec fn Request.wants_group_at(self, after: [Row<Id>], now: Int) -> Bool {
+  any run in @runs {
+    @group_for(run) is some(group) and now == @position_of_group(after, group)
+  }
+}
+
+// The result, for any command.
 
 // These rows are the one outline that the request should give, but for the ids of its groups.
 pub spec fn Request.is_result(self, after: [Row<Id>]) -> Bool {
@@ -97,12 +146,12 @@ pub spec fn Request.is_result(self, after: [Row<Id>]) -> Bool {
     and (every at, row in @rows { @is_dissolved(at) or position_of(after, row.id) >= 0 })
     and @are_placed(after)
     and @are_in_order(after)
-    and @has_groups(after)
+    and @has_every_group(after)
 }
 
 pub spec fn Request.are_placed(self, after: [Row<Id>]) -> Bool {
   every now, row in after {
-    @is_placed(row, position_of(@rows, row.id)) or @is_group(after, now)
+    @is_placed(row, position_of(@rows, row.id)) or @wants_group_at(after, now)
   }
 }
 
@@ -124,36 +173,6 @@ pub spec fn Request.are_in_order(self, after: [Row<Id>]) -> Bool {
   }
 }
 
-// Just above the first run of each group, there's a new row at the depth that its anchor had.
-pub spec fn Request.has_groups(self, after: [Row<Id>]) -> Bool {
-  every run in @runs {
-    if @is_grouped(run) {
-      after.get(@group_of(run, after)) is some(group)
-        and position_of(@rows, group.id) < 0
-        and group.depth == @anchor(run).depth
-        and group.takes_children
-    }
-  }
-}
-
-pub spec fn Request.is_group(self, after: [Row<Id>], now: Int) -> Bool {
-  any run in @runs { @is_grouped(run) and now == @group_of(run, after) }
-}
-
-pub spec fn Request.is_grouping(self) -> Bool { @command is :group(_) | :group_together(_) }
-
-pub spec fn Request.is_grouped(self, run: Run) -> Bool { @is_grouping() and @refusal(run) is none }
-
-pub spec fn Request.group_of(self, run: Run, after: [Row<Id>]) -> Int {
-  @position_in(after, @first_in_group(run).start) - 1
-}
-
-// The first of the runs that share this run's group. It may come from above the anchor.
-pub spec fn Request.first_in_group(self, run: Run) -> Run {
-  if @command is not :group_together(_) { return run }
-  @runs.first_where(other => @refusal(other) is none) else run
-}
-
 // Each row has the parent that it should. For those in an adoption, see promises.stet.
 pub spec fn Request.has_parents(self, after: [Row<Id>]) -> Bool {
   every at in 0..@rows.size {
@@ -164,8 +183,8 @@ pub spec fn Request.has_parents(self, after: [Row<Id>]) -> Bool {
 pub spec fn Request.has_parent(self, after: [Row<Id>], at: Int) -> Bool {
   parent = parent_of(after, @position_in(after, at))
   expected = @position_in(after, @parent_after(at))
-  if @moving_run(at) is some(run) and @is_grouped(run) and @is_moving_member(at) {
-    parent == @group_of(run, after) and parent_of(after, parent) == expected
+  if @moving_run(at) is some(run) and @group_for(run) is some(group) and @is_moving_member(at) {
+    parent == @position_of_group(after, group) and parent_of(after, parent) == expected
   } else {
     parent == expected
   }
@@ -246,14 +265,6 @@ pub spec fn Request.is_report(self, blocked: [Blocked<Id>], runs: [Run]) -> Bool
   blocked.size == refused.size and every index, run in refused {
     blocked[index].run == run.member_ids(@rows) and blocked[index].reason == @refusal(run)
   }
-}
-
-spec fn Request.is_too_deep(self, run: Run) -> Bool {
-  limit = @depth_limit else return false
-  levels = @new_depth(run) - run.depth
-  levels > 0
-    and run.end <= @rows.size
-    and any at in run.start..run.end { @rows[at].depth + levels > limit }
 }
 
 // A later run of the same siblings can't adopt those that follow it.

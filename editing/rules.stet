@@ -224,9 +224,14 @@ fn Rules.group_together(self, runs: [Run]) -> List<Verdict> {
   proved require every run in runs { run.is_in(@rows) }
   claim every id: Id { are_right(result, @request(runs, :group_together(id))) }
 
-  anchor = runs.first_where(run => @group(run) is :allowed(_))
-    else return runs.map(run => :blocked(run, :too_deep))
+  found = runs.first_where(run => @group(run) is :allowed(_))
 
+  // The prover can work this out, but only after a long search.
+  prove every id: Id {
+    every run in runs { @request(runs, :group_together(id)).anchor(run) == found }
+  }
+
+  anchor = found else return runs.map(run => :blocked(run, :too_deep))
   runs.map(run => @within_limit(Move { run, depth: anchor.depth + 1, gap: anchor.start }))
 }
 

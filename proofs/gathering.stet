@@ -70,7 +70,7 @@ proof fn descendant_has_moved<Id: Key + Copy + Owned>(
   decreases now
 
   spec parent = parent_of(after, now)
-  prove request.is_group(after, group)
+  prove request.wants_group_at(after, group)
   prove was >= 0 and request.position_in(after, was) == now
   prove parent >= group and request.has_parent(after, was)
   prove if request.moving_run(was) is none {
@@ -97,7 +97,7 @@ pub proof fn both_move_or_neither(
 
   // The first of the runs that group would move is the anchor, which fits in its own group.
   prove every run in apart.runs {
-    (apart.refusal(run) is none) == apart.can_group_in_place(run)
+    (apart.refusal(run) is none) == not apart.is_too_deep(run, run.depth + 1)
   }
 }
 

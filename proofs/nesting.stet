@@ -1,5 +1,5 @@
 // Shows that rows at the right depths, in the right order, have the right parents, and so nest.
-import ../editing/request { Request }
+import ../editing/request { Group, Request }
 import ../editing/runs { Run, is_carried }
 import ../editing/shape { has_no_repeats, has_room, is_nested, position_of, room_has_a_parent }
 import ../outline { Row }
@@ -31,7 +31,8 @@ pub proof fn parents_are_right<Id: Key + Copy + Owned>(
     prove every now, row in after { has_room(after, now, row.depth) } by {
       if not request.is_placed(row, position_of(request.rows, row.id)) {
         prove every run in request.runs {
-          if request.is_grouped(run) and now == request.group_of(run, after) {
+          if request.group_for(run) is some(group)
+              and now == request.position_of_group(after, group) {
             has_room(after, now, row.depth)
           }
         }
@@ -60,15 +61,19 @@ spec fn has_known_parent<Id: Key + Copy + Owned>(request: Request<Id>, at: Int) 
 spec fn fits_in<Id: Key + Copy + Owned>(request: Request<Id>, after: [Row<Id>], at: Int) -> Bool {
   has_room(after, request.position_in(after, at), request.depth_after(at))
     and if request.moving_run(at) is some(run)
-        and request.is_grouped(run)
-        and at == request.first_in_group(run).start {
-          has_room(after, request.group_of(run, after), request.anchor(run).depth)
+        and request.group_for(run) is some(group)
+        and at == group.first.start {
+          has_room(after, request.position_of_group(after, group), group.depth)
         }
 }
 
 // The row's new depth, or its group's if it's a member of one.
 spec fn level<Id: Key + Copy + Owned>(request: Request<Id>, at: Int) -> Int {
-  request.depth_after(at) - Int(request.is_grouping() and request.is_moving_member(at))
+  request.depth_after(at) - Int(makes_groups(request) and request.is_moving_member(at))
+}
+
+spec fn makes_groups<Id: Key + Copy + Owned>(request: Request<Id>) -> Bool {
+  request.command is :group(_) | :group_together(_)
 }
 
 // The parent is above the row and one level up, and nothing between them is shallower than the row.
@@ -101,9 +106,9 @@ proof fn parent_is_right<Id: Key + Copy + Owned>(
   }
 
   if request.moving_run(at) is some(run)
-      and request.is_grouped(run)
+      and request.group_for(run) is some(group)
       and request.is_moving_member(at) {
-    group_is_parent(request, selection, after, run, at)
+    group_is_parent(request, selection, after, group, at)
   }
 }
 
@@ -112,28 +117,27 @@ proof fn group_is_parent<Id: Key + Copy + Owned>(
   request: Request<Id>,
   selection: [Id],
   after: [Row<Id>],
-  run: Run,
+  group: Group,
   at: Int,
 ) {
-  require request.is_for(selection), request.is_result(after)
-  require request.moving_run(at) == run, request.is_grouped(run), request.is_moving_member(at)
+  require request.is_for(selection), request.is_result(after), request.is_moving_member(at)
+  require request.moving_run(at) is some(run) and request.group_for(run) == group
 
-  spec group = request.group_of(run, after)
-  spec depth = request.anchor(run).depth
-  claim 0 <= group < request.position_in(after, at)
-  claim every now in group + 1..request.position_in(after, at) { after[now].depth > depth }
+  spec top = request.position_of_group(after, group)
+  claim 0 <= top < request.position_in(after, at)
+  claim every now in top + 1..request.position_in(after, at) { after[now].depth > group.depth }
 
-  spec first = request.first_in_group(run)
+  spec first = group.first
   prove request.moving_run(first.start) == first and first.start <= at
   order_is_by_turn(request, after, first.start, at)
   is_found(request, after, at)
   is_found(request, after, first.start)
-  prove every now in group + 1..request.position_in(after, at) { after[now].depth > depth } by {
+  prove every now in top + 1..request.position_in(after, at) { after[now].depth > group.depth } by {
     spec other = stands_for(request, after, now)
     row_stands_for(request, selection, after, now)
     order_is_by_turn(request, after, other, at)
     order_is_by_turn(request, after, first.start, other)
-    prove request.moving_run(other) is some(its_run) and request.first_in_group(its_run) == first
+    prove request.moving_run(other) is some(its_run) and request.group_for(its_run) == group
   }
 }
 
@@ -254,7 +258,7 @@ proof fn lands_well<Id: Key + Copy + Owned>(request: Request<Id>, selection: [Id
   spec rows = request.rows
   spec parent = request.new_parent(run)
   spec gap = request.new_gap(run)
-  spec depth = request.new_depth(run) - Int(request.is_grouping())
+  spec depth = request.new_depth(run) - Int(makes_groups(request))
   claim -1 <= parent < gap <= rows.size and request.moving_run(parent) is none
   claim if parent < 0 {
     depth == 0
@@ -265,11 +269,16 @@ proof fn lands_well<Id: Key + Copy + Owned>(request: Request<Id>, selection: [Id
   claim every at in parent + 1..gap { rows[at].depth >= depth }
   claim gap == rows.size or rows[gap].depth <= depth
 
-  spec anchor = request.anchor(run)
-  prove anchor.is_whole(rows, selection)
+  // A group goes where its anchor is.
+  if request.anchor(run) is some(anchor) {
+    prove anchor.is_whole(rows, selection)
+    if anchor.depth > 0 { room_has_a_parent(rows, anchor.start, anchor.depth) }
+  } else {
+    prove run.is_whole(rows, selection)
+    if run.depth > 0 { room_has_a_parent(rows, run.start, run.depth) }
+  }
 
   // The new parent stays where it is, since a run is as long as it can be and has no selected
   // ancestor. A place may be under a selected node, but then that node's run is blocked.
   prove if request.command is not :move_to(_) { not is_carried(rows, selection, parent) }
-  if anchor.depth > 0 { room_has_a_parent(rows, anchor.start, anchor.depth) }
 }

@@ -126,10 +126,14 @@ proof fn grouping_is_right<Id: Key + Copy + Owned>(
   require are_ready(request, moves), request.command is :group(_)
   require are_grouped(after, request.rows, moves, added), has_no_repeats(after)
   require every id in added { position_of(request.rows, id) < 0 }
-  claim request.are_placed(after) and request.are_in_order(after) and request.has_groups(after)
+  claim request.are_placed(after) and request.are_in_order(after) and request.has_every_group(after)
   claim are_in_reading_order(added, after)
 
-  prove every index, move in moves { request.group_of(move.run, after) == move.run.start + index }
+  prove every index, move in moves {
+    request.group_for(move.run) is some(group)
+      and request.position_of_group(after, group) == move.run.start + index
+  }
+
   prove every index, id in added { position_of(after, id) == moves[index].run.start + index }
 }
 
@@ -142,9 +146,9 @@ proof fn gathering_is_right<Id: Key + Copy + Owned>(
   require are_ready(request, moves), request.command is :group_together(_)
   require are_gathered(after, request.rows, moves, id), has_no_repeats(after)
   require position_of(request.rows, id) < 0
-  claim request.are_placed(after) and request.are_in_order(after) and request.has_groups(after)
+  claim request.are_placed(after) and request.are_in_order(after) and request.has_every_group(after)
 
-  prove every move in moves { request.first_in_group(move.run) == moves[0].run }
+  prove every move in moves { request.group_for(move.run)?.first == some(moves[0].run) }
   prove every row in after {
     was = position_of(request.rows, row.id)
     row.id == id or (request.is_placed(row, was) and turn_of(moves, was) == request.turn(was))
