@@ -12,28 +12,23 @@ must terminate
 import ./editing/changes { find_edits }
 import ./editing/checks { check_depths, check_new_ids }
 import ./editing/faults {
-  are_new, faults_carry_over, is_first_too_deep, new_ids_have_fault, nodes_have_fault,
-  place_has_fault, rows_have_fault, selection_has_fault,
+  command_has_fault, faults_carry_over, is_bad_command, is_first_too_deep, new_ids_of,
+  nodes_have_fault, rows_have_fault, selection_has_fault,
 }
 import ./editing/forest { are_rows_of, is_forest }
 import ./editing/parents
-import ./editing/places { has_place }
 import ./editing/promises {
-  blocked_runs_have_no_edits, blocked_runs_keep_their_order, blocked_runs_stay_put,
-  descendants_travel, edits_take_turns, group_keeps_order, honors, kinds_are_kept,
-  later_siblings_are_adopted, others_are_left_alone, others_have_no_edits,
+  all_honor, blocked_runs_have_no_edits, blocked_runs_keep_their_order, blocked_runs_stay_put,
+  descendants_travel, edits_take_turns, group_keeps_order, indents_by_one_level, kinds_are_kept,
+  later_siblings_are_adopted, nodes_add_up, others_are_left_alone, others_have_no_edits,
 }
 import ./editing/replaying { replayed }
 import ./editing/request { Request }
-import ./editing/rewrite
+import ./editing/rewrite { Rewritten }
 import ./editing/rules { Plan, Rules }
-import ./editing/runs { find_runs, is_carried }
-import ./editing/shape {
-  are_in_reading_order, copies, describes, has_no_repeats, is_nested, nested_is_shallow,
-}
+import ./editing/runs { find_runs }
+import ./editing/shape { are_in_reading_order, copies, describes, has_no_repeats, is_nested }
 import ./editing/stage { are_reversed, is_first_misfit, stage_after }
-import ./proofs/adopting
-import ./proofs/gathering
 import ./proofs/keeping
 import ./proofs/nesting
 import ./proofs/placing
@@ -270,154 +265,78 @@ pub fn Outline.apply(
   depth_limit: Size? = none,
 ) -> Outcome<Id> fails BadRequest<Id> {
   spec request = Request { rows: @rows, runs: find_runs(@rows, selection), command, depth_limit }
+  spec after = result.outline.rows
 
-  // A run is reported as blocked exactly when the command's rules refuse it, and with that reason.
+  // The whole package promises these. They're repeated here for the laws that compare two calls.
+  claim never panics
+  claim terminates
+
+  // It fails only for an id that isn't in the outline, or for new ids that won't do, and what a
+  // failure says is true.
+  claim fails
+    == ((any id in selection { copies(@rows, id) == 0 })
+      or is_bad_command(command, @rows, find_runs(@rows, selection).size))
+  claim if fails fault {
+    selection_has_fault(selection, @rows, fault)
+      or command_has_fault(command, @rows, find_runs(@rows, selection).size, fault)
+  }
+
+  // Just the runs that the command's rules refuse are reported, each with its reason. The others
+  // move, and each node ends up at the right depth, in the right order and under the right parent.
   claim if succeeds { request.is_report(result.blocked, request.runs) }
+  claim if succeeds { request.is_result(after) and request.has_parents(after) }
 
-  // Every other run moves, and each node ends up at the right depth, in the right order, and under
-  // the right parent.
-  claim if succeeds { request.is_result(result.outline.rows) }
-  claim if succeeds { request.has_parents(result.outline.rows) }
-
-  // These six hold whatever the rules for each command say.
-  claim if succeeds {
-    blocked_runs_stay_put(@rows, result.outline.rows, result.blocked)
-  }
-
-  claim if succeeds {
-    blocked_runs_keep_their_order(@rows, result.outline.rows, selection, result.blocked)
-  }
-
-  claim if succeeds { descendants_travel(@rows, result.outline.rows, selection) }
-  claim if succeeds {
-    others_are_left_alone(@rows, result.outline.rows, selection, command is :outdent(:adopt))
-  }
-
-  claim if succeeds and command is :outdent(:adopt) {
-    later_siblings_are_adopted(@rows, result.outline.rows, selection)
-  }
-
-  claim if succeeds { kinds_are_kept(@rows, result.outline.rows) }
-
-  // No node is lost or duplicated.
-  claim if succeeds {
-    every id: Id {
-      copies(result.outline.rows, id)
-        == copies(@rows, id) + result.added.count_of(id) - result.removed.count_of(id)
-    }
-  }
-
-  // Only dissolve removes nodes, and only selected ones. Only groups are added, with the ids given.
+  // No node is lost or duplicated. Only dissolve removes any, and only selected ones. The only new
+  // nodes are groups, which take the first of the command's ids.
+  claim if succeeds { nodes_add_up(@rows, after, result.added, result.removed) }
   claim if succeeds {
     every id in result.removed { command is :dissolve and selection.has(id) }
   }
 
-  claim if succeeds {
-    every id in result.added {
-      (command is :group(new_ids) and new_ids.has(id)) or command == :group_together(id)
-    }
-  }
-
-  // The groups take the first of the ids, from top to bottom. What's removed is listed that way
-  // too.
-  claim if succeeds and command is :group(new_ids) {
-    result.added.size <= new_ids.size and result.added == new_ids[..result.added.size]
-  }
-
-  claim if succeeds { are_in_reading_order(result.added, result.outline.rows) }
+  claim if succeeds { result.added.is_prefix_of(new_ids_of(command)) }
+  claim if succeeds { are_in_reading_order(result.added, after) }
   claim if succeeds { are_in_reading_order(result.removed, @rows) }
 
-  // Group together adds one node, unless no run moves, and removes none.
-  claim if succeeds and command is :group_together(_) {
-    result.added.size == Int(result.blocked.size < request.runs.size) and result.removed.is_empty()
+  // What's blocked, or wasn't asked to move, is left as it was.
+  claim if succeeds { blocked_runs_stay_put(@rows, after, result.blocked) }
+  claim if succeeds {
+    blocked_runs_keep_their_order(@rows, after, selection, result.blocked)
   }
 
-  // The nodes in that group read in the order that they had before.
-  claim if succeeds and command is :group_together(id) {
-    group_keeps_order(@rows, result.outline.rows, id)
+  claim if succeeds { descendants_travel(@rows, after, selection) }
+  claim if succeeds {
+    others_are_left_alone(@rows, after, selection, command is :outdent(:adopt))
   }
 
-  // It fails only for an id that isn't in the outline, or for new ids that won't do.
-  claim fails
-    == ((any id in selection { copies(@rows, id) == 0 }) or match command {
-      :move_to(place) => not has_place(@rows, place)
-      :group(new_ids) =>
-        new_ids.size < find_runs(@rows, selection).size or not are_new(new_ids, @rows)
-      :group_together(id) => copies(@rows, id) > 0
-      else => false
-    })
-
-  // What a failure says is true.
-  claim if fails fault {
-    selection_has_fault(selection, @rows, fault) or match command {
-      :move_to(place) => place_has_fault(place, @rows, fault)
-      :group(new_ids) => new_ids_have_fault(new_ids, @rows, find_runs(@rows, selection).size, fault)
-      :group_together(id) => fault == :id_in_use(id) and copies(@rows, id) > 0
-      else => false
-    }
-  }
+  claim if succeeds { kinds_are_kept(@rows, after) }
 
   // No node is pushed past the depth limit.
-  claim if succeeds and depth_limit is some(limit) {
-    every row in result.outline.rows { honors(row, limit, @rows) }
-  }
+  claim if succeeds and depth_limit is some(limit) { all_honor(after, limit, @rows) }
 
   // Indenting never changes the reading order, and nor does an outdent that adopts.
   claim if succeeds and command is :indent | :outdent(:adopt) { result.outline.ids() == @ids() }
-
-  // Indenting moves a node by one level at most, however many of its ancestors are selected. If no
-  // run is blocked, every selected node does move.
   claim if succeeds and command is :indent {
-    every at, row in @rows {
-      levels = result.outline.rows[at].depth - row.depth
-      levels == 1 or (levels == 0 and not (selection.has(row.id) and result.blocked.is_empty()))
-    }
+    indents_by_one_level(@rows, after, selection, result.blocked)
   }
 
-  // This is why adding to a depth can't overflow.
-  proof nested_is_shallow(@rows)
+  claim if succeeds and command is :outdent(:adopt) {
+    later_siblings_are_adopted(@rows, after, selection)
+  }
+
+  // Group together makes one group, unless no run moves, and its nodes keep their reading order.
+  claim if succeeds and command is :group_together(id) {
+    result.added.size == Int(result.blocked.size < request.runs.size)
+      and group_keeps_order(@rows, after, id)
+  }
+
   runs = find_runs(@rows, selection)
-  if command is :group(new_ids) { check_new_ids(@rows, new_ids, runs.size) }
-  if command is :group_together(id) { check_new_ids(@rows, [id], 1) }
+  check_new_ids(@rows, command, runs.size)
   Plan { moves, blocked } = Rules.new(@rows, depth_limit).plan(runs, command)
-
-  // If no run is reported, none was refused, so every selected row is in one of the moves.
-  prove if blocked.is_empty() {
-    every at, row in @rows {
-      if selection.has(row.id) { rewrite.move_at(moves, at) is not none }
-    }
-  } by {
-    prove every run in runs { request.refusal(run) is none }
-    prove every at, row in @rows {
-      if selection.has(row.id) { is_carried(@rows, selection, at) }
-    }
-  }
-
-  var added = List<Id>(), removed = List<Id>()
-  rows = match command {
-    :indent | :outdent(:adopt) => rewrite.shifted(@rows, moves)
-    :outdent(:stay) | :move_up | :move_down | :move_to(_) => rewrite.relocated(@rows, moves)
-    :group(new_ids) => {
-      added.extend(new_ids[..moves.size])
-      rewrite.grouped(@rows, moves, added)
-    }
-    :group_together(id) => {
-      if not moves.is_empty() { added.push(id) }
-      rewrite.gathered(@rows, moves, id)
-    }
-    :dissolve => rewrite.dissolved(@rows, moves, edit removed)
-  }
-
-  // A run that rises into a group fits at any depth, so the group needs a reason of its own.
-  prove if command is :group_together(_) and depth_limit is some(limit) and not moves.is_empty() {
-    moves[0].depth - 1 <= limit
-  }
+  Rewritten { rows, added, removed } = rewrite.carry_out(@rows, moves, command)
 
   proof placing.result_is_as_asked(request, moves, rows, added, removed)
   proof nesting.parents_are_right(request, selection, rows)
   proof keeping.promises_are_kept(request, selection, rows, blocked)
-  proof if command is :outdent(:adopt) { adopting.adoptions_are_right(request, selection, rows) }
-  proof if command is :group_together(id) { gathering.order_is_kept(request, selection, rows, id) }
   Outcome { outline: Outline { rows }, blocked, added, removed }
 }
 
@@ -470,9 +389,7 @@ pub fn Outline.replay(self, edits: [Edit<Id>], depth_limit: Size? = none) -> Out
   claim if succeeds { last.is_reached() and last.is_shown_by(result.rows) }
 
   // No node is pushed past the depth limit.
-  claim if succeeds and depth_limit is some(limit) {
-    every row in result.rows { honors(row, limit, @rows) }
-  }
+  claim if succeeds and depth_limit is some(limit) { all_honor(result.rows, limit, @rows) }
 
   // What a refusal says is true.
   claim if fails :does_not_fit(position, reason) {

@@ -1,15 +1,31 @@
 // Refuses a command whose new ids won't do, or a replay that ends too deep.
-import ../outline { BadReplay, BadRequest, Row }
-import ./faults { are_new, is_first_too_deep, new_ids_have_fault }
-import ./promises { honors }
+import ../outline { BadReplay, BadRequest, Command, Row }
+import ./faults {
+  are_new, are_usable, ids_needed, is_first_too_deep, new_ids_have_fault, new_ids_of,
+}
+import ./promises { all_honor }
 import ./shape { has_no_repeats, position_of }
 
-pub fn check_new_ids<Id: Key + Copy + Owned>(rows: [Row<Id>], new_ids: [Id], needed: Size)
+pub fn check_new_ids<Id: Key + Copy + Owned>(rows: [Row<Id>], command: Command<Id>, run_count: Size)
     fails BadRequest<Id> {
-  claim succeeds == (needed <= new_ids.size and are_new(new_ids, rows))
-  claim if fails fault { new_ids_have_fault(new_ids, rows, needed, fault) }
+  spec needed = ids_needed(command, run_count)
+  claim succeeds == are_usable(new_ids_of(command), rows, needed)
+  claim if fails fault { new_ids_have_fault(new_ids_of(command), rows, needed, fault) }
 
-  if new_ids.size < needed { fail :too_few_ids(needed) }
+  match command {
+    :group(ids) => {
+      if ids.size < run_count { fail :too_few_ids(run_count) }
+      check_unused(rows, ids)
+    }
+    :group_together(id) => check_unused(rows, [id])
+    :indent | :outdent(_) | :move_up | :move_down | :move_to(_) | :dissolve => {}
+  }
+}
+
+fn check_unused<Id: Key + Copy + Owned>(rows: [Row<Id>], new_ids: [Id]) fails BadRequest<Id> {
+  claim succeeds == are_new(new_ids, rows)
+  claim if fails fault { new_ids_have_fault(new_ids, rows, 0, fault) }
+
   var fresh = Set<Id>()
   for at, id in new_ids {
     invariant every other: Id { new_ids[..at].count_of(other) == Int(fresh.has(other)) }
@@ -25,7 +41,7 @@ pub fn check_new_ids<Id: Key + Copy + Owned>(rows: [Row<Id>], new_ids: [Id], nee
 pub fn check_depths<Id: Key + Copy + Owned>(before: [Row<Id>], after: [Row<Id>], limit: Size)
     fails BadReplay<Id> {
   proved require has_no_repeats(before)
-  claim succeeds == every row in after { honors(row, limit, before) }
+  claim succeeds == all_honor(after, limit, before)
   claim if fails fault {
     fault is :too_deep(id) and is_first_too_deep(id, after, limit, before)
   }

@@ -1,6 +1,7 @@
 // What each failure says is wrong, for the claims that it tells the truth. This is never run.
-import ../outline { BadOutline, BadRequest, Node, Place, Row }
+import ../outline { BadOutline, BadRequest, Command, Node, Place, Row }
 import ./forest { are_rows_of, are_well_named, index_of, is_own_ancestor, parent_index }
+import ./places { has_place }
 import ./promises { honors }
 import ./shape { copies, has_no_repeats, parent_of, skips_no_level, takes_children_at }
 
@@ -56,6 +57,44 @@ pub spec fn place_has_fault<Id: Key + Copy + Owned>(
   }
 }
 
+// The command's place isn't in the outline, or its new ids won't do for this many runs.
+pub spec fn is_bad_command<Id: Key + Copy + Owned>(
+  command: Command<Id>,
+  rows: [Row<Id>],
+  run_count: Int,
+) -> Bool {
+  (command is :move_to(place) and not has_place(rows, place))
+    or not are_usable(new_ids_of(command), rows, ids_needed(command, run_count))
+}
+
+pub spec fn command_has_fault<Id: Key + Copy + Owned>(
+  command: Command<Id>,
+  rows: [Row<Id>],
+  run_count: Int,
+  fault: BadRequest<Id>,
+) -> Bool {
+  (command is :move_to(place) and place_has_fault(place, rows, fault))
+    or new_ids_have_fault(new_ids_of(command), rows, ids_needed(command, run_count), fault)
+}
+
+// The ids that the command gives for its groups.
+pub spec fn new_ids_of<Id: Key + Copy + Owned>(command: Command<Id>) -> [Id] {
+  match command {
+    :group(ids) => ids
+    :group_together(id) => [id]
+    else => []
+  }
+}
+
+// Group needs an id for each run, even one that's blocked. No other command can have too few.
+pub spec fn ids_needed<Id: Key + Copy + Owned>(command: Command<Id>, run_count: Int) -> Int {
+  if command is :group(_) { run_count } else { 0 }
+}
+
+pub spec fn are_usable<Id: Key + Copy + Owned>(ids: [Id], rows: [Row<Id>], needed: Int) -> Bool {
+  needed <= ids.size and are_new(ids, rows)
+}
+
 // No id is in the outline already, or is given twice.
 pub spec fn are_new<Id: Key + Copy + Owned>(ids: [Id], rows: [Row<Id>]) -> Bool {
   every id in ids { copies(rows, id) == 0 and ids.count_of(id) == 1 }
@@ -64,12 +103,12 @@ pub spec fn are_new<Id: Key + Copy + Owned>(ids: [Id], rows: [Row<Id>]) -> Bool 
 pub spec fn new_ids_have_fault<Id: Key + Copy + Owned>(
   ids: [Id],
   rows: [Row<Id>],
-  run_count: Int,
+  needed: Int,
   fault: BadRequest<Id>,
 ) -> Bool {
   match fault {
     :id_in_use(id) => ids.has(id) and copies(rows, id) + ids.count_of(id) > 1
-    :too_few_ids(needed) => needed == run_count and ids.size < needed
+    :too_few_ids(count) => count == needed and ids.size < needed
     :unknown_node(_) => false
   }
 }

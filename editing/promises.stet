@@ -2,8 +2,20 @@
 // look at the commands' rules, so a mistake in a rule can't hide here too.
 import ../outline { Blocked, Edit, Row }
 import ./runs { is_carried }
-import ./shape { end_of, id_at, parent_of, position_of }
+import ./shape { copies, end_of, id_at, parent_of, position_of }
 import ./stage { node_of }
+
+// The new rows have the old ids, plus those that were added, less those that were removed.
+pub spec fn nodes_add_up<Id: Key + Copy + Owned>(
+  before: [Row<Id>],
+  after: [Row<Id>],
+  added: [Id],
+  removed: [Id],
+) -> Bool {
+  every id: Id {
+    copies(after, id) == copies(before, id) + added.count_of(id) - removed.count_of(id)
+  }
+}
 
 // Each node of a blocked run has the parent and the depth that it had.
 pub spec fn blocked_runs_stay_put<Id: Key + Copy + Owned>(
@@ -81,6 +93,20 @@ pub spec fn others_are_left_alone<Id: Key + Copy + Owned>(
   }
 }
 
+// Indenting moves a node by one level at most, however many of its ancestors are selected. If no
+// run is blocked, every selected node does move.
+pub spec fn indents_by_one_level<Id: Key + Copy + Owned>(
+  before: [Row<Id>],
+  after: [Row<Id>],
+  selection: [Id],
+  blocked: [Blocked<Id>],
+) -> Bool {
+  after.size == before.size and every at, row in before {
+    levels = after[at].depth - row.depth
+    levels == 1 or (levels == 0 and not (selection.has(row.id) and blocked.is_empty()))
+  }
+}
+
 // After an outdent that adopts, a run that moved is beside its old parent, and its last node has
 // the siblings that followed it. No other node that's left behind gets a new parent. The reading
 // order is kept, so a position means the same node before and after.
@@ -149,6 +175,14 @@ pub spec fn group_keeps_order<Id: Key + Copy + Owned>(
     was = position_of(before, after[later].id)
     was >= 0 and every earlier in group + 1..later { position_of(before, after[earlier].id) < was }
   }
+}
+
+pub spec fn all_honor<Id: Key + Copy + Owned>(
+  after: [Row<Id>],
+  limit: Int,
+  before: [Row<Id>],
+) -> Bool {
+  every row in after { honors(row, limit, before) }
 }
 
 // The row is within the limit, or is no deeper than it was before.

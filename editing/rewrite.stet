@@ -1,12 +1,62 @@
 // Carries out the moves that the rules allowed. They come in reading order, and never overlap.
-import ../outline { Row }
-import ./promises { honors }
+import ../outline { Command, Row }
+import ./faults { are_new, new_ids_of }
+import ./promises { all_honor, nodes_add_up }
 import ./request { Turn }
 import ./rules { Move, never_overlap }
-import ./shape { are_in_reading_order, copies, has_no_repeats, is_shallow, position_of }
+import ./shape {
+  are_in_reading_order, copies, has_no_repeats, is_nested, is_shallow, nested_is_shallow,
+  position_of,
+}
+
+// The new rows, with the ids that they've gained and lost.
+pub data Rewritten<Id: Key + Copy + Owned> {
+  rows: List<Row<Id>>,
+  added: List<Id> = [],
+  removed: List<Id> = [],
+}
+
+pub fn carry_out<Id: Key + Copy + Owned>(
+  rows: [Row<Id>],
+  moves: [Move],
+  command: Command<Id>,
+) -> Rewritten<Id> {
+  proved require is_nested(rows) and has_no_repeats(rows) and are_in(moves, rows)
+  proved require are_new(new_ids_of(command), rows) and suit_groups(moves, command)
+  claim are_rewritten(result.rows, rows, moves, command, result.added)
+  claim nodes_add_up(rows, result.rows, result.added, result.removed)
+  claim result.added.is_prefix_of(new_ids_of(command))
+  claim result.removed.is_empty() or command is :dissolve
+  claim are_members(result.removed, rows, moves) and are_in_reading_order(result.removed, rows)
+  claim every limit: Size {
+    if all_fit(moves, rows, limit) { all_honor(result.rows, limit, rows) }
+  }
+
+  // This is why adding to a depth can't overflow.
+  proof nested_is_shallow(rows)
+  match command {
+    :indent | :outdent(:adopt) => Rewritten { rows: shifted(rows, moves) }
+    :outdent(:stay) | :move_up | :move_down | :move_to(_) => Rewritten {
+      rows: relocated(rows, moves),
+    }
+    :group(new_ids) => {
+      added = new_ids[..moves.size]
+      Rewritten { rows: grouped(rows, moves, added), added }
+    }
+    :group_together(id) => Rewritten {
+      rows: gathered(rows, moves, id),
+      added: if moves.is_empty() { [] } else { [id] },
+    }
+    :dissolve => {
+      var removed = List<Id>()
+      kept = dissolved(rows, moves, edit removed)
+      Rewritten { rows: kept, removed }
+    }
+  }
+}
 
 // Gives each run its new depth, and leaves every row where it is.
-pub fn shifted<Id: Key + Copy + Owned>(rows: [Row<Id>], moves: [Move]) -> List<Row<Id>> {
+fn shifted<Id: Key + Copy + Owned>(rows: [Row<Id>], moves: [Move]) -> List<Row<Id>> {
   proved require are_in(moves, rows) and is_shallow(rows)
   claim are_shifted(result, rows, moves)
   claim result.map(row => row.id) == rows.map(row => row.id)
@@ -26,7 +76,7 @@ pub fn shifted<Id: Key + Copy + Owned>(rows: [Row<Id>], moves: [Move]) -> List<R
 }
 
 // Gives each run its new depth, and carries it to its gap.
-pub fn relocated<Id: Key + Copy + Owned>(rows: [Row<Id>], moves: [Move]) -> List<Row<Id>> {
+fn relocated<Id: Key + Copy + Owned>(rows: [Row<Id>], moves: [Move]) -> List<Row<Id>> {
   proved require are_in(moves, rows) and is_shallow(rows) and has_no_repeats(rows)
   claim result.size == rows.size
   claim are_relocated(result, rows, moves)
@@ -100,7 +150,7 @@ fn sorted_by_rank<Id: Key + Copy + Owned>(
 data Rank { gap: Size, tie: Int }
 
 // Gives each run its new depth, and puts a new row above it, with the next of the ids.
-pub fn grouped<Id: Key + Copy + Owned>(rows: [Row<Id>], moves: [Move], ids: [Id]) -> List<Row<Id>> {
+fn grouped<Id: Key + Copy + Owned>(rows: [Row<Id>], moves: [Move], ids: [Id]) -> List<Row<Id>> {
   proved require are_in(moves, rows) and is_shallow(rows) and has_no_repeats(rows)
   proved require ids.size == moves.size and every id in ids { position_of(rows, id) < 0 }
   proved require every move in moves { move.depth == move.run.depth + 1 }
@@ -144,18 +194,16 @@ pub fn grouped<Id: Key + Copy + Owned>(rows: [Row<Id>], moves: [Move], ids: [Id]
 }
 
 // Carries the runs to the gap that they share, and puts one new row above them, if there are any.
-pub fn gathered<Id: Key + Copy + Owned>(rows: [Row<Id>], moves: [Move], id: Id) -> List<Row<Id>> {
+fn gathered<Id: Key + Copy + Owned>(rows: [Row<Id>], moves: [Move], id: Id) -> List<Row<Id>> {
   proved require are_in(moves, rows) and is_shallow(rows) and has_no_repeats(rows)
-  proved require position_of(rows, id) < 0 and every move in moves { move.depth > 0 }
+  proved require position_of(rows, id) < 0 and share_a_group(moves)
   claim are_gathered(result, rows, moves, id)
   claim every other: Id {
     copies(result, other) == copies(rows, other) + Int(other == id and not moves.is_empty())
   }
 
   claim every limit: Size {
-    if all_fit(moves, rows, limit) and (moves.is_empty() or moves[0].depth - 1 <= limit) {
-      all_honor(result, limit, rows)
-    }
+    if all_fit(moves, rows, limit) { all_honor(result, limit, rows) }
   }
 
   var out = relocated(rows, moves)
@@ -169,7 +217,7 @@ pub fn gathered<Id: Key + Copy + Owned>(rows: [Row<Id>], moves: [Move], id: Id) 
 }
 
 // Drops each run's members, and lifts their descendants by a level. Their ids go in removed.
-pub fn dissolved<Id: Key + Copy + Owned>(
+fn dissolved<Id: Key + Copy + Owned>(
   rows: [Row<Id>],
   moves: [Move],
   edit removed: List<Id>,
@@ -238,6 +286,42 @@ pub fn dissolved<Id: Key + Copy + Owned>(
 }
 
 // The claims above are written in these terms.
+
+// The new rows are what this command's rewrite gives, with these ids for its groups.
+pub spec fn are_rewritten<Id: Key + Copy + Owned>(
+  new_rows: [Row<Id>],
+  rows: [Row<Id>],
+  moves: [Move],
+  command: Command<Id>,
+  added: [Id],
+) -> Bool {
+  match command {
+    :indent | :outdent(:adopt) => are_shifted(new_rows, rows, moves)
+    :outdent(:stay) | :move_up | :move_down | :move_to(_) => are_relocated(new_rows, rows, moves)
+    :group(_) => are_grouped(new_rows, rows, moves, added)
+    :group_together(id) =>
+      are_gathered(new_rows, rows, moves, id) and added.size == Int(not moves.is_empty())
+    :dissolve => are_dissolved(new_rows, rows, moves)
+  }
+}
+
+// Each group that the command makes has an id, and takes the place of one of its runs.
+spec fn suit_groups<Id: Key + Copy + Owned>(moves: [Move], command: Command<Id>) -> Bool {
+  match command {
+    :group(ids) => moves.size <= ids.size
+      and every move in moves { move.depth == move.run.depth + 1 }
+    :group_together(_) => share_a_group(moves)
+    else => true
+  }
+}
+
+// The runs all go to one depth, which is a level down for one of them. So if that run fits under a
+// limit then so does the group, even though the others may be rising from past it.
+spec fn share_a_group(moves: [Move]) -> Bool {
+  first = moves.first() else return true
+  (every move in moves { move.depth == first.depth })
+    and any move in moves { move.depth == move.run.depth + 1 }
+}
 
 pub spec fn are_shifted<Id: Key + Copy + Owned>(
   new_rows: [Row<Id>],
@@ -314,7 +398,7 @@ pub spec fn are_dissolved<Id: Key + Copy + Owned>(
 }
 
 // Each id is that of a member of one of the moves' runs.
-spec fn are_members<Id: Key + Copy + Owned>(ids: [Id], rows: [Row<Id>], moves: [Move]) -> Bool {
+pub spec fn are_members<Id: Key + Copy + Owned>(ids: [Id], rows: [Row<Id>], moves: [Move]) -> Bool {
   every id in ids {
     any move in moves { move.run.has_member(rows, id) }
   }
@@ -390,12 +474,4 @@ spec fn is_lifted<Id: Key + Copy + Owned>(row: Row<Id>, rows: [Row<Id>], moves: 
 
 spec fn all_fit<Id: Key + Copy + Owned>(moves: [Move], rows: [Row<Id>], limit: Size) -> Bool {
   every move in moves { move.fits(rows, limit) }
-}
-
-spec fn all_honor<Id: Key + Copy + Owned>(
-  new_rows: [Row<Id>],
-  limit: Size,
-  rows: [Row<Id>],
-) -> Bool {
-  every row in new_rows { honors(row, limit, rows) }
 }

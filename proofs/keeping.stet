@@ -1,13 +1,18 @@
 // Shows that the outline which a request asks for keeps the promises.
+import ../editing/faults { are_new, new_ids_of }
 import ../editing/promises {
-  blocked_runs_keep_their_order, blocked_runs_stay_put, descendants_travel, is_still, keeps_depth,
-  keeps_parent, kinds_are_kept, others_are_left_alone,
+  blocked_runs_keep_their_order, blocked_runs_stay_put, descendants_travel, group_keeps_order,
+  indents_by_one_level, is_still, keeps_depth, keeps_parent, kinds_are_kept,
+  later_siblings_are_adopted, others_are_left_alone,
 }
 import ../editing/request { Request }
 import ../editing/runs { Run, is_carried, is_in_any }
 import ../editing/shape { parent_of, position_of }
 import ../outline { Blocked, Row }
+import ./adopting
+import ./gathering
 import ./nesting { is_found, order_is_by_turn }
+import ./placing { are_in_place }
 
 pub proof fn promises_are_kept<Id: Key + Copy + Owned>(
   request: Request<Id>,
@@ -16,6 +21,8 @@ pub proof fn promises_are_kept<Id: Key + Copy + Owned>(
   blocked: [Blocked<Id>],
 ) {
   require is_done(request, selection, after), request.is_report(blocked, request.runs)
+  require are_new(new_ids_of(request.command), request.rows)
+  require if request.command is :indent | :outdent(:adopt) { are_in_place(request, after) }
 
   spec before = request.rows
   claim blocked_runs_stay_put(before, after, blocked)
@@ -23,6 +30,12 @@ pub proof fn promises_are_kept<Id: Key + Copy + Owned>(
   claim descendants_travel(before, after, selection)
   claim others_are_left_alone(before, after, selection, request.command is :outdent(:adopt))
   claim kinds_are_kept(before, after)
+  claim match request.command {
+    :indent => indents_by_one_level(before, after, selection, blocked)
+    :outdent(:adopt) => later_siblings_are_adopted(before, after, selection)
+    :group_together(id) => group_keeps_order(before, after, id)
+    else => true
+  }
 
   prove every run in request.runs {
     if request.refusal(run) is not none {
@@ -48,6 +61,12 @@ pub proof fn promises_are_kept<Id: Key + Copy + Owned>(
 
   others_stay(request, selection, after)
   still_rows_keep_their_order(request, selection, after, blocked)
+  match request.command {
+    :indent => indent_is_one_level(request, selection, after, blocked)
+    :outdent(:adopt) => adopting.adoptions_are_right(request, selection, after)
+    :group_together(id) => gathering.order_is_kept(request, selection, after, id)
+    else => {}
+  }
 }
 
 spec fn is_done<Id: Key + Copy + Owned>(
@@ -187,5 +206,26 @@ proof fn unmoved_rows_keep_their_order<Id: Key + Copy + Owned>(
     }
   } by {
     order_is_by_turn(request, after, earlier, at)
+  }
+}
+
+proof fn indent_is_one_level<Id: Key + Copy + Owned>(
+  request: Request<Id>,
+  selection: [Id],
+  after: [Row<Id>],
+  blocked: [Blocked<Id>],
+) {
+  require request.is_for(selection), request.command is :indent, are_in_place(request, after)
+  require request.is_report(blocked, request.runs)
+  claim indents_by_one_level(request.rows, after, selection, blocked)
+
+  // If no run is reported, none was refused, so every selected row is in one that moves.
+  if blocked.is_empty() {
+    prove every run in request.runs { request.refusal(run) is none }
+    prove every at, row in request.rows {
+      if selection.has(row.id) {
+        is_carried(request.rows, selection, at) and request.moving_run(at) is not none
+      }
+    }
   }
 }

@@ -1,8 +1,10 @@
 // Shows that the rewrites, given the rules' moves, make the outline that was asked for.
-import ../editing/faults { are_new }
+import ../editing/faults { are_new, new_ids_of }
+import ../editing/promises { nodes_add_up }
 import ../editing/request { Request }
 import ../editing/rewrite {
-  are_dissolved, are_gathered, are_grouped, are_relocated, are_shifted, turn_of,
+  are_dissolved, are_gathered, are_grouped, are_members, are_relocated, are_rewritten, are_shifted,
+  turn_of,
 }
 import ../editing/rules { Move, are_the_moves }
 import ../editing/runs { are_apart }
@@ -16,29 +18,16 @@ pub proof fn result_is_as_asked<Id: Key + Copy + Owned>(
   added: [Id],
   removed: [Id],
 ) {
-  require are_ready(request, moves)
-  require every id: Id {
-    copies(after, id) == copies(request.rows, id) + added.count_of(id) - removed.count_of(id)
-  }
-
-  require are_new(added, request.rows)
-  require every id in removed {
-    request.command is :dissolve and any move in moves { move.run.has_member(request.rows, id) }
-  }
-
-  require match request.command {
-    :indent | :outdent(:adopt) => are_shifted(after, request.rows, moves)
-    :outdent(:stay) | :move_up | :move_down | :move_to(_) =>
-      are_relocated(after, request.rows, moves)
-    :group(_) => are_grouped(after, request.rows, moves, added)
-    :group_together(id) =>
-      are_gathered(after, request.rows, moves, id) and position_of(request.rows, id) < 0
-    :dissolve => are_dissolved(after, request.rows, moves)
-  }
+  require are_ready(request, moves), are_new(new_ids_of(request.command), request.rows)
+  require are_rewritten(after, request.rows, moves, request.command, added)
+  require nodes_add_up(request.rows, after, added, removed)
+  require added.is_prefix_of(new_ids_of(request.command))
+  require removed.is_empty() or request.command is :dissolve
+  require are_members(removed, request.rows, moves)
 
   claim request.is_result(after)
-  claim if request.command is :group(_) { are_in_reading_order(added, after) }
-  claim if request.command is :outdent(:adopt) { are_in_place(request, after) }
+  claim are_in_reading_order(added, after)
+  claim if request.command is :indent | :outdent(:adopt) { are_in_place(request, after) }
 
   counts_leave_no_repeats(request.rows, after, added)
   prove every at, row in request.rows {
