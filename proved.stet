@@ -1,16 +1,14 @@
 // Laws that compare two calls of the package.
-import ./editing/forest { are_rows_of, has_row, index_of, is_at_depth, is_forest }
 import ./editing/request { Request }
 import ./editing/rules { Rules }
-import ./editing/runs { Run, are_the_runs, find_runs, is_carried, whole_run_is_found }
-import ./editing/shape {
-  describes, has_no_repeats, is_nested, nested_is_shallow, parent_of, position_of,
-  room_has_a_parent,
-}
+import ./editing/runs { find_runs, is_carried }
+import ./editing/shape { position_of }
 import ./editing/stage { stage_after }
-import ./outline { Blocked, Command, Edit, Node, Outline, Row, reverse_edits }
+import ./outline { Blocked, Command, Edit, Outline, reverse_edits }
 import ./proofs/gathering
 import ./proofs/omitting
+import ./proofs/saving
+import ./proofs/selecting
 import ./proofs/undoing
 
 // Selecting some of the selected nodes' descendants as well makes no difference to any command, and
@@ -39,7 +37,7 @@ pub proof fn descendants_make_no_difference(
 
   if find_runs(tree.rows, selection) returns runs
       and find_runs(tree.rows, wider) returns other_runs {
-    same_runs(tree.rows, selection, wider, runs, other_runs)
+    selecting.same_runs(tree.rows, selection, wider, runs, other_runs)
   }
 }
 
@@ -48,10 +46,10 @@ pub fn nodes_read_back(tree: Outline<Text>) -> Outline<Text> {
   claim succeeds and result.rows == tree.rows
 
   nodes = tree.nodes()
-  proof nodes_make_a_forest(tree.rows, nodes)
+  proof saving.nodes_make_a_forest(tree.rows, nodes)
   read = Outline.from_nodes(nodes)
   prove every at in 0..tree.rows.size { read.rows[at] == tree.rows[at] } by {
-    next_row_is_the_same(tree.rows, nodes, read.rows, at)
+    saving.next_row_is_the_same(tree.rows, nodes, read.rows, at)
   }
 
   read
@@ -235,55 +233,4 @@ pub fn reversed_edits_undo_command(
   undo = reverse_edits(edits)
   proof undoing.leads_only_back(tree.rows, edits, outcome.outline.rows, undo)
   outcome.outline.replay(undo, depth_limit).rows == tree.rows
-}
-
-spec fn are_nodes_of(nodes: [Node<Text>], rows: [Row<Text>]) -> Bool {
-  is_nested(rows)
-    and has_no_repeats(rows)
-    and nodes.size == rows.size
-    and every at, node in nodes { describes(node, rows, at) }
-}
-
-proof fn nodes_make_a_forest(rows: [Row<Text>], nodes: [Node<Text>]) {
-  require are_nodes_of(nodes, rows)
-  claim is_forest(nodes)
-
-  nested_is_shallow(rows)
-
-  prove every at, row in rows {
-    is_at_depth(nodes, at, row.depth)
-      and (parent_of(rows, at) < 0 or nodes[parent_of(rows, at)].takes_children)
-  } by {
-    if row.depth > 0 { room_has_a_parent(rows, at, row.depth) }
-  }
-}
-
-// Each node's parent, and the order of siblings, leave only one choice for the next row.
-proof fn next_row_is_the_same(rows: [Row<Text>], nodes: [Node<Text>], read: [Row<Text>], at: Int) {
-  require are_nodes_of(nodes, rows), are_rows_of(read, nodes), is_nested(read), has_no_repeats(read)
-  require 0 <= at < rows.size, every earlier in 0..at { read[earlier] == rows[earlier] }
-  claim read[at] == rows[at]
-
-  spec here = position_of(read, rows[at].id)
-  spec there = position_of(rows, read[at].id)
-  prove index_of(nodes, read[at].id) >= 0 and there >= 0
-  prove has_row(read, nodes, at) and has_row(read, nodes, there)
-  prove here >= at and there >= at and position_of(read, nodes[there].id) == at
-  prove parent_of(read, here) == parent_of(rows, at)
-  prove parent_of(rows, there) == parent_of(read, at)
-  if rows[at].depth > 0 { room_has_a_parent(rows, at, rows[at].depth) }
-  if read[at].depth > 0 { room_has_a_parent(read, at, read[at].depth) }
-}
-
-// The runs depend only on which rows are carried.
-proof fn same_runs(rows: [Row<Text>], one: [Text], other: [Text], runs: [Run], other_runs: [Run]) {
-  require are_the_runs(runs, rows, one), are_the_runs(other_runs, rows, other)
-  require every at in 0..rows.size { is_carried(rows, one, at) == is_carried(rows, other, at) }
-  claim runs == other_runs
-
-  prove every run in runs { other_runs.has(run) } by {
-    whole_run_is_found(rows, other, run, other_runs)
-  }
-
-  prove every run in other_runs { runs.has(run) }
 }
