@@ -90,18 +90,20 @@ pub proof fn one_run_is_grouped_alike(
   if find_runs(tree.rows, selection) returns runs {
     spec one = Request { rows: tree.rows, runs, command: :group_together(id), depth_limit }
     spec other = Request { ..one, command: :group([id]) }
-    gathering.same_refusal(one, other, id)
+    gathering.one_run_has_same_refusal(one, other, id)
     if tree.apply(selection, :group_together(id), depth_limit) returns outcome
         and tree.apply(selection, :group([id]), depth_limit) returns other_outcome {
       prove outcome.blocked == other_outcome.blocked
       prove outcome.added == other_outcome.added and outcome.removed == other_outcome.removed
-      gathering.same_rows(one, other, id, outcome.outline.rows, other_outcome.outline.rows)
+      gathering.one_run_has_same_rows(
+        one, other, id, outcome.outline.rows, other_outcome.outline.rows,
+      )
     }
 
     spec rules = Rules.new(tree.rows, depth_limit)
     if rules.plan(runs, :group_together(id)) returns plan
         and rules.plan(runs, :group([id])) returns other_plan {
-      gathering.same_moves(one, other, id, plan.moves, other_plan.moves)
+      gathering.one_run_has_same_moves(one, other, id, plan.moves, other_plan.moves)
     }
   }
 }
@@ -167,7 +169,7 @@ pub proof fn blocked_run_makes_no_difference(
       )
       if left_out is some(run) {
         omitting.other_runs_remain(tree.rows, selection, narrower, runs, other_runs, run)
-        omitting.same_moves(
+        omitting.other_runs_keep_their_moves(
           request,
           Request { ..request, runs: other_runs },
           run,

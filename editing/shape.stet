@@ -118,6 +118,17 @@ pub proof fn room_has_a_parent<Id: Key + Copy + Owned>(rows: [Row<Id>], gap: Int
   claim parent >= 0 and rows[parent].depth == depth - 1 and rows[parent].takes_children
 }
 
+// A row that's added at the end changes no parent above it.
+pub proof fn ignores_later_row<Id: Key + Copy + Owned>(
+  rows: [Row<Id>],
+  row: Row<Id>,
+  gap: Int,
+  depth: Int,
+) {
+  require gap <= rows.size
+  claim last_shallower(rows + [row], gap, depth) == last_shallower(rows, gap, depth)
+}
+
 // No row is deeper than there are rows above it, so adding to a depth can't overflow.
 pub spec fn is_shallow<Id: Key + Copy + Owned>(rows: [Row<Id>]) -> Bool {
   every at, row in rows { row.depth <= at }

@@ -102,7 +102,7 @@ pub proof fn both_move_or_neither(
 }
 
 // The requests are for one run, and differ only in which command is to give it this group.
-pub spec fn are_alike(together: Request<Text>, apart: Request<Text>, id: Text) -> Bool {
+pub spec fn are_for_one_run(together: Request<Text>, apart: Request<Text>, id: Text) -> Bool {
   together.command == :group_together(id)
     and apart.command is :group(_)
     and together.rows == apart.rows
@@ -112,35 +112,35 @@ pub spec fn are_alike(together: Request<Text>, apart: Request<Text>, id: Text) -
     and apart.runs[0].is_in(apart.rows)
 }
 
-pub proof fn same_refusal(together: Request<Text>, apart: Request<Text>, id: Text) {
-  require are_alike(together, apart, id)
+pub proof fn one_run_has_same_refusal(together: Request<Text>, apart: Request<Text>, id: Text) {
+  require are_for_one_run(together, apart, id)
   claim every run in apart.runs { together.refusal(run) == apart.refusal(run) }
 }
 
-pub proof fn same_moves(
+pub proof fn one_run_has_same_moves(
   together: Request<Text>,
   apart: Request<Text>,
   id: Text,
   one: [Move],
   other: [Move],
 ) {
-  require are_alike(together, apart, id)
+  require are_for_one_run(together, apart, id)
   require are_the_moves(one, together, together.runs), are_the_moves(other, apart, apart.runs)
   claim one == other
 }
 
-pub proof fn same_rows(
+pub proof fn one_run_has_same_rows(
   together: Request<Text>,
   apart: Request<Text>,
   id: Text,
   one: [Row<Text>],
   other: [Row<Text>],
 ) {
-  require are_alike(together, apart, id), together.is_result(one), apart.is_result(other)
+  require are_for_one_run(together, apart, id), together.is_result(one), apart.is_result(other)
   require every node: Text { copies(one, node) == copies(other, node) }
   claim one == other
 
-  same_refusal(together, apart, id)
+  one_run_has_same_refusal(together, apart, id)
   prove every at: Int { together.moving_run(at) == apart.moving_run(at) }
   prove apart.is_result(one)
   prove every row in one { position_of(other, row.id) >= 0 } by { prove copies(one, row.id) > 0 }

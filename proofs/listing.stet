@@ -1,6 +1,8 @@
 // Shows that the walk in Draft.rows lists each node once, at its spot.
 import ../editing/numbering { rows_are_below }
-import ../editing/shape { has_no_repeats, has_room, id_at, is_nested, last_shallower, position_of }
+import ../editing/shape {
+  has_no_repeats, has_room, id_at, ignores_later_row, is_nested, last_shallower, position_of,
+}
 import ../editing/stage { Placement, Stage, spot_of }
 import ../outline { Row, Spot }
 import ./fitting { is_sound, level, rank }
@@ -180,11 +182,6 @@ proof fn keeps_good_entries(
   prove every entry in next.pending { not next.is_listed(entry.0) }
 }
 
-proof fn ignores_later_row(rows: [Row<Size>], row: Row<Size>, gap: Int, depth: Int) {
-  require gap <= rows.size
-  claim last_shallower(rows + [row], gap, depth) == last_shallower(rows, gap, depth)
-}
-
 // Every node has a row once the stack is empty, or once every number has one.
 pub proof fn ends_well(walk: Listing, count: Int) {
   require walk.is_sound(), is_sound(walk.stage), rows_are_below(walk.rows, count)
@@ -199,14 +196,14 @@ pub proof fn ends_well(walk: Listing, count: Int) {
     prove every node: Size {
       if walk.stage.has(node) { walk.is_listed(node) }
     } by {
-      is_reached(walk, node)
+      node_gets_listed(walk, node)
     }
   } else {
     pigeonhole_in_range(walk.rows, row => row.id, 0, count)
   }
 }
 
-proof fn is_reached(walk: Listing, node: Size) {
+proof fn node_gets_listed(walk: Listing, node: Size) {
   require walk.forgets_nothing(),
     is_sound(walk.stage),
     walk.pending.is_empty(),
@@ -214,7 +211,7 @@ proof fn is_reached(walk: Listing, node: Size) {
   claim walk.is_listed(node)
   decreases (height(walk.stage, node), rank(walk.stage, node))
 
-  if leader(walk.stage, node) is some(other) { is_reached(walk, other) }
+  if leader(walk.stage, node) is some(other) { node_gets_listed(walk, other) }
 }
 
 // It's the same for siblings, and less for their parent.

@@ -68,7 +68,7 @@ spec fn fits_in<Id: Key + Copy + Owned>(request: Request<Id>, after: [Row<Id>], 
 }
 
 // The row's new depth, or its group's if it's a member of one.
-spec fn level<Id: Key + Copy + Owned>(request: Request<Id>, at: Int) -> Int {
+spec fn outer_depth<Id: Key + Copy + Owned>(request: Request<Id>, at: Int) -> Int {
   request.depth_after(at) - Int(makes_groups(request) and request.is_moving_member(at))
 }
 
@@ -96,7 +96,7 @@ proof fn parent_is_right<Id: Key + Copy + Owned>(
   }
 
   prove every now in top + 1..request.position_in(after, at) {
-    after[now].depth >= level(request, at)
+    after[now].depth >= outer_depth(request, at)
   } by {
     spec other = stands_for(request, after, now)
     row_stands_for(request, selection, after, now)
@@ -168,7 +168,7 @@ proof fn row_stands_for<Id: Key + Copy + Owned>(
   } else {
     request.position_in(after, at) == now + 1
       and position_of(request.rows, after[now].id) < 0
-      and after[now].depth == level(request, at)
+      and after[now].depth == outer_depth(request, at)
       and request.moving_run(at) is some(run)
       and run.start == at
   }
@@ -210,12 +210,12 @@ proof fn parent_comes_first<Id: Key + Copy + Owned>(
 
   spec parent = request.parent_after(at)
   claim if parent < 0 {
-    parent == -1 and level(request, at) == 0
+    parent == -1 and outer_depth(request, at) == 0
   } else {
     parent < request.rows.size
       and not request.is_dissolved(parent)
       and request.rows[parent].takes_children
-      and request.depth_after(parent) == level(request, at) - 1
+      and request.depth_after(parent) == outer_depth(request, at) - 1
       and request.turn(parent).precedes(request.turn(at))
   }
 
@@ -240,7 +240,7 @@ proof fn nothing_comes_between<Id: Key + Copy + Owned>(
   require parent < 0 or request.turn(parent).precedes(request.turn(other))
   require request.turn(other).precedes(request.turn(at))
 
-  claim level(request, other) >= level(request, at)
+  claim outer_depth(request, other) >= outer_depth(request, at)
 
   parent_comes_first(request, selection, at)
   prove request.moving_run(parent) is none or request.moving_run(parent) == request.moving_run(at)

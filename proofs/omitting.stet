@@ -52,7 +52,7 @@ pub proof fn other_runs_remain(
   }
 }
 
-pub proof fn same_moves(
+pub proof fn other_runs_keep_their_moves(
   whole: Request<Text>,
   narrower: Request<Text>,
   left_out: Run,

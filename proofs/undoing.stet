@@ -6,7 +6,7 @@ import ../editing/stage {
 import ../outline { Edit, Outline, Row }
 import ./fitting { has_good_parents, is_sound, level }
 
-spec fn are_alike<Id: Key + Copy + Owned>(one: Stage<Id>, other: Stage<Id>) -> Bool {
+spec fn have_same_placements<Id: Key + Copy + Owned>(one: Stage<Id>, other: Stage<Id>) -> Bool {
   every id: Id { one.placement(id) == other.placement(id) }
 }
 
@@ -52,7 +52,7 @@ proof fn goes_back<Id: Key + Copy + Owned>(
   spec left = edits.size - count
   claim stage_after(after, undo[..count]).is_reached()
     and stage_after(before, edits[..left]).is_reached()
-  claim are_alike(stage_after(after, undo[..count]), stage_after(before, edits[..left]))
+  claim have_same_placements(stage_after(after, undo[..count]), stage_after(before, edits[..left]))
 
   decreases count
 
@@ -71,7 +71,9 @@ proof fn opposite_fits<Id: Key + Copy + Owned>(
   change: Edit<Id>,
   now: Stage<Id>,
 ) {
-  require is_sound(earlier), earlier.misfit(change) is none, are_alike(now, :after(earlier, change))
+  require is_sound(earlier),
+    earlier.misfit(change) is none,
+    have_same_placements(now, :after(earlier, change))
   claim now.misfit(opposite(change)) is none
 
   spec node = node_of(change)
@@ -90,7 +92,7 @@ proof fn ancestors_stay_above<Id: Key + Copy + Owned>(
   parent: Id,
   steps: Int,
 ) {
-  require has_good_parents(earlier), are_alike(now, :after(earlier, change))
+  require has_good_parents(earlier), have_same_placements(now, :after(earlier, change))
   require earlier.parent(node_of(change)) == some(parent)
   claim if now.ancestor(parent, steps) is some(id) {
     level(earlier, id) < level(earlier, node_of(change))
@@ -108,8 +110,10 @@ proof fn opposite_undoes<Id: Key + Copy + Owned>(
   change: Edit<Id>,
   now: Stage<Id>,
 ) {
-  require is_sound(earlier), earlier.misfit(change) is none, are_alike(now, :after(earlier, change))
-  claim are_alike(:after(now, opposite(change)), earlier)
+  require is_sound(earlier),
+    earlier.misfit(change) is none,
+    have_same_placements(now, :after(earlier, change))
+  claim have_same_placements(:after(now, opposite(change)), earlier)
 }
 
 // The placements of its nodes leave only one possible outline.

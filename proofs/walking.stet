@@ -3,7 +3,9 @@ import ../editing/forest {
   ancestor_index, are_rows_of, are_well_named, has_no_cycle, has_row, index_of, is_at_depth,
   is_cut_off, is_own_ancestor, parent_index, parents_take_children,
 }
-import ../editing/shape { has_no_repeats, is_nested, last_shallower, position_of, skips_no_level }
+import ../editing/shape {
+  has_no_repeats, ignores_later_row, is_nested, last_shallower, position_of, skips_no_level,
+}
 import ../outline { Node, Row }
 
 // These are the indexes of the parent's children among the first few nodes, in order.
@@ -197,16 +199,6 @@ proof fn keeps_good_rows<Id: Key + Copy + Owned>(
   }
 }
 
-proof fn ignores_later_row<Id: Key + Copy + Owned>(
-  rows: [Row<Id>],
-  row: Row<Id>,
-  gap: Int,
-  depth: Int,
-) {
-  require gap <= rows.size
-  claim last_shallower(rows + [row], gap, depth) == last_shallower(rows, gap, depth)
-}
-
 // When the stack is empty, a node that has no row is in a cycle, or under one.
 pub proof fn ends_well<Id: Key + Copy + Owned>(walk: Walk<Id>) {
   require walk.is_sound(), walk.pending.is_empty(), walk.rows.size <= walk.nodes.size
@@ -225,7 +217,7 @@ pub proof fn ends_well<Id: Key + Copy + Owned>(walk: Walk<Id>) {
       if is_at_depth(walk.nodes, at, depth) { walk.position(at) >= 0 }
     }
   } by {
-    is_reached(walk, at, depth)
+    rooted_node_has_a_row(walk, at, depth)
   }
 
   if is_complete { nests_if_parents_take_children(walk) }
@@ -266,11 +258,13 @@ proof fn steps_add_up<Id: Key + Copy + Owned>(nodes: [Node<Id>], at: Int, first:
   if more > 0 { steps_add_up(nodes, at, first, more - 1) }
 }
 
-proof fn is_reached<Id: Key + Copy + Owned>(walk: Walk<Id>, at: Int, depth: Int) {
+proof fn rooted_node_has_a_row<Id: Key + Copy + Owned>(walk: Walk<Id>, at: Int, depth: Int) {
   require walk.forgets_nothing(), walk.pending.is_empty(), is_at_depth(walk.nodes, at, depth)
   claim walk.position(at) >= 0
 
-  if depth > 0 { is_reached(walk, parent_index(walk.nodes, at), depth - 1) }
+  if depth > 0 {
+    rooted_node_has_a_row(walk, parent_index(walk.nodes, at), depth - 1)
+  }
 }
 
 proof fn nests_if_parents_take_children<Id: Key + Copy + Owned>(walk: Walk<Id>) {
