@@ -167,6 +167,9 @@ pub proof fn blocked_run_makes_no_difference(
       spec left_out = runs.first_where(
         run => request.refusal(run) is not none and run.member_ids(tree.rows) == blocked.run
       )
+
+      // The blocked run is among them. Without this step, the proof needs a long search.
+      prove left_out is not none
       if left_out is some(run) {
         omitting.other_runs_remain(tree.rows, selection, narrower, runs, other_runs, run)
         omitting.other_runs_keep_their_moves(

@@ -52,6 +52,8 @@ pub spec fn Request.is_too_deep(self, run: Run, depth: Int) -> Bool {
     and any at in run.start..run.end { @rows[at].depth + levels > limit }
 }
 
+// Where a run goes, unless it's blocked. One whose group has no anchor always is.
+
 // The old row that the run ends up under. A group comes between the two, and if the run is
 // dissolved, it's its children that end up there.
 pub spec fn Request.new_parent(self, run: Run) -> Int {
@@ -93,9 +95,8 @@ pub spec fn Request.new_gap(self, run: Run) -> Int {
 // The rule for groups. Each group takes the place of one run, its anchor. The runs that join it go
 // to the anchor's gap, a level deeper than the anchor was, and its own row is just above them.
 
-// Group puts each run's group in that run's own place. Group together puts its one group in the
-// place of the first run that could be grouped where it stands, and blocks every run if there's
-// none.
+// For group, each run is its own anchor. For group together, it's the first run that could be
+// grouped where it stands. If there's no such run, refusal blocks them all as too deep.
 pub spec fn Request.anchor(self, run: Run) -> Run? {
   match @command {
     :group(_) => run

@@ -3,7 +3,7 @@ import ../outline { Command, Row }
 import ./faults { are_new, new_ids_of }
 import ./promises { all_honor, nodes_add_up }
 import ./request { Turn }
-import ./rules { Move, never_overlap }
+import ./rules { Move, never_overlap, share_a_group }
 import ./shape {
   are_in_reading_order, copies, has_no_repeats, is_nested, is_shallow, nested_is_shallow,
   position_of,
@@ -313,14 +313,6 @@ spec fn suit_groups<Id: Key + Copy + Owned>(moves: [Move], command: Command<Id>)
     :group_together(_) => share_a_group(moves)
     else => true
   }
-}
-
-// The runs all go to one depth, which is a level down for one of them. So if that run fits under a
-// limit then so does the group, even though the others may be rising from past it.
-spec fn share_a_group(moves: [Move]) -> Bool {
-  first = moves.first() else return true
-  (every move in moves { move.depth == first.depth })
-    and any move in moves { move.depth == move.run.depth + 1 }
 }
 
 pub spec fn are_shifted<Id: Key + Copy + Owned>(

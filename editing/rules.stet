@@ -1,6 +1,7 @@
 // Decides where each run goes, or why it can't. Every run is judged against the outline as it was
 // before the command, and nothing here changes it.
 import ../outline { BadRequest, Blocked, Command, Place, Reason, Row }
+import ../proofs/gathering
 import ./faults { place_has_fault }
 import ./links { Links, are_links, link_rows }
 import ./places { has_place, place_gap, place_parent }
@@ -50,6 +51,8 @@ pub fn Rules.plan(self, runs: [Run], command: Command<Id>) -> Plan<Id> fails Bad
     every move in result.moves { move.fits(@rows, @depth_limit) }
   }
 
+  claim if succeeds and command is :group_together(_) { share_a_group(result.moves) }
+
   var moves = List<Move>(), blocked = List<Blocked<Id>>()
   for index, verdict in @judge(runs, command) {
     invariant request.is_report(blocked, runs[..index])
@@ -63,6 +66,7 @@ pub fn Rules.plan(self, runs: [Run], command: Command<Id>) -> Plan<Id> fails Bad
     }
   }
 
+  proof if command is :group_together(_) { gathering.anchor_moves(request, moves) }
   Plan { moves, blocked }
 }
 
@@ -296,6 +300,14 @@ pub spec fn Move.follows<Id: Key + Copy + Owned>(self, request: Request<Id>) -> 
   request.refusal(@run) is none
     and @depth == request.new_depth(@run)
     and @gap == request.new_gap(@run)
+}
+
+// The runs all go to one depth, which is a level down for one of them. So if that run fits under a
+// limit then so does the group, even though the others may be rising from past it.
+pub spec fn share_a_group(moves: [Move]) -> Bool {
+  first = moves.first() else return true
+  (every move in moves { move.depth == first.depth })
+    and any move in moves { move.depth == move.run.depth + 1 }
 }
 
 // The moves are in reading order, and no row is in two of them.

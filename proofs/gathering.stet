@@ -1,9 +1,23 @@
 // Shows what's in the group that group together makes, and that for one run it's the same as group.
 import ../editing/promises { group_keeps_order }
 import ../editing/request { Request }
-import ../editing/rules { Move, are_the_moves }
+import ../editing/rules { Move, are_the_moves, share_a_group }
 import ../editing/shape { copies, end_of, parent_of, position_of }
 import ../outline { Row }
+
+// If any run moves then there's an anchor, which fits in its own group and so moves too.
+pub proof fn anchor_moves<Id: Key + Copy + Owned>(request: Request<Id>, moves: [Move]) {
+  require request.command is :group_together(_), are_the_moves(moves, request, request.runs)
+  claim share_a_group(moves)
+
+  // The prover can work these out, but only after a long search.
+  if moves.first() is some(first) {
+    prove request.anchor(first.run) is some(anchor)
+      and request.runs.has(anchor)
+      and request.refusal(anchor) is none
+      and every move in moves { move.depth == anchor.depth + 1 }
+  }
+}
 
 pub proof fn order_is_kept<Id: Key + Copy + Owned>(
   request: Request<Id>,

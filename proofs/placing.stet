@@ -46,9 +46,8 @@ pub proof fn result_is_as_asked<Id: Key + Copy + Owned>(
   }
 }
 
-// The rewrites count each id's copies, since that also shows that none is lost. This is the one
-// place where a count is turned back into has_no_repeats, which is how all the rest say "no id
-// twice".
+// "No id twice" is written as has_no_repeats. But the rewrites count each id's copies, since that
+// also shows that none is lost, and this is the one place where their counts are turned back.
 proof fn counts_leave_no_repeats<Id: Key + Copy + Owned>(
   before: [Row<Id>],
   after: [Row<Id>],
