@@ -181,6 +181,7 @@ pub proof fn blocked_run_makes_no_difference(
         )
       }
 
+      // The outline and the edits depend only on the moves.
       prove plan.moves == other_plan.moves
     }
   }

@@ -175,12 +175,13 @@ pub fn Draft.perform(edit self, change: Edit<Size>) {
   match change {
     :insert(node, takes_children, to) => {
       @slots[node].takes_children = takes_children
-      prove if fits { @mirrors(@stage) }
       @arrive(node, to)
       prove if fits { @mirrors(next) }
     }
     :move(node, from, to) => {
       @leave(node, from)
+
+      // Halfway through a move, the draft is as if the node had been removed.
       prove if fits { @mirrors(:after(@stage, :remove(node, true, from))) }
       @arrive(node, to)
       proof if fits { fitting.move_is_two_edits(@stage, node, from, to) }

@@ -205,6 +205,7 @@ proof fn unmoved_rows_keep_their_order<Id: Key + Copy + Owned>(
       }
     }
   } by {
+    // This step stays for callers' releases, whose ids may need it though Text and Int don't.
     order_is_by_turn(request, after, earlier, at)
   }
 }

@@ -194,6 +194,7 @@ proof fn keeps_good_rows<Id: Key + Copy + Owned>(
     prove has_row(walk.rows, walk.nodes, index_of(walk.nodes, old_row.id))
   }
 
+  // This step stays for callers' releases, whose ids may need it though Text and Int don't.
   prove every earlier in 0..at {
     if walk.nodes[earlier].parent == walk.nodes[at].parent { walk.position(earlier) >= 0 }
   }
