@@ -1,9 +1,12 @@
 # outline
-A Stet package that indents, outdents, moves, groups and dissolves several selected nodes of an outline at once, for note takers, menu builders and layer panels.
+This Stet package rearranges an outline, such as the notes in a note taker, the items in a menu builder or the layers in a drawing. It indents, outdents, moves, groups and dissolves several selected nodes at once, however scattered they are.
 
-You pass an outline, a selection and a command. The selection is reduced to its topmost nodes, and those are split into *runs* of adjacent siblings. Each run moves with its descendants, or stays put and gets a reason. You get a new outline, and the old one is unchanged. You can also get the command's [edits](#edits), to save, replay or undo.
+It's proved that no command loses or duplicates a node, that none pushes a node past your depth limit, and that an undo straight after a command is exact. Speed, the wording of messages and a few other details are only tested. [What's proved and what's tested](#whats-proved-and-whats-tested) has the whole answer.
 
-Add the package with `stet add PATH_TO_THIS_FOLDER local/outline`, and then:
+## Getting started
+You pass an outline, a selection and a command. The package reduces the selection to its topmost nodes, and splits those into *runs* of adjacent siblings. Each run moves with its descendants, or stays put and gets a reason. You get a new outline, and the old one is unchanged.
+
+Add the package to your program with `stet add PATH_TO_THIS_FOLDER local/outline`. This program then indents Apple and Pear:
 
 ```stet
 import local/outline { Outline, Row }
@@ -23,6 +26,9 @@ fn main() {
   }
 }
 ```
+
+Apple goes under Fruit. Pear stays put, since Photo can't take children:
+
 ```text
 Fruit
   Apple
@@ -30,7 +36,8 @@ Photo
 Pear
 Can't indent Pear: takes_no_children
 ```
-[demo/main.stet](demo/main.stet) takes a layer panel through five commands.
+
+For a longer example, [demo/main.stet](demo/main.stet) takes a layer panel through five commands. You can also get a command's [edits](#edits), to save, replay or undo.
 
 ## Outlines
 An outline holds only structure. Its nodes are your own ids, of any type that can be a Map's key, and you keep whatever they stand for.
@@ -62,13 +69,13 @@ In these examples, `a(b c)` is a node with two children, and the selected nodes 
 | `:group_together("x")` | `a(b C) d E` → `a(b x(C E)) d` | `too_deep` |
 | `:dissolve` | `A(b c) d` → `b c d` | `not_a_container` |
 
-- **The siblings left behind.** Those before an outdented run keep their parent. Those after it either `:stay` with that parent too, or the run's last node will `:adopt` them, which keeps the reading order.
-- **A run is blocked as a whole,** and keeps its parent and its depth. The other runs still move, except for an outdent that would adopt the blocked one.
+- **An outdent leaves siblings behind.** Those before the run keep their parent. Those after it either `:stay` with that parent too, or the run's last node will `:adopt` them, which keeps the reading order.
+- **A run is blocked as a whole,** and keeps its parent, its depth and its order among the nodes that don't move. If several reasons apply, it gets the first in the table. The other runs still move, except for an outdent that would adopt the blocked one.
 - **A place** is `:before(id)`, `:after(id)`, `:first_in(id)`, `:last_in(id)`, `:top` or `:bottom`.
 - **Group** gives each run its own group, named by the next of the ids that you give. Spare ids are left unused.
 - **Group together** makes one group, in the place of the first run that could be grouped where it stands, which is the first that group wouldn't block. Every run, before or after that one, is judged at the depth that it would have in this group, and those that fit move into it, in reading order. With a limit of 1, `a(B) c D` → `a c x(B D)`. If no run could be grouped where it stands, every run is blocked, and there's no group.
-- **Dissolve** removes an empty node that can take children, but never one that can't.
-- **The depth limit** is the greatest depth that a command may move a node down to. Nodes that are already past it can still be reordered or outdented.
+- **Dissolve** removes an empty node that can take children, but never one that can't, whose whole run is blocked.
+- **The depth limit** is the greatest depth that a command may move a node down to. An outline that's already past it is accepted, so that it can be repaired, and its nodes can still be reordered or outdented.
 
 `apply` fails with `BadRequest` if a selected node or a place isn't in the outline, if there are fewer new ids than runs, or if a new id is already in use.
 
@@ -139,49 +146,43 @@ Each call reads the whole outline, however little is selected, and none recurses
 | 1,000,000 | one | 0.5 s | 4.2 s |
 | 1,000,000 | half | 2.6 s | 9 s |
 
-## What's proved
-These hold for every outline, selection, command, list of edits and depth limit. The code is the same for every type of id, but each proof is checked only with Text ids, Int ids or both.
+## What's proved and what's tested
+**In short, it's proved** that commands and replays follow the rules on this page, that they never lose or duplicate a node or push one past your limit, that an undo straight afterward is exact, and that no call panics.
 
-**What a command never does**
-- No node is lost or duplicated: the new outline has the old ids, plus those in `added`, less those in `removed`, each exactly once. Only dissolve removes nodes, and only selected ones. Only the two group commands add any, and only with ids that you gave.
-- Each node of a blocked run keeps its parent and its depth. It never changes places with another blocked node, or with one that wasn't asked to move.
-- A node with a selected ancestor stays under its parent, unless that parent was dissolved.
-- If a node is selected, selecting its descendants too makes no difference to the outcome. Nor do the selection's order and repeats.
-- Nodes that aren't selected, and have no selected ancestor, keep their depths and their order. They keep their parents too, except that under `:outdent(:adopt)` a node goes to the nearest selected sibling before it, if that one moved.
-- Indenting never changes the reading order, and nor does `:outdent(:adopt)`. Indenting takes a node down by one level at most.
-- Group together adds one node at most, and removes none. The nodes in its group read in the order that they had before.
-- In group together, a blocked run has no effect on the others. Leaving it and everything under it out of the selection gives the same outline and the same edits.
-- Every node ends up within the depth limit, or no deeper than it was.
-- The result is properly nested. Every node keeps its `takes_children`, and one that can't take children has none.
+**These are only tested:**
+- Calls are fast enough for a million nodes.
+- The messages are worded as they should be.
+- Each of a command's edits goes straight to its node's final spot, and needless moves are left out.
+- Which fault `apply` reports when a request has several is tested for a few pairs. Only `replay` promises an order.
 
-**What a command does**
+The proofs cover every outline, selection, command, list of edits and depth limit. The code is the same for every type of id, but each proof is checked only with Text ids, Int ids or both. The claims are in [outline.stet](outline.stet) and [proved.stet](proved.stet), the terms that they use are in editing/, and the longer arguments are in proofs/.
+
+### Proved of commands
 - The runs are exactly the selection's topmost nodes, with adjacent siblings kept together.
-- `blocked` has exactly the runs that can't move, in reading order, each with the first reason that applies in the table of [commands](#commands). †
-- Every other run moves, and each node ends up exactly where the command calls for. †
-- The groups take your ids in order, from top to bottom. `added` and `removed` are in reading order.
-- Group together makes its group exactly when a run moves, and that's exactly when group would make any. If the selection is a single run, it has the same outcome and edits as group with that id, or the same failure.
-- `apply` fails exactly when a selected node or the place isn't in the outline, or a group's ids are too few, repeated or already in use. The failure names an id that's at fault, or says how many ids are needed.
+- Just the runs that can't move are reported, in reading order, each with its first reason. The others move, and every node ends up exactly where the command calls for. †
+- No node is lost or duplicated. Only dissolve removes any, and only selected ones. Only groups are added, and they take your ids in order. `added` and `removed` list them in reading order.
+- A blocked run stays put. A node with a selected ancestor stays under its parent, unless that was dissolved, and selecting it too makes no difference.
+- The other nodes keep their depths and their order, and their parents unless they're adopted.
+- Neither indenting nor `:outdent(:adopt)` changes the reading order, and indenting takes a node down by one level at most.
+- The result is properly nested, and every node keeps its `takes_children`. Each is within the limit, or no deeper than it was.
+- Group together makes its one group exactly when group would make any, and keeps the reading order inside it. A blocked run has no effect on the others, and a single run is treated just as group treats it.
+- `apply` fails exactly when [Commands](#commands) says, and what the failure says is true.
 
-**Edits**
-- Replaying a command's edits on the old outline, under the same depth limit, succeeds and gives exactly the new one.
-- No node has two edits, and a blocked run has none. A node that keeps its parent has none either, unless it's a member of a run that moved. The edits are in the order given under [Edits](#edits).
-- `apply_with_edits` has the same outcome or failure as `apply`.
-- If your outline was within your limit, then straight after any command or replay, replaying the reversed edits under that limit succeeds, and gives it back exactly. With no limit, that holds for every outline. If the outline has changed since, the undo may be refused.
-- Whatever the edits, a replay that succeeds gives a properly nested outline, with no id twice. No node in it is past the limit, unless it was at least that deep before.
-- That outline has just the nodes that the edits leave, each at the spot that they give it. †
-- A replay fails exactly when an edit doesn't fit or the result is too deep. It names the first such edit and its first reason, or the first node that's too deep. †
+### Proved of edits
+- `apply_with_edits` has the same outcome or failure as `apply`. Replaying its edits on the old outline, under the same limit, gives exactly the new one.
+- The edits are in the order given under [Edits](#edits). No node has two, and a blocked run has none.
+- Straight after any command or replay, the reversed edits give back exactly the old outline. That holds with no limit, and under your limit if the old outline was within it.
+- Whatever the edits, a replay that succeeds gives a properly nested outline, with no id twice and no node pushed past the limit.
+- A replay puts each node where the edits say, or else fails with the first edit that doesn't fit, or the first node that's too deep. †
 
-**Reading and writing**
-- `from_rows` and `from_nodes` accept every list that makes an outline, and no other. A failure names a node that has that fault.
-- `from_rows` keeps the rows as they are. `from_nodes` keeps every node, its parent, its `takes_children` and the order of siblings.
-- `ids()` gives the reading order. `nodes()` gives every node with its parent, and `from_nodes` reads that back as the same outline.
+### Proved of reading and writing
+- `from_rows` and `from_nodes` accept every list that makes an outline, and keep its nodes, their parents and the order of siblings. They refuse any other list, and name a node that's at fault.
+- `from_nodes` reads `nodes()` back as the same outline.
 
 † These are proved against a second statement of this page's rules, in [editing/request.stet](editing/request.stet) for commands and [editing/stage.stet](editing/stage.stet) for edits. A mistake that's both there and in the code wouldn't be caught.
 
-**No call panics or loops forever,** short of running out of memory, or out of stack in comparing ids of a recursive type that are nested very deeply. When you release your program, Stet proves again that no call panics, for each type of id that you use. That can take a minute or two the first time, and your release stops if it finds no proof. [slow/other-ids.sh](slow/other-ids.sh) tests that it finds one for 17 more types, so run it after you change or prune a proof.
+### Proved again in your release
+No call panics or loops forever, short of running out of memory, or out of stack in comparing ids of a recursive type that are nested very deeply. When you release your program, Stet proves again that no call panics, for each type of id that you use. That can take a minute or two the first time, and your release stops if it finds no proof. [slow/other-ids.sh](slow/other-ids.sh) tests that it finds one for 17 more types.
 
-**Not proved:** speed, the wording of messages, and which fault is reported when a call other than `replay` has several. It's only tested that each of a command's edits goes straight to its node's final spot, and that needless moves are left out.
-
-**Tests.** Every command is compared with a plain model on every outline of up to five nodes, with every selection and depth limit, and on larger generated outlines. `from_rows` and `from_nodes` are compared with a plain reading of every list of up to four items, good or bad. Each command's edits are compared with the model's on every outline of up to five nodes, and under depth limits on larger ones. Those of group together are compared on every outline of up to six nodes, under every limit. `replay` is compared with it for every single edit to an outline of up to four nodes, and for long lists of edits. Scripts run each command on a million nodes, and get, replay and undo its edits. Another runs this page's samples.
-
-The claims are in [outline.stet](outline.stet) and [proved.stet](proved.stet), the terms that they use are in editing/, and the longer arguments are in proofs/.
+### The tests
+The tests compare every command and its edits with a plain model, on every selection in every outline of up to five nodes, and on larger generated ones. `replay` is compared with it for every edit to an outline of up to four nodes, and for long lists of edits. `from_rows` and `from_nodes` are tried on every list of up to four items, good or bad. Scripts run each command on a million nodes, and run this page's samples.
