@@ -175,6 +175,9 @@ pub fn Draft.perform(edit self, change: Edit<Size>) {
   match change {
     :insert(node, takes_children, to) => {
       @slots[node].takes_children = takes_children
+
+      // Without this step the proof needs a long search, which callers' releases would repeat.
+      prove if fits { @mirrors(@stage) }
       @arrive(node, to)
       prove if fits { @mirrors(next) }
     }
