@@ -147,7 +147,7 @@ Each call reads the whole outline, however little is selected, and none recurses
 | 1,000,000 | half | 2.6 s | 9 s |
 
 ## What's proved and what's tested
-**In short, it's proved** that commands and replays follow the rules on this page, that they never lose or duplicate a node or push one past your limit, that an undo straight afterward is exact, and that no call panics.
+**In short, it's proved** that commands and replays give the outlines that this page describes, that they never lose or duplicate a node or push one past your limit, that an undo straight afterward is exact, and that no call panics.
 
 **These are only tested:**
 - Calls are fast enough for a million nodes.
